@@ -1,0 +1,46 @@
+// Numbers of shares, and how they're marked on one resolution.
+import json { Json }
+import sql { Row }
+
+// More than any listed company has issued, and small enough that a meeting's totals fit in an Int.
+pub const max_shares = 1_000_000_000_000
+
+pub type Shares = Int where 0 <= it <= max_shares
+
+pub data Votes { in_favor: Shares = 0, against: Shares = 0, abstain: Shares = 0 }
+  where in_favor + against + abstain <= max_shares, "can't total more than a trillion shares"
+
+pub Votes is Json { in_favor as "for" }
+pub Votes is Row
+
+pub fn Votes.total(self) -> Shares { @in_favor + @against + @abstain }
+
+// Returns true if no choice has more votes than it has in `other`.
+pub fn Votes.is_within(self, other: Votes) -> Bool {
+  @in_favor <= other.in_favor and @against <= other.against and @abstain <= other.abstain
+}
+
+// Returns as many of the votes as `room` allows, in proportion to their choices. Rounding never
+// helps the votes in favor. The rest of the room is divided in a second step, so that no choice
+// gains a vote when the room shrinks, as it could if all three were rounded at once.
+pub fn Votes.cut_to(self, room: Shares) -> Votes {
+  claim result.total() == min(@total(), room)
+  claim result.is_within(self)
+
+  if @total() <= room { return self }
+  in_favor = portion(@in_favor, @total(), room)
+  rest = room - in_favor
+  against = portion(@against, @against + @abstain, rest)
+  Votes { in_favor, against, abstain: rest - against }
+}
+
+// Returns what `part` gets when `whole` is cut down to `room`, rounded down.
+fn portion(part: Shares, whole: Shares, room: Shares) -> Shares {
+  require part <= whole and room <= whole
+
+  claim result <= part and result <= room
+  claim room - result <= whole - part
+
+  if whole == 0 { return 0 }
+  Int(i128(part) * room / whole)
+}
