@@ -15,6 +15,14 @@ pub Votes is Row
 
 pub fn Votes.total(self) -> Shares { @in_favor + @against + @abstain }
 
+pub fn Votes.plus(self, other: Votes) -> Votes {
+  Votes {
+    in_favor: @in_favor + other.in_favor,
+    against: @against + other.against,
+    abstain: @abstain + other.abstain,
+  }
+}
+
 // Returns true if no choice has more votes than it has in `other`.
 pub fn Votes.is_within(self, other: Votes) -> Bool {
   @in_favor <= other.in_favor and @against <= other.against and @abstain <= other.abstain
