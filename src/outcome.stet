@@ -1,0 +1,172 @@
+// The result of a resolution, and whether the outstanding shares could reverse it.
+import json { Json }
+import sql { Row }
+import ./count { Position }
+
+// How much of the vote a resolution needs. Abstentions are on neither side.
+pub type Threshold = majority | two_thirds | three_quarters
+pub Threshold is Json
+pub Threshold is Row
+
+pub data Tally { in_favor: Int, against: Int, abstain: Int }
+pub Tally is Json { in_favor as "for" }
+
+pub data Outcome is Json {
+  counted: Tally,
+  held: Int,
+  unvoted: Int,
+  outstanding: Int,
+  is_passing: Bool,
+  is_settled: Bool,
+}
+
+// `positions` has one for each broker in the meeting.
+pub fn decide(threshold: Threshold, positions: [Position], is_open: Bool) -> Outcome {
+  claim result.counted.in_favor == positions.sum(each => each.counted.in_favor)
+  claim result.counted.against == positions.sum(each => each.counted.against)
+  claim result.counted.abstain == positions.sum(each => each.counted.abstain)
+  claim result.held == positions.sum(each => each.held)
+  claim result.unvoted == positions.sum(each => each.unvoted)
+  claim result.is_passing == is_carried(threshold, result.counted.in_favor, result.counted.against)
+
+  in_favor = positions.sum(each => Int(each.counted.in_favor))
+  against = positions.sum(each => Int(each.counted.against))
+  abstain = positions.sum(each => Int(each.counted.abstain))
+  held = positions.sum(each => Int(each.held))
+  unvoted = positions.sum(each => Int(each.unvoted))
+  outstanding = if is_open { held + unvoted } else { held }
+  is_passing = passes(threshold, in_favor, against)
+
+  // At worst, every outstanding share goes to the losing side, and each held one also takes the
+  // place of a winning vote from the same broker.
+  is_settled = if is_passing {
+    displaced = positions.sum(each => Int(min(each.held, each.counted.in_favor)))
+    passes(threshold, in_favor - displaced, against + outstanding)
+  } else {
+    displaced = positions.sum(each => Int(min(each.held, each.counted.against)))
+    not passes(threshold, in_favor + outstanding, against - displaced)
+  }
+
+  counted = Tally { in_favor, against, abstain }
+  Outcome { counted, held, unvoted, outstanding, is_passing, is_settled }
+}
+
+fn passes(threshold: Threshold, in_favor: Int, against: Int) -> Bool {
+  match threshold {
+    :majority => in_favor > against
+    :two_thirds => in_favor > 0 and in_favor / 2 >= against
+    :three_quarters => in_favor > 0 and in_favor / 3 >= against
+  }
+}
+
+// ## What "settled" promises
+
+spec fn is_carried(threshold: Threshold, in_favor: Int, against: Int) -> Bool {
+  cast = in_favor + against
+  cast > 0 and match threshold {
+    :majority => 2 * in_favor > cast
+    :two_thirds => 3 * in_favor >= 2 * cast
+    :three_quarters => 4 * in_favor >= 3 * cast
+  }
+}
+
+// How one broker's shares might be counted in the end.
+pub spec data Ending { in_favor: Int, against: Int }
+
+// Held shares can be cast any way, and so can unvoted ones while the polls are open. A counted vote
+// is only lost by giving its place to a held share.
+spec fn could_end(position: Position, is_open: Bool, ending: Ending) -> Bool {
+  more_for = ending.in_favor - position.counted.in_favor
+  more_against = ending.against - position.counted.against
+  gained = max(more_for, 0) + max(more_against, 0)
+  lost = max(-more_for, 0) + max(-more_against, 0)
+  ending.in_favor >= 0
+    and ending.against >= 0
+    and gained <= position.held + (if is_open { position.unvoted } else { 0 })
+    and lost <= position.held
+}
+
+spec fn could_all_end(positions: [Position], is_open: Bool, endings: [Ending]) -> Bool {
+  endings.size == positions.size
+    and every at in 0..positions.size { could_end(positions[at], is_open, endings[at]) }
+}
+
+spec fn ends_carried(threshold: Threshold, endings: [Ending]) -> Bool {
+  is_carried(threshold, endings.sum(each => each.in_favor), endings.sum(each => each.against))
+}
+
+// No use of the outstanding shares reverses a settled result.
+pub proof fn settled_is_safe(
+  threshold: Threshold,
+  positions: [Position],
+  is_open: Bool,
+  endings: [Ending],
+) {
+  require could_all_end(positions, is_open, endings)
+
+  claim if decide(threshold, positions, is_open).is_settled {
+    ends_carried(threshold, endings) == decide(threshold, positions, is_open).is_passing
+  }
+
+  endings_are_bounded(positions, is_open, endings)
+}
+
+proof fn endings_are_bounded(positions: [Position], is_open: Bool, endings: [Ending]) {
+  require could_all_end(positions, is_open, endings)
+
+  spec in_favor = positions.sum(each => each.counted.in_favor)
+  spec against = positions.sum(each => each.counted.against)
+  spec outstanding = positions.sum(each => each.held)
+    + (if is_open { positions.sum(each => each.unvoted) } else { 0 })
+
+  claim 0
+    <= in_favor - positions.sum(each => min(each.held, each.counted.in_favor))
+    <= endings.sum(each => each.in_favor)
+    <= in_favor + outstanding
+  claim 0
+    <= against - positions.sum(each => min(each.held, each.counted.against))
+    <= endings.sum(each => each.against)
+    <= against + outstanding
+
+  if positions.size > 0 {
+    last = positions.size - 1
+    endings_are_bounded(positions[..last], is_open, endings[..last])
+  }
+}
+
+// If a result isn't settled, then some use of the outstanding shares does reverse it.
+pub proof fn unsettled_can_be_reversed(threshold: Threshold, positions: [Position], is_open: Bool) {
+  spec outcome = decide(threshold, positions, is_open)
+  spec endings = positions.map(each => worst_ending(each, is_open, outcome.is_passing))
+
+  claim could_all_end(positions, is_open, endings)
+  claim outcome.is_settled or ends_carried(threshold, endings) != outcome.is_passing
+
+  worst_totals(positions, is_open)
+}
+
+proof fn worst_totals(positions: [Position], is_open: Bool) {
+  spec if_passing = positions.map(each => worst_ending(each, is_open, true))
+  spec if_failing = positions.map(each => worst_ending(each, is_open, false))
+  spec in_favor = positions.sum(each => each.counted.in_favor)
+  spec against = positions.sum(each => each.counted.against)
+  spec outstanding = positions.sum(each => each.held)
+    + (if is_open { positions.sum(each => each.unvoted) } else { 0 })
+
+  claim if_passing.sum(each => each.against) == against + outstanding
+  claim if_passing.sum(each => each.in_favor)
+    == in_favor - positions.sum(each => min(each.held, each.counted.in_favor))
+  claim if_failing.sum(each => each.in_favor) == in_favor + outstanding
+  claim if_failing.sum(each => each.against)
+    == against - positions.sum(each => min(each.held, each.counted.against))
+}
+
+spec fn worst_ending(position: Position, is_open: Bool, is_passing: Bool) -> Ending {
+  (in_favor, against) = (position.counted.in_favor, position.counted.against)
+  free = position.held + (if is_open { position.unvoted } else { 0 })
+  if is_passing {
+    return Ending { in_favor: max(in_favor - position.held, 0), against: against + free }
+  }
+
+  Ending { in_favor: in_favor + free, against: max(against - position.held, 0) }
+}
