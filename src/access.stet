@@ -5,7 +5,7 @@ import json { Json }
 import keys
 import sql { Row }
 import server/auth
-import server/http { Staff }
+import server/http { MaybeStaff, Staff }
 import server/tables
 
 // ## Callers
@@ -37,6 +37,10 @@ pub fn sign_in(request: http.SignInRequest, admin_token: keys.Key) -> auth.SignI
   })
 }
 
+fn account_id(user: MaybeStaff<Text>) -> Int {
+  user.caller.id.to_int() else panic("sign_in names each caller by its account's number")
+}
+
 // ## Tables
 
 pub type Accounts {}
@@ -53,4 +57,33 @@ pub fn accounts(inspector: Staff<Text>) -> sql.Writable<Accounts, sql.Everyone> 
 pub type Meetings {}
 Meetings is tables.Shared { name = "meeting" }
 
+pub type Resolutions {}
+Resolutions is tables.Shared { name = "resolution" }
+
+// The register, which has a row for each broker in each meeting.
+pub type Holdings {}
+
+Holdings is tables.Shared {
+  name = "holding"
+  fixed = ["meeting_id", "broker_id"]
+}
+
 pub fn all_meetings(_: Staff<Text>) -> sql.Writable<Meetings, sql.Everyone> { Meetings.rows() }
+
+pub fn all_resolutions(_: Staff<Text>) -> sql.Writable<Resolutions, sql.Everyone> {
+  Resolutions.rows()
+}
+
+pub fn all_holdings(_: Staff<Text>) -> sql.Writable<Holdings, sql.Everyone> { Holdings.rows() }
+
+// A broker sees only the meetings whose register it's on.
+pub fn visible_meetings(user: MaybeStaff<Text>) -> sql.Rows<Meetings> {
+  if user.staff is not none { return Meetings.rows().read_only() }
+  own = Holdings.rows().where("broker_id = {account_id(user)}")
+  Meetings.rows().where("id in (select holding.meeting_id from {own})").read_only()
+}
+
+pub fn visible_resolutions(user: MaybeStaff<Text>) -> sql.Rows<Resolutions> {
+  meetings = visible_meetings(user)
+  Resolutions.rows().where("meeting_id in (select meeting.id from {meetings})").read_only()
+}

@@ -25,5 +25,28 @@ pub Migrations is db.Schema {
       "create_meeting",
       "create table meeting (id bigserial primary key, name text not null)",
     ),
+    db.step(
+      "create_resolution",
+      """
+        create table resolution (
+          meeting_id bigint not null references meeting,
+          number bigint not null,
+          title text not null,
+          threshold text not null,
+          primary key (meeting_id, number))
+        """,
+    ),
+    db.step(
+      "create_holding",
+      """
+        create table holding (
+          id bigserial primary key,
+          meeting_id bigint not null references meeting,
+          broker_id bigint not null references account,
+          entitlement bigint not null check (entitlement >= 0),
+          unique (meeting_id, broker_id));
+        create index holding_by_broker on holding (broker_id)
+        """,
+    ),
   ]
 }

@@ -30,3 +30,15 @@ pub fn add_broker(name: Str) -> Broker {
   token = inspector().post("/accounts/{id}/token", "").text_at("token")
   Broker { id, client: with_token(name, token) }
 }
+
+pub fn meeting_body(entitlements: [(Int, Int)], resolutions: Int = 2) -> Text {
+  agenda = List.filled_by(resolutions, at => "\{\"title\":\"Item {at + 1}\"}").join(",")
+  register = entitlements.map(((id, shares)) => "\{\"broker\":{id},\"shares\":{shares}}").join(",")
+  "\{\"name\":\"AGM\",\"resolutions\":[{agenda}],\"entitlements\":[{register}]}"
+}
+
+// Returns the path of a new meeting with two resolutions, where each broker has 1,000 shares.
+pub fn open_meeting(brokers: [Broker]) -> Text {
+  body = meeting_body(brokers.map(broker => (broker.id, 1000)))
+  "/meetings/{inspector().post("/meetings", body).int_at("id")}"
+}
