@@ -1,12 +1,17 @@
 // Who is calling, and which rows they may reach. A statement takes each table from one of these
 // functions, and the library adds the owner's condition, so a handler can't forget it.
 
+import error
 import json { Json }
 import keys
 import sql { Row }
 import server/auth
+import server/db { Tx }
 import server/http { MaybeStaff, Staff }
+import server/row
 import server/tables
+import server/verbs
+import ./votes { Shares }
 
 // ## Callers
 // Inspectors are the library's staff, so a handler that takes a Staff is only for them.
@@ -86,4 +91,83 @@ pub fn visible_meetings(user: MaybeStaff<Text>) -> sql.Rows<Meetings> {
 pub fn visible_resolutions(user: MaybeStaff<Text>) -> sql.Rows<Resolutions> {
   meetings = visible_meetings(user)
   Resolutions.rows().where("meeting_id in (select meeting.id from {meetings})").read_only()
+}
+
+// ## Books
+// A book is everything about one broker in one meeting. Only that broker and the inspectors can
+// open it, and it's a 404 to anyone else.
+
+pub check Book {
+  pub readonly id: Int,
+  pub readonly meeting_id: Int,
+  pub readonly entitlement: Shares,
+  pub readonly account_id: Int,  // The caller's, which may be an inspector's.
+}
+
+// Every write to a book takes this lock first, so they take turns across all copies of the server.
+pub check LockedBook { pub readonly book: Book }
+
+data BookPath { meeting: Int, broker: Int }
+data Holding is Row { id: Int, entitlement: Shares }
+
+pub Book is verbs.Caller<Text> {
+  checks = ["the book's broker or an inspector"]
+
+  fn admit(take by: MaybeStaff<Text>, given: BookPath, edit tx: Tx) -> Book {
+    book_of(by, given, error.found(tx.one<Holding>("select * from {holding_at(by, given)}")))
+  }
+}
+
+pub LockedBook is verbs.Caller<Text> {
+  checks = ["the book's broker or an inspector"]
+
+  fn admit(take by: MaybeStaff<Text>, given: BookPath, edit tx: Tx) -> LockedBook {
+    holding = error.found(tx.one<Holding>("select * from {holding_at(by, given)} for update"))
+    LockedBook { book: book_of(by, given, holding) }
+  }
+}
+
+fn holding_at(user: MaybeStaff<Text>, path: BookPath) -> sql.Writable<Holdings, sql.Everyone> {
+  if user.staff is none and account_id(user) != path.broker { fail error.not_found() }
+  Holdings.rows().where("meeting_id = {path.meeting} and broker_id = {path.broker}")
+}
+
+fn book_of(user: MaybeStaff<Text>, path: BookPath, holding: Holding) -> Book {
+  Book {
+    id: holding.id,
+    meeting_id: path.meeting,
+    entitlement: holding.entitlement,
+    account_id: account_id(user),
+  }
+}
+
+// A meeting's resolutions are numbered from 1 up to this.
+pub fn Book.resolution_count(self, edit tx: Tx) -> Int {
+  row.required(
+    tx.one<Int>("select count(*) from {Resolutions.rows()} where meeting_id = {@meeting_id}")
+  )
+}
+
+pub type Proxies {}
+
+Proxies is tables.Shared {
+  name = "proxy"
+  fixed = ["holding_id", "number", "kind"]
+}
+
+pub type Lines {}
+Lines is tables.Shared { name = "line" }
+
+pub fn Book.proxies(self) -> sql.Rows<Proxies> {
+  Proxies.rows().where("holding_id = {@id}").read_only()
+}
+
+pub fn Book.lines(self) -> sql.Rows<Lines> { Lines.rows().where("holding_id = {@id}").read_only() }
+
+pub fn LockedBook.proxies(self) -> sql.Writable<Proxies, sql.Everyone> {
+  Proxies.rows().restrict_to("holding_id = {@book.id}")
+}
+
+pub fn LockedBook.lines(self) -> sql.Writable<Lines, sql.Everyone> {
+  Lines.rows().restrict_to("holding_id = {@book.id}")
 }

@@ -48,5 +48,28 @@ pub Migrations is db.Schema {
         create index holding_by_broker on holding (broker_id)
         """,
     ),
+    db.step(
+      "create_proxy",
+      """
+        create table proxy (
+          holding_id bigint not null references holding,
+          number bigint not null,
+          reference text not null,
+          kind text not null,
+          filed_by bigint not null references account,
+          filed_at timestamptz not null default now(),
+          primary key (holding_id, number),
+          unique (holding_id, reference));
+        create table line (
+          holding_id bigint not null,
+          proxy bigint not null,
+          resolution bigint not null,
+          in_favor bigint not null check (in_favor >= 0),
+          against bigint not null check (against >= 0),
+          abstain bigint not null check (abstain >= 0),
+          primary key (holding_id, proxy, resolution),
+          foreign key (holding_id, proxy) references proxy)
+        """,
+    ),
   ]
 }

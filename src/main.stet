@@ -11,11 +11,13 @@ import server/http
 import ./access { Role }
 import ./accounts
 import ./database
+import ./filing
 import ./meetings
 
 fn add_routes(edit router: http.Router<Text>) {
   accounts.add_routes(edit router)
   meetings.add_routes(edit router)
+  filing.add_routes(edit router)
   router.health("/healthz", () => true)
 }
 
@@ -34,9 +36,9 @@ pub fn main() {
   // Check the settings first, since a migration can't be undone.
   http_config.validate(host)
 
-  // Transactions behave as if they ran one at a time, across all copies of the server. So what a
-  // handler has checked is still true when it commits.
-  var opened = db.open_from_settings(db.all_serializable())
+  // Brokers mostly write to their own books, so they needn't conflict as serializable transactions
+  // would. The locks in access.stet keep what a handler has checked true until it commits.
+  var opened = db.open_from_settings(db.all_read_committed())
   opened.migrate<database.Migrations>()
 
   // Up to four cores serve requests. They share what's created above, and the database's

@@ -2,7 +2,7 @@
 import json
 import keys { FakeKeys }
 import server/db { Schema }
-import server/scenarios { TestClient, as_user }
+import server/scenarios { Reply, TestClient, as_user }
 import server/test_db
 import ./database
 import ./main as service
@@ -42,3 +42,34 @@ pub fn open_meeting(brokers: [Broker]) -> Text {
   body = meeting_body(brokers.map(broker => (broker.id, 1000)))
   "/meetings/{inspector().post("/meetings", body).int_at("id")}"
 }
+
+// A broker's book in one meeting, and the client that's using it.
+pub data Desk { client: TestClient, meeting: Text, path: Text }
+
+pub fn Broker.desk(self, meeting: Str) -> Desk {
+  Desk { client: @client, meeting, path: "{meeting}/brokers/{@id}" }
+}
+
+// Returns the desk of the only broker in a new meeting.
+pub fn lone_desk() -> Desk {
+  ann = add_broker("ann")
+  ann.desk(open_meeting([ann]))
+}
+
+pub fn Desk.used_by(self, client: TestClient) -> Desk { Desk { ..self, client } }
+
+pub fn Desk.get(self, rest: Str = "") -> Reply { @client.get("{@path}{rest}") }
+
+pub fn Desk.file(self, kind: Str, reference: Str, lines: Str) -> Reply {
+  body = "\{\"kind\":\"{kind}\",\"reference\":\"{reference}\",\"lines\":[{lines}]}"
+  @client.post("{@path}/proxies", body)
+}
+
+pub fn Desk.add(self, reference: Str, lines: Str) -> Reply { @file("additional", reference, lines) }
+
+pub fn Desk.replace(self, reference: Str, lines: Str) -> Reply {
+  @file("replacement", reference, lines)
+}
+
+// Returns the status of a refusal and its code, as in "409 duplicate".
+pub fn refusal(reply: Reply) -> Text { "{reply.status()} {reply.text_at("code")}" }

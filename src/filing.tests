@@ -1,0 +1,63 @@
+import keys
+import tasks
+import server/scenarios
+import ./scenes { add_broker, inspector, lone_desk, open_meeting, refusal, with_server }
+
+with scenarios, keys.Keys, keys.KeyChecks = scenes.server_keys()
+
+const for_100: Str = `{"resolution":1,"for":100}`
+
+test "proxies are numbered as they come, and kept as they were filed" {
+  with_server(() => {
+    ann = lone_desk()
+    expect ann.add("A", for_100).int_at("number") == 1
+    lines = `{"resolution":2,"against":7,"abstain":3},{"resolution":1}`
+    expect ann.used_by(inspector()).replace("B", lines).int_at("number") == 2
+
+    shown = ann.get("/proxies/2")
+    expect shown.text_at("kind") == "replacement" and shown.int_at("filed_by") == 1
+    expect shown.json_at("lines.1") == `{"resolution":2,"for":0,"against":7,"abstain":3}`
+    expect ann.get("/proxies").text_at("items.0.reference") == "A"
+    expect ann.get("/proxies/3").status() == 404
+  })
+}
+
+test "a form with a bad line is refused whole" {
+  with_server(() => {
+    ann = lone_desk()
+    expect refusal(ann.add("A", "{for_100},{for_100}")) == "400 repeated"
+    expect refusal(ann.add("A", for_100 + `,{"resolution":3}`)) == "400 unknown_resolution"
+    expect refusal(ann.add("A", `{"resolution":0}`)) == "400 unknown_resolution"
+
+    bad_lines = [
+      "",
+      `{"resolution":1,"for":-1}`,
+      `{"resolution":1,"for":1.5}`,
+      `{"resolution":1,"fro":100}`,
+      `{"resolution":1,"for":1000000000000,"against":1}`,
+    ]
+
+    for lines in bad_lines { expect ann.add("A", lines).status() == 400 }
+    expect ann.get("/proxies").int_at("items.size") == 0
+  })
+}
+
+test "a form that's sent twice at once is filed once" {
+  with_server(() => {
+    ann = lone_desk()
+    statuses = tasks.map_index(2, _ => ann.add("A", for_100).status())
+    expect statuses.sorted() == [201, 409]
+    expect refusal(ann.add("A", for_100)) == "409 duplicate"
+  })
+}
+
+test "another broker's book can't be found" {
+  with_server(() => {
+    (ann, bo) = (add_broker("ann"), add_broker("bo"))
+    desk = ann.desk(open_meeting([ann, bo]))
+    expect desk.add("A", for_100).status() == 201
+    expect desk.used_by(bo.client).add("B", for_100).status() == 404
+    expect desk.used_by(bo.client).get("/proxies/1").status() == 404
+    expect bo.desk(open_meeting([ann])).add("B", for_100).status() == 404
+  })
+}
