@@ -8,6 +8,7 @@ import server/http { Created }
 import server/row
 import server/verbs { Verbs }
 import ./access { Book, LockedBook }
+import ./ledger { Kind, Line }
 import ./meetings { Paging, max_resolutions }
 import ./votes { Votes }
 
@@ -20,10 +21,6 @@ pub fn add_routes(edit router: http.Router<Text>) {
 // For each broker in each meeting.
 const max_proxies = 1_000
 
-type Kind = additional | replacement
-Kind is Json
-Kind is Row
-
 type Label = Text where 1 <= it.char_count() <= 100
 
 data VoteLine is Json { resolution: Int, votes: Flat<Votes> }
@@ -33,7 +30,6 @@ type VoteLines = List<VoteLine> where 1 <= it.size <= max_resolutions
 data NewProxy is Json { kind: Kind, reference: Label, lines: VoteLines }
 
 data Filed is Json { number: Int }
-data Line is Row { resolution: Int, votes: Votes }
 data LineRow is Row { holding_id: Int, proxy: Int, line: Line }
 
 fn file_proxy(locked: LockedBook, edit tx: Tx, new: NewProxy) -> Created<Filed> {

@@ -13,11 +13,13 @@ import ./accounts
 import ./database
 import ./filing
 import ./meetings
+import ./statements
 
 fn add_routes(edit router: http.Router<Text>) {
   accounts.add_routes(edit router)
   meetings.add_routes(edit router)
   filing.add_routes(edit router)
+  statements.add_routes(edit router)
   router.health("/healthz", () => true)
 }
 

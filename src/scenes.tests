@@ -73,3 +73,13 @@ pub fn Desk.replace(self, reference: Str, lines: Str) -> Reply {
 
 // Returns the status of a refusal and its code, as in "409 duplicate".
 pub fn refusal(reply: Reply) -> Text { "{reply.status()} {reply.text_at("code")}" }
+
+// Describes the counted, held and unvoted shares in the part of a reply that's at `path`.
+pub fn figures(reply: Reply, path: Str) -> Text {
+  choices = ["for", "against", "abstain"].map(name => "{reply.int_at("{path}.counted.{name}")}")
+  "{choices.join("/")}, {reply.int_at("{path}.held")} held, {reply.int_at("{path}.unvoted")} unvoted"
+}
+
+pub fn Desk.position(self, resolution: Int) -> Text {
+  figures(@get(), "resolutions.{resolution - 1}")
+}
