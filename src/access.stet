@@ -73,6 +73,11 @@ Holdings is tables.Shared {
   fixed = ["meeting_id", "broker_id"]
 }
 
+pub type Positions {}
+Positions is tables.Shared { name = "stored_position" }
+
+pub fn all_positions(_: Staff<Text>) -> sql.Rows<Positions> { Positions.rows().read_only() }
+
 pub fn all_meetings(_: Staff<Text>) -> sql.Writable<Meetings, sql.Everyone> { Meetings.rows() }
 
 pub fn all_resolutions(_: Staff<Text>) -> sql.Writable<Resolutions, sql.Everyone> {
@@ -170,4 +175,8 @@ pub fn LockedBook.proxies(self) -> sql.Writable<Proxies, sql.Everyone> {
 
 pub fn LockedBook.lines(self) -> sql.Writable<Lines, sql.Everyone> {
   Lines.rows().restrict_to("holding_id = {@book.id}")
+}
+
+pub fn LockedBook.positions(self) -> sql.Writable<Positions, sql.Everyone> {
+  Positions.rows().restrict_to("holding_id = {@book.id}")
 }

@@ -1,5 +1,6 @@
 // The tables, and the rules that the database keeps.
 import server/db
+import server/db_rules
 import server/idempotency_sql
 
 pub type Migrations {}
@@ -69,6 +70,29 @@ pub Migrations is db.Schema {
           abstain bigint not null check (abstain >= 0),
           primary key (holding_id, proxy, resolution),
           foreign key (holding_id, proxy) references proxy)
+        """,
+    ),
+    // The count of each book, saved for the reports. A book that's never been written to has none.
+    db.step(
+      "create_position",
+      """
+        create table stored_position (
+          holding_id bigint not null references holding,
+          resolution bigint not null,
+          in_favor bigint not null check (in_favor >= 0),
+          against bigint not null check (against >= 0),
+          abstain bigint not null check (abstain >= 0),
+          held bigint not null check (held >= 0),
+          unvoted bigint not null check (unvoted >= 0),
+          primary key (holding_id, resolution))
+        """,
+    ),
+    db_rules.always(
+      "position_matches_entitlement",
+      "stored_position",
+      """
+        in_favor + against + abstain + unvoted
+          = (select entitlement from holding where id = stored_position.holding_id)
         """,
     ),
   ]

@@ -8,7 +8,7 @@ import server/http { Created }
 import server/row
 import server/verbs { Verbs }
 import ./access { Book, LockedBook }
-import ./ledger { Kind, Line }
+import ./ledger { Kind, Line, Statement }
 import ./meetings { Paging, max_resolutions }
 import ./votes { Votes }
 
@@ -29,7 +29,7 @@ type VoteLines = List<VoteLine> where 1 <= it.size <= max_resolutions
 // `reference` is the broker's own name for the form, which keeps it from being filed twice.
 data NewProxy is Json { kind: Kind, reference: Label, lines: VoteLines }
 
-data Filed is Json { number: Int }
+data Filed is Json { number: Int, statement: Flat<Statement> }
 data LineRow is Row { holding_id: Int, proxy: Int, line: Line }
 
 fn file_proxy(locked: LockedBook, edit tx: Tx, new: NewProxy) -> Created<Filed> {
@@ -51,7 +51,7 @@ fn file_proxy(locked: LockedBook, edit tx: Tx, new: NewProxy) -> Created<Filed> 
 
   rows = lines.map(line => LineRow { holding_id: book.id, proxy: number, line })
   _ = tx.insert_all(locked.lines(), rows)
-  Created(Filed { number })
+  Created(Filed { number, statement: Flat(ledger.recount(locked, edit tx)) })
 }
 
 fn check_resolutions(book: Book, edit tx: Tx, named: [Int]) {

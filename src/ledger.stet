@@ -1,9 +1,9 @@
-// Reads a book's proxies from the database, and counts them.
+// Reads a book's proxies from the database, counts them, and saves the count.
 import format { Flat }
 import json { Json }
 import sql { Row }
 import server/db { Tx }
-import ./access { Book }
+import ./access { Book, LockedBook }
 import ./count { Count, Position }
 import ./proxy { Instruction, Proxy }
 import ./votes { Shares, Votes }
@@ -52,4 +52,25 @@ pub fn statement(book: Book, edit tx: Tx) -> Statement {
   })
 
   Statement { entitlement: book.entitlement, resolutions }
+}
+
+data PositionRow is Row { holding_id: Int, resolution: Int, position: Position }
+
+// The reports add up what this saves, so every change to a book has to end with it.
+pub fn recount(locked: LockedBook, edit tx: Tx) -> Statement {
+  counted = statement(locked.book, edit tx)
+  rows = counted.resolutions.map(line => {
+    PositionRow {
+      holding_id: locked.book.id,
+      resolution: line.resolution,
+      position: line.position.value,
+    }
+  })
+
+  _ = tx.insert_all(locked.positions(), rows, on_conflict: """
+    (holding_id, resolution) do update set
+      in_favor = excluded.in_favor, against = excluded.against, abstain = excluded.abstain,
+      held = excluded.held, unvoted = excluded.unvoted
+    """)
+  counted
 }

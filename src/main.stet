@@ -13,6 +13,7 @@ import ./accounts
 import ./database
 import ./filing
 import ./meetings
+import ./reports
 import ./statements
 
 fn add_routes(edit router: http.Router<Text>) {
@@ -20,6 +21,7 @@ fn add_routes(edit router: http.Router<Text>) {
   meetings.add_routes(edit router)
   filing.add_routes(edit router)
   statements.add_routes(edit router)
+  reports.add_routes(edit router)
   router.health("/healthz", () => true)
 }
 

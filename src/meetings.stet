@@ -38,7 +38,7 @@ type Register = List<Entitlement> where 1 <= it.size <= max_brokers
 data NewMeeting is Json { name: Title, resolutions: Agenda, entitlements: Register }
 
 data Added is Json { id: Int }
-data Resolution is Json, Row { number: Int, title: Text, threshold: Threshold }
+pub data Resolution is Json, Row { number: Int, title: Text, threshold: Threshold }
 data ResolutionRow is Row { meeting_id: Int, resolution: Resolution }
 data HoldingRow is Row { meeting_id: Int, broker_id: Int, entitlement: Shares }
 
@@ -83,7 +83,11 @@ fn are_brokers(inspector: Staff<Text>, edit tx: Tx, ids: [Int]) -> Bool {
   found == ids.size
 }
 
-data Meeting is Json, Row { id: Int, name: Text }
+pub data Meeting is Json, Row { id: Int, name: Text }
+
+pub fn find(inspector: Staff<Text>, edit tx: Tx, id: Int) -> Meeting {
+  error.found(tx.find<Meeting>(access.all_meetings(inspector), id))
+}
 
 fn list_meetings(user: MaybeStaff<Text>, paging: Paging) -> Page<Meeting> {
   db.page<Meeting>(access.visible_meetings(user), "id", paging.page())

@@ -83,3 +83,11 @@ pub fn figures(reply: Reply, path: Str) -> Text {
 pub fn Desk.position(self, resolution: Int) -> Text {
   figures(@get(), "resolutions.{resolution - 1}")
 }
+
+// Describes a resolution's result, as in "600/0/0, 0 held, 400 unvoted: passing, settled".
+pub fn result_of(meeting: Str, resolution: Int) -> Text {
+  (reply, path) = (inspector().get("{meeting}/results"), "resolutions.{resolution - 1}")
+  side = if reply.json_at("{path}.is_passing") == "true" { "passing" } else { "failing" }
+  settled = if reply.json_at("{path}.is_settled") == "true" { ", settled" } else { "" }
+  "{figures(reply, path)}: {side}{settled}"
+}

@@ -1,0 +1,73 @@
+// The inspectors' view of a whole meeting.
+import error
+import format { Flat }
+import json { Json }
+import sql { Row }
+import server/db { Page, Tx }
+import server/http { Staff }
+import server/verbs { Verbs }
+import ./access
+import ./count { Position }
+import ./meetings { Paging, Resolution }
+import ./outcome { Outcome }
+import ./votes { Shares }
+
+pub fn add_routes(edit router: http.Router<Text>) {
+  router.query("GET /meetings/:meeting/results", show_results)
+  router.query("GET /meetings/:meeting/overvotes", list_overvotes)
+}
+
+data ResolutionResult is Json { resolution: Flat<Resolution>, outcome: Flat<Outcome> }
+data Results is Json { resolutions: List<ResolutionResult> }
+
+fn show_results(inspector: Staff<Text>, edit tx: Tx, meeting: Int) -> Results {
+  _ = meetings.find(inspector, edit tx, meeting)
+  agenda = tx.all<Resolution>(
+    "select * from {access.all_resolutions(inspector)} where meeting_id = {meeting} order by number"
+  )
+
+  var resolutions = List<ResolutionResult>()
+  for resolution in agenda {
+    positions = positions_on(inspector, edit tx, meeting, resolution.number)
+    decided = outcome.decide(resolution.threshold, positions, is_open: true)
+    resolutions.push(ResolutionResult { resolution: Flat(resolution), outcome: Flat(decided) })
+  }
+
+  Results { resolutions }
+}
+
+// Returns a position for every broker. One that has filed nothing has all of its shares unvoted.
+fn positions_on(
+  inspector: Staff<Text>,
+  edit tx: Tx,
+  meeting: Int,
+  resolution: Int,
+) -> List<Position> {
+  tx.all<Position>("""
+    select coalesce(in_favor, 0) as in_favor, coalesce(against, 0) as against,
+      coalesce(abstain, 0) as abstain, coalesce(held, 0) as held,
+      coalesce(unvoted, entitlement) as unvoted
+    from {access.all_holdings(inspector)}
+    left join {access.all_positions(inspector)}
+      on holding_id = holding.id and resolution = {resolution}
+    where meeting_id = {meeting}
+    """)
+}
+
+data Overvote is Json, Row { broker: Int, resolution: Int, entitlement: Shares, held: Int }
+
+fn list_overvotes(
+  inspector: Staff<Text>,
+  edit tx: Tx,
+  meeting: Int,
+  paging: Paging,
+) -> Page<Overvote> {
+  _ = meetings.find(inspector, edit tx, meeting)
+  overvotes: sql.Rows<Overvote> = """
+    select broker_id as broker, resolution, entitlement, held
+    from {access.all_holdings(inspector)}
+    join {access.all_positions(inspector)} on holding_id = holding.id
+    where meeting_id = {meeting} and held > 0
+    """
+  tx.page<Overvote>(overvotes, "broker, resolution", paging.page())
+}

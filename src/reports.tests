@@ -1,0 +1,80 @@
+import keys
+import server/db
+import server/scenarios
+import server/test_db
+import ./scenes {
+  add_broker, figures, inspector, lone_desk, meeting_body, open_meeting, result_of, with_server,
+}
+
+with scenarios, keys.Keys, keys.KeyChecks = scenes.server_keys()
+
+test "a result is settled once the brokers who haven't voted can't reverse it" {
+  with_server(() => {
+    (ann, bo) = (add_broker("ann"), add_broker("bo"))
+    (meeting, other) = (open_meeting([ann, bo]), open_meeting([ann]))
+    expect result_of(meeting, 1) == "0/0/0, 0 held, 2000 unvoted: failing"
+
+    _ = ann.desk(meeting).add("A", `{"resolution":1,"for":1000},{"resolution":2,"against":1000}`)
+    expect result_of(meeting, 1) == "1000/0/0, 0 held, 1000 unvoted: passing"
+    expect result_of(meeting, 2) == "0/1000/0, 0 held, 1000 unvoted: failing, settled"
+
+    _ = bo.desk(meeting).add("A", `{"resolution":1,"abstain":1}`)
+    expect result_of(meeting, 1) == "1000/0/1, 0 held, 999 unvoted: passing, settled"
+    expect result_of(other, 1) == "0/0/0, 0 held, 1000 unvoted: failing"
+  })
+}
+
+test "a result goes by its own resolution's threshold" {
+  with_server(() => {
+    ann = add_broker("ann")
+    body = meeting_body([(ann.id, 100)]).replace(`"Item 2"`, `"Merger","threshold":"two_thirds"`)
+    _ = inspector().post("/meetings", body)
+    lines = `{"resolution":1,"for":60,"against":40},{"resolution":2,"for":60,"against":40}`
+    _ = ann.desk("/meetings/1").add("A", lines)
+    expect result_of("/meetings/1", 1).ends_with("passing, settled")
+    expect result_of("/meetings/1", 2).ends_with("failing, settled")
+  })
+}
+
+test "an overvote is listed for the inspectors until it's put right" {
+  with_server(() => {
+    ann = lone_desk()
+    _ = ann.add("A", `{"resolution":1,"for":700},{"resolution":2,"for":700}`)
+    filed = ann.add("B", `{"resolution":1,"against":500}`)
+    expect figures(filed, "resolutions.0") == "700/300/0, 200 held, 0 unvoted"
+    expect result_of(ann.meeting, 1) == "700/300/0, 200 held, 0 unvoted: passing"
+    expect inspector().get("{ann.meeting}/overvotes").json_at("items")
+      == `[{"broker":2,"resolution":1,"entitlement":1000,"held":200}]`
+
+    _ = ann.replace("C", `{"resolution":1,"for":600,"against":400}`)
+    expect inspector().get("{ann.meeting}/overvotes").json_at("items") == "[]"
+    expect result_of(ann.meeting, 1) == "600/400/0, 0 held, 0 unvoted: passing, settled"
+  })
+}
+
+test "only inspectors see the reports" {
+  with_server(() => {
+    ann = lone_desk()
+    for report in ["results", "overvotes"] {
+      expect ann.client.get("{ann.meeting}/{report}").status() == 403
+      expect inspector().get("/meetings/99/{report}").status() == 404
+    }
+  })
+}
+
+test "the database refuses a count that's over the entitlement" {
+  with_server(() => {
+    _ = lone_desk().add("A", `{"resolution":1,"for":1000}`)
+    with db.Pool = db.new_pool(), db.Db = test_db.of_scene() {
+      expect db.execute("update stored_position set against = 1") fails error.Error {
+        status: 500,
+        ..,
+      }
+
+      expect db.execute("update holding set entitlement = 999") fails error.Error {
+        status: 500,
+        ..,
+      }
+    }
+  })
+}
