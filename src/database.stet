@@ -95,5 +95,13 @@ pub Migrations is db.Schema {
           = (select entitlement from holding where id = stored_position.holding_id)
         """,
     ),
+    db.step(
+      "add_withdrawal",
+      """
+        alter table proxy
+          add column withdrawn_by bigint references account,
+          add column withdrawn_at timestamptz
+        """,
+    ),
   ]
 }

@@ -1,4 +1,4 @@
-// A broker files its proxies, or an inspector enters them for it.
+// A broker files and withdraws its proxies, or an inspector does that for it.
 import error
 import format { Flat }
 import json { Json }
@@ -16,6 +16,7 @@ pub fn add_routes(edit router: http.Router<Text>) {
   router.change("POST /meetings/:meeting/brokers/:broker/proxies", file_proxy)
   router.query("GET /meetings/:meeting/brokers/:broker/proxies", list_proxies)
   router.query("GET /meetings/:meeting/brokers/:broker/proxies/:number", show_proxy)
+  router.change("POST /meetings/:meeting/brokers/:broker/proxies/:number/withdraw", withdraw_proxy)
 }
 
 // For each broker in each meeting.
@@ -70,6 +71,24 @@ data Heading is Json, Row {
   kind: Kind,
   filed_by: Int,
   filed_at: Moment,
+  withdrawn_by: Int?,
+  withdrawn_at: Moment?,
+}
+
+fn find_proxy(book: Book, edit tx: Tx, number: Int) -> Heading {
+  error.found(tx.one<Heading>("select * from {book.proxies()} where number = {number}"))
+}
+
+// The form stays on record. Withdrawing it again changes nothing.
+fn withdraw_proxy(locked: LockedBook, edit tx: Tx, number: Int) -> Statement {
+  if find_proxy(locked.book, edit tx, number).withdrawn_at is none {
+    tx.must_change("""
+      update {locked.proxies()} set withdrawn_by = {locked.book.account_id}, withdrawn_at = now()
+      where number = {number}
+      """)
+  }
+
+  ledger.recount(locked, edit tx)
 }
 
 fn list_proxies(book: Book, edit tx: Tx, paging: Paging) -> Page<Heading> {
@@ -80,7 +99,7 @@ data ProxyView is Json { heading: Flat<Heading>, lines: List<VoteLine> }
 
 // Shows a form as it was filed.
 fn show_proxy(book: Book, edit tx: Tx, number: Int) -> ProxyView {
-  heading = error.found(tx.one<Heading>("select * from {book.proxies()} where number = {number}"))
+  heading = find_proxy(book, edit tx, number)
   lines = tx.all<Line>("select * from {book.lines()} where proxy = {number} order by resolution")
   ProxyView {
     heading: Flat(heading),

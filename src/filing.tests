@@ -1,7 +1,7 @@
 import keys
 import tasks
 import server/scenarios
-import ./scenes { add_broker, inspector, lone_desk, open_meeting, refusal, with_server }
+import ./scenes { add_broker, inspector, lone_desk, open_meeting, refusal, result_of, with_server }
 
 with scenarios, keys.Keys, keys.KeyChecks = scenes.server_keys()
 
@@ -59,5 +59,30 @@ test "another broker's book can't be found" {
     expect desk.used_by(bo.client).add("B", for_100).status() == 404
     expect desk.used_by(bo.client).get("/proxies/1").status() == 404
     expect bo.desk(open_meeting([ann])).add("B", for_100).status() == 404
+  })
+}
+
+test "withdrawing a proxy makes room for the shares that were held" {
+  with_server(() => {
+    ann = lone_desk()
+    _ = ann.add("A", `{"resolution":1,"for":700}`)
+    _ = ann.add("B", `{"resolution":1,"against":500}`)
+    expect ann.withdraw(1).status() == 200
+    expect result_of(ann.meeting, 1) == "0/500/0, 0 held, 500 unvoted: failing, settled"
+
+    expect ann.used_by(inspector()).withdraw(1).status() == 200
+    expect ann.get("/proxies/1").int_at("withdrawn_by") == 2
+    expect ann.withdraw(3).status() == 404
+  })
+}
+
+test "withdrawing a replacement brings back what it replaced" {
+  with_server(() => {
+    ann = lone_desk()
+    _ = ann.add("A", for_100)
+    _ = ann.replace("B", `{"resolution":1}`)
+    expect ann.position(1) == "0/0/0, 0 held, 1000 unvoted"
+    _ = ann.withdraw(2)
+    expect ann.position(1) == "100/0/0, 0 held, 900 unvoted"
   })
 }

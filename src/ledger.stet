@@ -22,13 +22,16 @@ fn Line.instruction(self, kind: Kind) -> Instruction {
   }
 }
 
-data Form is Row { number: Int, kind: Kind }
+data Form is Row { number: Int, kind: Kind, withdrawn_at: Moment? }
 data FiledLine is Row { proxy: Int, line: Line }
 
 // Returns the book's proxies in the order received. They're numbered from 1, with no gaps.
 pub fn load(book: Book, edit tx: Tx) -> List<Proxy> {
   forms = tx.all<Form>("select * from {book.proxies()} order by number")
-  var proxies = forms.map(form => Proxy { number: form.number, lines: Map() })
+  var proxies = forms.map(form => {
+    Proxy { number: form.number, lines: Map(), is_withdrawn: form.withdrawn_at is not none }
+  })
+
   for filed in tx.all<FiledLine>("select * from {book.lines()}") {
     at = filed.proxy - 1
     proxies[at].lines[filed.line.resolution] = filed.line.instruction(forms[at].kind)

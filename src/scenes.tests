@@ -71,6 +71,10 @@ pub fn Desk.replace(self, reference: Str, lines: Str) -> Reply {
   @file("replacement", reference, lines)
 }
 
+pub fn Desk.withdraw(self, number: Int) -> Reply {
+  @client.post("{@path}/proxies/{number}/withdraw", "")
+}
+
 // Returns the status of a refusal and its code, as in "409 duplicate".
 pub fn refusal(reply: Reply) -> Text { "{reply.status()} {reply.text_at("code")}" }
 
