@@ -105,21 +105,22 @@ pub fn visible_resolutions(user: MaybeStaff<Text>) -> sql.Rows<Resolutions> {
 pub check Book {
   pub readonly id: Int,
   pub readonly meeting_id: Int,
-  pub readonly entitlement: Shares,
   pub readonly account_id: Int,  // The caller's, which may be an inspector's.
 }
 
 // Every write to a book takes this lock first, so they take turns across all copies of the server.
 pub check LockedBook { pub readonly book: Book }
 
+// A locked book, for the routes that only an inspector may use.
+pub check Inspection { pub readonly locked: LockedBook }
+
 data BookPath { meeting: Int, broker: Int }
-data Holding is Row { id: Int, entitlement: Shares }
 
 pub Book is verbs.Caller<Text> {
   checks = ["the book's broker or an inspector"]
 
   fn admit(take by: MaybeStaff<Text>, given: BookPath, edit tx: Tx) -> Book {
-    book_of(by, given, error.found(tx.one<Holding>("select * from {holding_at(by, given)}")))
+    book_of(by, given, error.found(tx.one<Int>("select id from {holding_at(by, given)}")))
   }
 }
 
@@ -127,9 +128,22 @@ pub LockedBook is verbs.Caller<Text> {
   checks = ["the book's broker or an inspector"]
 
   fn admit(take by: MaybeStaff<Text>, given: BookPath, edit tx: Tx) -> LockedBook {
-    holding = error.found(tx.one<Holding>("select * from {holding_at(by, given)} for update"))
-    LockedBook { book: book_of(by, given, holding) }
+    lock_book(by, given, edit tx)
   }
+}
+
+pub Inspection is verbs.Caller<Text> {
+  checks = ["an inspector"]
+
+  fn admit(take by: MaybeStaff<Text>, given: BookPath, edit tx: Tx) -> Inspection {
+    if by.staff is none { fail error.forbidden() }
+    Inspection { locked: lock_book(by, given, edit tx) }
+  }
+}
+
+fn lock_book(user: MaybeStaff<Text>, path: BookPath, edit tx: Tx) -> LockedBook {
+  id = error.found(tx.one<Int>("select id from {holding_at(user, path)} for update"))
+  LockedBook { book: book_of(user, path, id) }
 }
 
 fn holding_at(user: MaybeStaff<Text>, path: BookPath) -> sql.Writable<Holdings, sql.Everyone> {
@@ -137,13 +151,12 @@ fn holding_at(user: MaybeStaff<Text>, path: BookPath) -> sql.Writable<Holdings, 
   Holdings.rows().where("meeting_id = {path.meeting} and broker_id = {path.broker}")
 }
 
-fn book_of(user: MaybeStaff<Text>, path: BookPath, holding: Holding) -> Book {
-  Book {
-    id: holding.id,
-    meeting_id: path.meeting,
-    entitlement: holding.entitlement,
-    account_id: account_id(user),
-  }
+fn book_of(user: MaybeStaff<Text>, path: BookPath, id: Int) -> Book {
+  Book { id, meeting_id: path.meeting, account_id: account_id(user) }
+}
+
+pub fn Book.entitlement(self, edit tx: Tx) -> Shares {
+  row.required(tx.one<Shares>("select entitlement from {Holdings.rows()} where id = {@id}"))
 }
 
 // A meeting's resolutions are numbered from 1 up to this.
@@ -151,6 +164,10 @@ pub fn Book.resolution_count(self, edit tx: Tx) -> Int {
   row.required(
     tx.one<Int>("select count(*) from {Resolutions.rows()} where meeting_id = {@meeting_id}")
   )
+}
+
+pub fn Inspection.set_entitlement(self, edit tx: Tx, shares: Shares) {
+  tx.must_change("update {Holdings.rows()} set entitlement = {shares} where id = {@locked.book.id}")
 }
 
 pub type Proxies {}

@@ -25,8 +25,10 @@ fn Line.instruction(self, kind: Kind) -> Instruction {
 data Form is Row { number: Int, kind: Kind, withdrawn_at: Moment? }
 data FiledLine is Row { proxy: Int, line: Line }
 
-// Returns the book's proxies in the order received. They're numbered from 1, with no gaps.
-pub fn load(book: Book, edit tx: Tx) -> List<Proxy> {
+// The proxies are in the order received. They're numbered from 1, with no gaps.
+pub data Ledger { entitlement: Shares, proxies: List<Proxy> }
+
+pub fn load(book: Book, edit tx: Tx) -> Ledger {
   forms = tx.all<Form>("select * from {book.proxies()} order by number")
   var proxies = forms.map(form => {
     Proxy { number: form.number, lines: Map(), is_withdrawn: form.withdrawn_at is not none }
@@ -37,11 +39,11 @@ pub fn load(book: Book, edit tx: Tx) -> List<Proxy> {
     proxies[at].lines[filed.line.resolution] = filed.line.instruction(forms[at].kind)
   }
 
-  proxies
+  Ledger { entitlement: book.entitlement(edit tx), proxies }
 }
 
-pub fn count_on(book: Book, proxies: [Proxy], resolution: Int) -> Count {
-  count.match_entitlement(book.entitlement, proxy.standing_on(proxies, resolution))
+pub fn Ledger.count_on(self, resolution: Int) -> Count {
+  count.match_entitlement(@entitlement, proxy.standing_on(@proxies, resolution))
 }
 
 pub data StatementLine is Json { resolution: Int, position: Flat<Position> }
@@ -49,12 +51,12 @@ pub data Statement is Json { entitlement: Shares, resolutions: List<StatementLin
 
 // Counts every resolution afresh.
 pub fn statement(book: Book, edit tx: Tx) -> Statement {
-  proxies = load(book, edit tx)
+  loaded = load(book, edit tx)
   resolutions = List.filled_by(book.resolution_count(edit tx), at => {
-    StatementLine { resolution: at + 1, position: Flat(count_on(book, proxies, at + 1).position) }
+    StatementLine { resolution: at + 1, position: Flat(loaded.count_on(at + 1).position) }
   })
 
-  Statement { entitlement: book.entitlement, resolutions }
+  Statement { entitlement: loaded.entitlement, resolutions }
 }
 
 data PositionRow is Row { holding_id: Int, resolution: Int, position: Position }

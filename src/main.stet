@@ -13,12 +13,14 @@ import ./accounts
 import ./database
 import ./filing
 import ./meetings
+import ./register
 import ./reports
 import ./statements
 
 fn add_routes(edit router: http.Router<Text>) {
   accounts.add_routes(edit router)
   meetings.add_routes(edit router)
+  register.add_routes(edit router)
   filing.add_routes(edit router)
   statements.add_routes(edit router)
   reports.add_routes(edit router)

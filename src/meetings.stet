@@ -7,9 +7,9 @@ import server/http { Created, MaybeStaff, Staff }
 import server/owned
 import server/row
 import server/verbs { Verbs }
-import ./access { Role }
+import ./access
 import ./outcome { Threshold }
-import ./votes { Shares }
+import ./register { Entitlement, max_brokers }
 
 pub fn add_routes(edit router: http.Router<Text>) {
   router.with(http.Options { max_body: 1 << 20 }, group => {
@@ -21,7 +21,6 @@ pub fn add_routes(edit router: http.Router<Text>) {
 }
 
 pub const max_resolutions = 100
-const max_brokers = 5_000
 
 // A list's `after` and `limit`, from the query string.
 pub type Paging = owned.Wanted<100>
@@ -29,7 +28,6 @@ pub type Paging = owned.Wanted<100>
 type Title = Text where 1 <= it.char_count() <= 300
 
 data NewResolution is Json { title: Title, threshold: Threshold = :majority }
-data Entitlement is Json { broker: Int, shares: Shares }
 
 type Agenda = List<NewResolution> where 1 <= it.size <= max_resolutions
 type Register = List<Entitlement> where 1 <= it.size <= max_brokers
@@ -40,17 +38,8 @@ data NewMeeting is Json { name: Title, resolutions: Agenda, entitlements: Regist
 data Added is Json { id: Int }
 pub data Resolution is Json, Row { number: Int, title: Text, threshold: Threshold }
 data ResolutionRow is Row { meeting_id: Int, resolution: Resolution }
-data HoldingRow is Row { meeting_id: Int, broker_id: Int, entitlement: Shares }
 
 fn add_meeting(inspector: Staff<Text>, edit tx: Tx, new: NewMeeting) -> Created<Added> {
-  brokers = new.entitlements.map(each => each.broker)
-  error.check(Set.of(brokers).size == brokers.size, "a broker is listed twice", code: "repeated")
-  error.check(
-    are_brokers(inspector, edit tx, brokers),
-    "an entitlement is for an account that isn't a broker's",
-    code: "unknown_broker",
-  )
-
   meeting_id = row.required(
     tx.execute_one<Int>(
       "insert into {access.all_meetings(inspector)} (name) values ({new.name}) returning id"
@@ -65,28 +54,19 @@ fn add_meeting(inspector: Staff<Text>, edit tx: Tx, new: NewMeeting) -> Created<
     }),
   )
 
-  _ = tx.insert_all(
-    access.all_holdings(inspector),
-    new.entitlements.map(each => {
-      HoldingRow { meeting_id, broker_id: each.broker, entitlement: each.shares }
-    }),
-  )
-
+  register.enter(inspector, edit tx, meeting_id, new.entitlements)
   Created(Added { id: meeting_id })
-}
-
-fn are_brokers(inspector: Staff<Text>, edit tx: Tx, ids: [Int]) -> Bool {
-  found = row.required(tx.one<Int>("""
-    select count(*) from {access.accounts(inspector)}
-    where id = any({ids}) and role = {Role.broker}
-    """))
-  found == ids.size
 }
 
 pub data Meeting is Json, Row { id: Int, name: Text }
 
 pub fn find(inspector: Staff<Text>, edit tx: Tx, id: Int) -> Meeting {
   error.found(tx.find<Meeting>(access.all_meetings(inspector), id))
+}
+
+// Whatever also locks a book has to lock its meeting first.
+pub fn lock(inspector: Staff<Text>, edit tx: Tx, id: Int) -> Meeting {
+  error.found(tx.find_for_update<Meeting>(access.all_meetings(inspector), id))
 }
 
 fn list_meetings(user: MaybeStaff<Text>, paging: Paging) -> Page<Meeting> {

@@ -75,6 +75,10 @@ pub fn Desk.withdraw(self, number: Int) -> Reply {
   @client.post("{@path}/proxies/{number}/withdraw", "")
 }
 
+pub fn Desk.set_entitlement(self, shares: Int) -> Reply {
+  @client.put("{@path}/entitlement", json.object().put("shares", shares).finish())
+}
+
 // Returns the status of a refusal and its code, as in "409 duplicate".
 pub fn refusal(reply: Reply) -> Text { "{reply.status()} {reply.text_at("code")}" }
 

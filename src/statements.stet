@@ -22,9 +22,10 @@ data Breakdown is Json { entitlement: Shares, position: Flat<Position>, proxies:
 // Shows each proxy that stands on a resolution, with how much of it is counted and held.
 fn show_breakdown(book: Book, edit tx: Tx, resolution: Int) -> Breakdown {
   if not (1 <= resolution <= book.resolution_count(edit tx)) { fail error.not_found() }
-  counted = ledger.count_on(book, ledger.load(book, edit tx), resolution)
+  loaded = ledger.load(book, edit tx)
+  counted = loaded.count_on(resolution)
   Breakdown {
-    entitlement: book.entitlement,
+    entitlement: loaded.entitlement,
     position: Flat(counted.position),
     proxies: counted.allotments,
   }
