@@ -109,7 +109,11 @@ pub check Book {
 }
 
 // Every write to a book takes this lock first, so they take turns across all copies of the server.
-pub check LockedBook { pub readonly book: Book }
+pub check LockedBook {
+  pub readonly book: Book,
+  pub readonly is_open: Bool,  // The polls can't close while the lock is held.
+  pub readonly is_inspector: Bool,
+}
 
 // A locked book, for the routes that only an inspector may use.
 pub check Inspection { pub readonly locked: LockedBook }
@@ -143,7 +147,12 @@ pub Inspection is verbs.Caller<Text> {
 
 fn lock_book(user: MaybeStaff<Text>, path: BookPath, edit tx: Tx) -> LockedBook {
   id = error.found(tx.one<Int>("select id from {holding_at(user, path)} for update"))
-  LockedBook { book: book_of(user, path, id) }
+
+  // This has to be a later statement, to see a closing that the lock had to wait for.
+  is_open = row.required(
+    tx.one<Bool>("select closed_at is null from {Meetings.rows()} where id = {path.meeting}")
+  )
+  LockedBook { book: book_of(user, path, id), is_open, is_inspector: user.staff is not none }
 }
 
 fn holding_at(user: MaybeStaff<Text>, path: BookPath) -> sql.Writable<Holdings, sql.Everyone> {
@@ -157,6 +166,10 @@ fn book_of(user: MaybeStaff<Text>, path: BookPath, id: Int) -> Book {
 
 pub fn Book.entitlement(self, edit tx: Tx) -> Shares {
   row.required(tx.one<Shares>("select entitlement from {Holdings.rows()} where id = {@id}"))
+}
+
+pub fn LockedBook.check_open(self) {
+  if not @is_open { fail error.conflict("the polls have closed", code: "closed") }
 }
 
 // A meeting's resolutions are numbered from 1 up to this.

@@ -103,5 +103,6 @@ pub Migrations is db.Schema {
           add column withdrawn_at timestamptz
         """,
     ),
+    db.step("add_closing", "alter table meeting add column closed_at timestamptz"),
   ]
 }

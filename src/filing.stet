@@ -34,6 +34,7 @@ data Filed is Json { number: Int, statement: Flat<Statement> }
 data LineRow is Row { holding_id: Int, proxy: Int, line: Line }
 
 fn file_proxy(locked: LockedBook, edit tx: Tx, new: NewProxy) -> Created<Filed> {
+  locked.check_open()
   book = locked.book
   lines = new.lines.map(line => Line { resolution: line.resolution, votes: line.votes.value })
   check_resolutions(book, edit tx, lines.map(line => line.resolution))
@@ -81,6 +82,7 @@ fn find_proxy(book: Book, edit tx: Tx, number: Int) -> Heading {
 
 // The form stays on record. Withdrawing it again changes nothing.
 fn withdraw_proxy(locked: LockedBook, edit tx: Tx, number: Int) -> Statement {
+  if not locked.is_inspector { locked.check_open() }
   if find_proxy(locked.book, edit tx, number).withdrawn_at is none {
     tx.must_change("""
       update {locked.proxies()} set withdrawn_by = {locked.book.account_id}, withdrawn_at = now()

@@ -1,5 +1,6 @@
 // A meeting, with its resolutions and its register of entitlements.
 import error
+import format { Flat }
 import json { Json }
 import sql { Row }
 import server/db { Page, Tx }
@@ -18,6 +19,7 @@ pub fn add_routes(edit router: http.Router<Text>) {
 
   router.read("GET /meetings", list_meetings)
   router.query("GET /meetings/:meeting", show_meeting)
+  router.change("POST /meetings/:meeting/close", close_polls)
 }
 
 pub const max_resolutions = 100
@@ -58,7 +60,7 @@ fn add_meeting(inspector: Staff<Text>, edit tx: Tx, new: NewMeeting) -> Created<
   Created(Added { id: meeting_id })
 }
 
-pub data Meeting is Json, Row { id: Int, name: Text }
+pub data Meeting is Json, Row { id: Int, name: Text, closed_at: Moment? }
 
 pub fn find(inspector: Staff<Text>, edit tx: Tx, id: Int) -> Meeting {
   error.found(tx.find<Meeting>(access.all_meetings(inspector), id))
@@ -73,13 +75,25 @@ fn list_meetings(user: MaybeStaff<Text>, paging: Paging) -> Page<Meeting> {
   db.page<Meeting>(access.visible_meetings(user), "id", paging.page())
 }
 
-data MeetingView is Json { id: Int, name: Text, resolutions: List<Resolution> }
+data MeetingView is Json { meeting: Flat<Meeting>, resolutions: List<Resolution> }
 
 fn show_meeting(user: MaybeStaff<Text>, edit tx: Tx, meeting: Int) -> MeetingView {
-  Meeting { id, name } = error.found(tx.find<Meeting>(access.visible_meetings(user), meeting))
+  found = error.found(tx.find<Meeting>(access.visible_meetings(user), meeting))
   resolutions = tx.all<Resolution>(
-    "select * from {access.visible_resolutions(user)} where meeting_id = {id} order by number"
+    "select * from {access.visible_resolutions(user)} where meeting_id = {meeting} order by number"
   )
 
-  MeetingView { id, name, resolutions }
+  MeetingView { meeting: Flat(found), resolutions }
+}
+
+// Locking every book waits for the forms that are being filed, so none is saved after this replies.
+fn close_polls(inspector: Staff<Text>, edit tx: Tx, meeting: Int) {
+  if lock(inspector, edit tx, meeting).closed_at is not none { return }
+  _ = tx.all<Int>(
+    "select id from {access.all_holdings(inspector)} where meeting_id = {meeting} for update"
+  )
+
+  tx.must_change(
+    "update {access.all_meetings(inspector)} set closed_at = clock_timestamp() where id = {meeting}"
+  )
 }

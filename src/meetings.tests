@@ -1,6 +1,9 @@
 import keys
+import tasks
 import server/scenarios
-import ./scenes { add_broker, open_meeting, inspector, meeting_body, with_server }
+import ./scenes {
+  add_broker, inspector, lone_desk, meeting_body, open_meeting, refusal, result_of, with_server,
+}
 
 with scenarios, Keys, keys.KeyChecks = scenes.server_keys()
 
@@ -44,5 +47,44 @@ test "a broker sees only the meetings whose register it's on" {
     expect bo.client.get("/meetings").int_at("items.size") == 0
     expect bo.client.get(meeting).status() == 404
     expect inspector().get(meeting).status() == 200
+  })
+}
+
+test "closing the polls stops the brokers, and their unvoted shares are no longer outstanding" {
+  with_server(() => {
+    ann = lone_desk()
+    _ = ann.add("A", `{"resolution":1,"for":10}`)
+    expect ann.client.post("{ann.meeting}/close", "").status() == 403
+    expect result_of(ann.meeting, 1) == "10/0/0, 0 held, 990 unvoted: passing"
+
+    scenes.close_polls(ann.meeting)
+    closed_at = ann.client.get(ann.meeting).text_at("closed_at")
+    expect result_of(ann.meeting, 1) == "10/0/0, 0 held, 990 unvoted: passing, settled"
+    expect refusal(ann.add("B", `{"resolution":1}`)) == "409 closed"
+    expect refusal(ann.used_by(inspector()).add("B", `{"resolution":1}`)) == "409 closed"
+    expect refusal(ann.withdraw(1)) == "409 closed"
+
+    // An inspector can still throw out a form that proves to be invalid.
+    expect ann.used_by(inspector()).withdraw(1).status() == 200
+    scenes.close_polls(ann.meeting)
+    expect ann.client.get(ann.meeting).text_at("closed_at") == closed_at
+  })
+}
+
+test "a form that races the closing is in the closing result, or is refused" {
+  with_server(() => {
+    ann = lone_desk()
+    seen = tasks.map_index(5, i => {
+      if i != 2 {
+        return ann.add("form {i}", `{"resolution":1,"for":1}`).status()
+      }
+
+      scenes.close_polls(ann.meeting)
+      inspector().get("{ann.meeting}/results").int_at("resolutions.0.counted.for")
+    })
+
+    (counted, statuses) = (seen[2], seen[..2] + seen[3..])
+    expect statuses.count(status => status == 201) == counted
+    expect statuses.count(status => status == 409) == 4 - counted
   })
 }

@@ -18,10 +18,10 @@ pub fn add_routes(edit router: http.Router<Text>) {
 }
 
 data ResolutionResult is Json { resolution: Flat<Resolution>, outcome: Flat<Outcome> }
-data Results is Json { resolutions: List<ResolutionResult> }
+data Results is Json { is_open: Bool, resolutions: List<ResolutionResult> }
 
 fn show_results(inspector: Staff<Text>, edit tx: Tx, meeting: Int) -> Results {
-  _ = meetings.find(inspector, edit tx, meeting)
+  is_open = meetings.find(inspector, edit tx, meeting).closed_at is none
   agenda = tx.all<Resolution>(
     "select * from {access.all_resolutions(inspector)} where meeting_id = {meeting} order by number"
   )
@@ -29,11 +29,11 @@ fn show_results(inspector: Staff<Text>, edit tx: Tx, meeting: Int) -> Results {
   var resolutions = List<ResolutionResult>()
   for resolution in agenda {
     positions = positions_on(inspector, edit tx, meeting, resolution.number)
-    decided = outcome.decide(resolution.threshold, positions, is_open: true)
+    decided = outcome.decide(resolution.threshold, positions, is_open)
     resolutions.push(ResolutionResult { resolution: Flat(resolution), outcome: Flat(decided) })
   }
 
-  Results { resolutions }
+  Results { is_open, resolutions }
 }
 
 // Returns a position for every broker. One that has filed nothing has all of its shares unvoted.

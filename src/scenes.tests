@@ -99,3 +99,7 @@ pub fn result_of(meeting: Str, resolution: Int) -> Text {
   settled = if reply.json_at("{path}.is_settled") == "true" { ", settled" } else { "" }
   "{figures(reply, path)}: {side}{settled}"
 }
+
+pub fn close_polls(meeting: Str) {
+  expect inspector().post("{meeting}/close", "").status() == 204
+}
