@@ -104,5 +104,12 @@ pub Migrations is db.Schema {
         """,
     ),
     db.step("add_closing", "alter table meeting add column closed_at timestamptz"),
+    db.step(
+      "add_legal_proxies",
+      """
+        alter table proxy add column attendee text check ((attendee is not null) = (kind = 'legal'));
+        alter table line add column passed bigint not null default 0 check (passed >= 0)
+        """,
+    ),
   ]
 }

@@ -8,9 +8,9 @@ import server/http { Created }
 import server/row
 import server/verbs { Verbs }
 import ./access { Book, LockedBook }
-import ./ledger { Kind, Line, Statement }
-import ./meetings { Paging, max_resolutions }
-import ./votes { Votes }
+import ./forms { Kind, Line, LineView, SentForm }
+import ./ledger { Statement }
+import ./meetings { Paging }
 
 pub fn add_routes(edit router: http.Router<Text>) {
   router.change("POST /meetings/:meeting/brokers/:broker/proxies", file_proxy)
@@ -22,22 +22,13 @@ pub fn add_routes(edit router: http.Router<Text>) {
 // For each broker in each meeting.
 const max_proxies = 1_000
 
-type Label = Text where 1 <= it.char_count() <= 100
-
-data VoteLine is Json { resolution: Int, votes: Flat<Votes> }
-type VoteLines = List<VoteLine> where 1 <= it.size <= max_resolutions
-
-// `reference` is the broker's own name for the form, which keeps it from being filed twice.
-data NewProxy is Json { kind: Kind, reference: Label, lines: VoteLines }
-
 data Filed is Json { number: Int, statement: Flat<Statement> }
 data LineRow is Row { holding_id: Int, proxy: Int, line: Line }
 
-fn file_proxy(locked: LockedBook, edit tx: Tx, new: NewProxy) -> Created<Filed> {
+fn file_proxy(locked: LockedBook, edit tx: Tx, sent: SentForm) -> Created<Filed> {
   locked.check_open()
-  book = locked.book
-  lines = new.lines.map(line => Line { resolution: line.resolution, votes: line.votes.value })
-  check_resolutions(book, edit tx, lines.map(line => line.resolution))
+  (book, form) = (locked.book, sent.to_form())
+  forms.check_resolutions(form.lines.map(line => line.resolution), book.resolution_count(edit tx))
 
   number = row.required(tx.one<Int>("select count(*) + 1 from {book.proxies()}"))
   if number > max_proxies {
@@ -45,31 +36,22 @@ fn file_proxy(locked: LockedBook, edit tx: Tx, new: NewProxy) -> Created<Filed> 
   }
 
   _ = tx.execute_one<Int>("""
-    insert into {locked.proxies()} (holding_id, number, reference, kind, filed_by)
-    values ({book.id}, {number}, {new.reference}, {new.kind}, {book.account_id})
+    insert into {locked.proxies()} (holding_id, number, reference, kind, attendee, filed_by)
+    values ({book.id}, {number}, {form.reference}, {form.kind}, {form.attendee}, {book.account_id})
     on conflict (holding_id, reference) do nothing returning number
     """)
     else fail error.conflict("that reference has been used", code: "duplicate")
 
-  rows = lines.map(line => LineRow { holding_id: book.id, proxy: number, line })
+  rows = form.lines.map(line => LineRow { holding_id: book.id, proxy: number, line })
   _ = tx.insert_all(locked.lines(), rows)
   Created(Filed { number, statement: Flat(ledger.recount(locked, edit tx)) })
-}
-
-fn check_resolutions(book: Book, edit tx: Tx, named: [Int]) {
-  last = book.resolution_count(edit tx)
-  error.check(Set.of(named).size == named.size, "a resolution is named twice", code: "repeated")
-  error.check(
-    named.all(resolution => 1 <= resolution <= last),
-    "this meeting's resolutions are 1 to {last}",
-    code: "unknown_resolution",
-  )
 }
 
 data Heading is Json, Row {
   number: Int,
   reference: Text,
   kind: Kind,
+  attendee: Text?,
   filed_by: Int,
   filed_at: Moment,
   withdrawn_by: Int?,
@@ -97,14 +79,11 @@ fn list_proxies(book: Book, edit tx: Tx, paging: Paging) -> Page<Heading> {
   tx.page<Heading>(book.proxies(), "number", paging.page())
 }
 
-data ProxyView is Json { heading: Flat<Heading>, lines: List<VoteLine> }
+data ProxyView is Json { heading: Flat<Heading>, lines: List<LineView> }
 
 // Shows a form as it was filed.
 fn show_proxy(book: Book, edit tx: Tx, number: Int) -> ProxyView {
   heading = find_proxy(book, edit tx, number)
   lines = tx.all<Line>("select * from {book.lines()} where proxy = {number} order by resolution")
-  ProxyView {
-    heading: Flat(heading),
-    lines: lines.map(line => VoteLine { resolution: line.resolution, votes: Flat(line.votes) }),
-  }
+  ProxyView { heading: Flat(heading), lines: lines.map(line => line.view(heading.kind)) }
 }

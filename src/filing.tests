@@ -86,3 +86,27 @@ test "withdrawing a replacement brings back what it replaced" {
     expect ann.position(1) == "100/0/0, 0 held, 900 unvoted"
   })
 }
+
+test "a legal proxy takes its shares from the broker, and outlasts a replacement" {
+  with_server(() => {
+    ann = lone_desk()
+    _ = ann.add("A", `{"resolution":1,"for":1000},{"resolution":2,"for":1000}`)
+    expect ann.pass("B", `{"resolution":1,"shares":200}`).status() == 201
+    expect ann.position(1) == "800/0/0, 200 held, 200 unvoted"
+    expect ann.position(2) == "1000/0/0, 0 held, 0 unvoted"
+
+    _ = ann.replace("C", `{"resolution":1,"for":900}`)
+    expect ann.position(1) == "800/0/0, 100 held, 200 unvoted"
+    expect ann.get("/proxies/2").text_at("attendee") == "Cy"
+    expect ann.get("/proxies/2").json_at("lines") == `[{"resolution":1,"shares":200}]`
+  })
+}
+
+test "a form's lines have to suit its kind" {
+  with_server(() => {
+    ann = lone_desk()
+    expect ann.pass("A", for_100).status() == 400
+    expect ann.add("A", `{"resolution":1,"shares":100}`).status() == 400
+    expect ann.file("legal", "A", `{"resolution":1,"shares":100}`).status() == 400  // No attendee.
+  })
+}

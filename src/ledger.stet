@@ -5,38 +5,25 @@ import sql { Row }
 import server/db { Tx }
 import ./access { Book, LockedBook }
 import ./count { Count, Position }
-import ./proxy { Instruction, Proxy }
-import ./votes { Shares, Votes }
+import ./forms { Kind, Line }
+import ./proxy { Proxy }
+import ./votes { Shares }
 
-pub type Kind = additional | replacement
-pub Kind is Json
-pub Kind is Row
-
-// A form's line, as it was filed.
-pub data Line is Row { resolution: Int, votes: Votes }
-
-fn Line.instruction(self, kind: Kind) -> Instruction {
-  match kind {
-    :additional => :add(@votes)
-    :replacement => :replace(@votes)
-  }
-}
-
-data Form is Row { number: Int, kind: Kind, withdrawn_at: Moment? }
+data Heading is Row { number: Int, kind: Kind, withdrawn_at: Moment? }
 data FiledLine is Row { proxy: Int, line: Line }
 
 // The proxies are in the order received. They're numbered from 1, with no gaps.
 pub data Ledger { entitlement: Shares, proxies: List<Proxy> }
 
 pub fn load(book: Book, edit tx: Tx) -> Ledger {
-  forms = tx.all<Form>("select * from {book.proxies()} order by number")
-  var proxies = forms.map(form => {
-    Proxy { number: form.number, lines: Map(), is_withdrawn: form.withdrawn_at is not none }
+  headings = tx.all<Heading>("select * from {book.proxies()} order by number")
+  var proxies = headings.map(heading => {
+    Proxy { number: heading.number, lines: Map(), is_withdrawn: heading.withdrawn_at is not none }
   })
 
   for filed in tx.all<FiledLine>("select * from {book.lines()}") {
     at = filed.proxy - 1
-    proxies[at].lines[filed.line.resolution] = filed.line.instruction(forms[at].kind)
+    proxies[at].lines[filed.line.resolution] = filed.line.instruction(headings[at].kind)
   }
 
   Ledger { entitlement: book.entitlement(edit tx), proxies }

@@ -71,6 +71,11 @@ pub fn Desk.replace(self, reference: Str, lines: Str) -> Reply {
   @file("replacement", reference, lines)
 }
 
+pub fn Desk.pass(self, reference: Str, lines: Str) -> Reply {
+  fields = "\"reference\":\"{reference}\",\"attendee\":\"Cy\",\"lines\":[{lines}]"
+  @client.post("{@path}/proxies", "\{\"kind\":\"legal\",{fields}}")
+}
+
 pub fn Desk.withdraw(self, number: Int) -> Reply {
   @client.post("{@path}/proxies/{number}/withdraw", "")
 }
