@@ -210,3 +210,14 @@ pub fn LockedBook.lines(self) -> sql.Writable<Lines, sql.Everyone> {
 pub fn LockedBook.positions(self) -> sql.Writable<Positions, sql.Everyone> {
   Positions.rows().restrict_to("holding_id = {@book.id}")
 }
+
+pub type Ballots {}
+Ballots is tables.Shared { name = "ballot" }
+
+pub fn Book.ballots(self) -> sql.Rows<Ballots> {
+  Ballots.rows().where("holding_id = {@id}").read_only()
+}
+
+pub fn Inspection.ballots(self) -> sql.Writable<Ballots, sql.Everyone> {
+  Ballots.rows().restrict_to("holding_id = {@locked.book.id}")
+}

@@ -111,5 +111,22 @@ pub Migrations is db.Schema {
         alter table line add column passed bigint not null default 0 check (passed >= 0)
         """,
     ),
+    // An attendee's latest vote on each line of a legal proxy.
+    db.step(
+      "create_ballot",
+      """
+        create table ballot (
+          holding_id bigint not null,
+          proxy bigint not null,
+          resolution bigint not null,
+          in_favor bigint not null check (in_favor >= 0),
+          against bigint not null check (against >= 0),
+          abstain bigint not null check (abstain >= 0),
+          entered_by bigint not null references account,
+          entered_at timestamptz not null default now(),
+          primary key (holding_id, proxy, resolution),
+          foreign key (holding_id, proxy, resolution) references line)
+        """,
+    ),
   ]
 }

@@ -8,8 +8,8 @@ import server/http { Created }
 import server/row
 import server/verbs { Verbs }
 import ./access { Book, LockedBook }
-import ./forms { Kind, Line, LineView, SentForm }
-import ./ledger { Statement }
+import ./forms { Kind, Line, LineView, SentForm, VoteLine }
+import ./ledger { Ballot, Statement }
 import ./meetings { Paging }
 
 pub fn add_routes(edit router: http.Router<Text>) {
@@ -62,9 +62,20 @@ fn find_proxy(book: Book, edit tx: Tx, number: Int) -> Heading {
   error.found(tx.one<Heading>("select * from {book.proxies()} where number = {number}"))
 }
 
+fn ballot_under(book: Book, edit tx: Tx, number: Int) -> List<VoteLine> {
+  cast = tx.all<Ballot>("select * from {book.ballots()} where proxy = {number} order by resolution")
+  cast.map(line => VoteLine { resolution: line.resolution, votes: Flat(line.votes) })
+}
+
 // The form stays on record. Withdrawing it again changes nothing.
 fn withdraw_proxy(locked: LockedBook, edit tx: Tx, number: Int) -> Statement {
-  if not locked.is_inspector { locked.check_open() }
+  if not locked.is_inspector {
+    locked.check_open()
+    if not ballot_under(locked.book, edit tx, number).is_empty() {
+      fail error.conflict("its attendee has voted, so ask an inspector", code: "voted")
+    }
+  }
+
   if find_proxy(locked.book, edit tx, number).withdrawn_at is none {
     tx.must_change("""
       update {locked.proxies()} set withdrawn_by = {locked.book.account_id}, withdrawn_at = now()
@@ -79,11 +90,12 @@ fn list_proxies(book: Book, edit tx: Tx, paging: Paging) -> Page<Heading> {
   tx.page<Heading>(book.proxies(), "number", paging.page())
 }
 
-data ProxyView is Json { heading: Flat<Heading>, lines: List<LineView> }
+data ProxyView is Json { heading: Flat<Heading>, lines: List<LineView>, ballot: List<VoteLine>? }
 
 // Shows a form as it was filed.
 fn show_proxy(book: Book, edit tx: Tx, number: Int) -> ProxyView {
   heading = find_proxy(book, edit tx, number)
   lines = tx.all<Line>("select * from {book.lines()} where proxy = {number} order by resolution")
-  ProxyView { heading: Flat(heading), lines: lines.map(line => line.view(heading.kind)) }
+  ballot = if heading.kind is :legal { some(ballot_under(book, edit tx, number)) } else { none }
+  ProxyView { heading: Flat(heading), lines: lines.map(line => line.view(heading.kind)), ballot }
 }

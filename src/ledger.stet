@@ -7,10 +7,11 @@ import ./access { Book, LockedBook }
 import ./count { Count, Position }
 import ./forms { Kind, Line }
 import ./proxy { Proxy }
-import ./votes { Shares }
+import ./votes { Shares, Votes }
 
 data Heading is Row { number: Int, kind: Kind, withdrawn_at: Moment? }
 data FiledLine is Row { proxy: Int, line: Line }
+pub data Ballot is Row { proxy: Int, resolution: Int, votes: Votes }
 
 // The proxies are in the order received. They're numbered from 1, with no gaps.
 pub data Ledger { entitlement: Shares, proxies: List<Proxy> }
@@ -26,7 +27,17 @@ pub fn load(book: Book, edit tx: Tx) -> Ledger {
     proxies[at].lines[filed.line.resolution] = filed.line.instruction(headings[at].kind)
   }
 
+  for ballot in tx.all<Ballot>("select * from {book.ballots()}") {
+    edit line = proxies[ballot.proxy - 1].lines.get(ballot.resolution)
+      else panic("a ballot's line is in the book")
+    line.record_ballot(ballot.votes)
+  }
+
   Ledger { entitlement: book.entitlement(edit tx), proxies }
+}
+
+pub fn Ledger.find(self, number: Int) -> Proxy? {
+  @proxies.first_where(each => each.number == number)
 }
 
 pub fn Ledger.count_on(self, resolution: Int) -> Count {

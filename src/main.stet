@@ -10,6 +10,7 @@ import server/db { Db, Tx }
 import server/http
 import ./access { Role }
 import ./accounts
+import ./ballots
 import ./database
 import ./filing
 import ./meetings
@@ -22,6 +23,7 @@ fn add_routes(edit router: http.Router<Text>) {
   meetings.add_routes(edit router)
   register.add_routes(edit router)
   filing.add_routes(edit router)
+  ballots.add_routes(edit router)
   statements.add_routes(edit router)
   reports.add_routes(edit router)
   router.health("/healthz", () => true)

@@ -7,6 +7,11 @@ pub type Instruction = add(Votes) | replace(Votes) | pass(Transfer)
 // Voting rights that a legal proxy passes to an attendee, and how the attendee has voted them.
 pub data Transfer { shares: Shares, ballot: Votes = Votes {} }
 
+pub fn Instruction.record_ballot(edit self, ballot: Votes) {
+  :pass(transfer) = self else panic("only a legal proxy has a ballot")
+  self = :pass(Transfer { ..transfer, ballot })
+}
+
 // `lines` has an instruction for each resolution that the form names, by the resolution's number.
 pub data Proxy { number: Int, lines: Map<Int, Instruction>, is_withdrawn: Bool = false }
 

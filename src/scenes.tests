@@ -76,6 +76,10 @@ pub fn Desk.pass(self, reference: Str, lines: Str) -> Reply {
   @client.post("{@path}/proxies", "\{\"kind\":\"legal\",{fields}}")
 }
 
+pub fn Desk.ballot(self, number: Int, lines: Str) -> Reply {
+  @client.post("{@path}/proxies/{number}/ballot", "\{\"lines\":[{lines}]}")
+}
+
 pub fn Desk.withdraw(self, number: Int) -> Reply {
   @client.post("{@path}/proxies/{number}/withdraw", "")
 }
