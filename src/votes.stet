@@ -23,6 +23,16 @@ pub fn Votes.plus(self, other: Votes) -> Votes {
   }
 }
 
+// Returns none if `other` has more votes for some choice.
+pub fn Votes.minus(self, other: Votes) -> Votes? {
+  if not other.is_within(self) { return none }
+  Votes {
+    in_favor: @in_favor - other.in_favor,
+    against: @against - other.against,
+    abstain: @abstain - other.abstain,
+  }
+}
+
 // Returns true if no choice has more votes than it has in `other`.
 pub fn Votes.is_within(self, other: Votes) -> Bool {
   @in_favor <= other.in_favor and @against <= other.against and @abstain <= other.abstain

@@ -1,0 +1,43 @@
+// Inspectors resolve an overvote by striking shares from the broker's lines. Striking held shares
+// discards them, and striking counted ones lets held shares take their place.
+import sql { Row }
+import ./count
+import ./proxy { Entry, Instruction, Transfer }
+import ./votes { Shares, Votes }
+
+// Votes are struck from the broker's own lines, and passed shares from a legal proxy's.
+pub data Strike is Row { votes: Votes = Votes {}, passed: Shares = 0 }
+
+pub fn Strike.size(self) -> Int { @votes.total() + @passed }
+
+// Returns what's left of a line, or none if it doesn't have the shares that are struck.
+pub fn Strike.applied_to(self, line: Instruction) -> Instruction? {
+  claim if result is some(left) {
+    Entry { proxy: 0, instruction: left }.shares()
+      == Entry { proxy: 0, instruction: line }.shares() - @size()
+  }
+
+  match line {
+    :add(marked) if @passed == 0 => :add(try marked.minus(@votes))
+    :replace(marked) if @passed == 0 => :replace(try marked.minus(@votes))
+    :pass(transfer) if @votes.total() == 0 => {
+      :pass(Transfer { ..transfer, shares: try Shares.of(transfer.shares - @passed) })
+    }
+    else => none
+  }
+}
+
+pub type Refusal = not_standing | not_on_proxy | over_excess
+
+// Says why a proxy's line can't be struck, given the lines that stand on its resolution.
+pub fn Strike.refusal(self, number: Int, entitlement: Shares, standing: [Entry]) -> Refusal? {
+  // A ruling only ever removes excess, so it can't cost a broker shares that it's entitled to.
+  claim if result is none {
+    standing.sum(entry => entry.shares()) - @size() >= entitlement or @size() == 0
+  }
+
+  entry = standing.first_where(each => each.proxy == number) else return :not_standing
+  if @applied_to(entry.instruction) is none { return :not_on_proxy }
+  if @size() > count.match_entitlement(entitlement, standing).position.held { return :over_excess }
+  none
+}

@@ -1,0 +1,76 @@
+import ./outcome { Threshold }
+
+const overvote: List<Entry> = [
+  Entry { proxy: 3, instruction: :pass(Transfer { shares: 100 }) },
+  Entry { proxy: 1, instruction: :add(Votes { in_favor: 600 }) },
+  Entry { proxy: 2, instruction: :add(Votes { against: 500 }) },
+]
+
+fn refusal_of(number: Int, strike: Strike) -> Refusal? { strike.refusal(number, 1000, overvote) }
+
+expect refusal_of(1, Strike { votes: Votes { in_favor: 200 } }) is none
+expect refusal_of(3, Strike { passed: 100 }) is none
+expect refusal_of(1, Strike { votes: Votes { in_favor: 201 } }) == :over_excess
+expect refusal_of(1, Strike { votes: Votes { against: 1 } }) == :not_on_proxy
+expect refusal_of(1, Strike { passed: 1 }) == :not_on_proxy
+expect refusal_of(3, Strike { passed: 101 }) == :not_on_proxy
+expect refusal_of(3, Strike { votes: Votes { in_favor: 1 } }) == :not_on_proxy
+expect refusal_of(4, Strike { passed: 1 }) == :not_standing
+
+type Few = Int where 0 <= it <= 4
+data SmallLine { in_favor: Few, against: Few, abstain: Few, passed: Few? }
+type SmallLines = List<SmallLine> where it.size <= 3
+
+fn SmallLine.instruction(self) -> Instruction {
+  marked = Votes { in_favor: @in_favor, against: @against, abstain: @abstain }
+  :pass(Transfer { shares: @passed else return :add(marked), ballot: marked })
+}
+
+const single_shares = [
+  Strike { votes: Votes { in_favor: 1 } },
+  Strike { votes: Votes { against: 1 } },
+  Strike { votes: Votes { abstain: 1 } },
+  Strike { passed: 1 },
+]
+
+// Tries every series of rulings on one broker's lines, beside another broker's fixed votes.
+test "no rulings reverse a settled result" (
+  lines: SmallLines,
+  entitlement: Few,
+  other: SmallLine,
+  threshold: Threshold,
+  is_open: Bool,
+) {
+  others = count.Position {
+    counted: Votes { in_favor: other.in_favor, against: other.against },
+    held: 0,
+    unvoted: 0,
+  }
+
+  start =
+    List.filled_by(lines.size, at => Entry { proxy: at, instruction: lines[at].instruction() })
+  before = outcome.decide(
+    threshold,
+    [count.match_entitlement(entitlement, start).position, others],
+    is_open,
+  )
+  if not before.is_settled { return }
+
+  var waiting: List<List<Entry>> = [start], seen = Set<Text>()
+  while waiting.pop() is some(entries) {
+    position = count.match_entitlement(entitlement, entries).position
+    expect outcome.decide(threshold, [position, others], is_open).is_passing == before.is_passing
+
+    for at, entry in entries {
+      for strike in single_shares {
+        if strike.refusal(entry.proxy, entitlement, entries) is not none { continue }
+        var next = copy entries
+        next[at].instruction = strike.applied_to(entry.instruction) else panic("it wasn't refused")
+        if not seen.has("{next}") {
+          seen.add("{next}")
+          waiting.push(next)
+        }
+      }
+    }
+  }
+}
