@@ -221,3 +221,14 @@ pub fn Book.ballots(self) -> sql.Rows<Ballots> {
 pub fn Inspection.ballots(self) -> sql.Writable<Ballots, sql.Everyone> {
   Ballots.rows().restrict_to("holding_id = {@locked.book.id}")
 }
+
+pub type Rulings {}
+Rulings is tables.Shared { name = "ruling" }
+
+pub fn Book.rulings(self) -> sql.Rows<Rulings> {
+  Rulings.rows().where("holding_id = {@id}").read_only()
+}
+
+pub fn Inspection.rulings(self) -> sql.Writable<Rulings, sql.Everyone> {
+  Rulings.rows().restrict_to("holding_id = {@locked.book.id}")
+}

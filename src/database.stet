@@ -128,5 +128,26 @@ pub Migrations is db.Schema {
           foreign key (holding_id, proxy, resolution) references line)
         """,
     ),
+    db.step(
+      "create_ruling",
+      """
+        create table ruling (
+          holding_id bigint not null,
+          number bigint not null,
+          proxy bigint not null,
+          resolution bigint not null,
+          in_favor bigint not null check (in_favor >= 0),
+          against bigint not null check (against >= 0),
+          abstain bigint not null check (abstain >= 0),
+          passed bigint not null check (passed >= 0),
+          reason text not null,
+          ruled_by bigint not null references account,
+          ruled_at timestamptz not null default now(),
+          withdrawn_by bigint references account,
+          withdrawn_at timestamptz,
+          primary key (holding_id, number),
+          foreign key (holding_id, proxy, resolution) references line)
+        """,
+    ),
   ]
 }

@@ -9,7 +9,7 @@ import server/row
 import server/verbs { Verbs }
 import ./access { Book, LockedBook }
 import ./forms { Kind, Line, LineView, SentForm, VoteLine }
-import ./ledger { Ballot, Statement }
+import ./ledger { Ballot, Numbered, Statement }
 import ./meetings { Paging }
 
 pub fn add_routes(edit router: http.Router<Text>) {
@@ -22,10 +22,9 @@ pub fn add_routes(edit router: http.Router<Text>) {
 // For each broker in each meeting.
 const max_proxies = 1_000
 
-data Filed is Json { number: Int, statement: Flat<Statement> }
 data LineRow is Row { holding_id: Int, proxy: Int, line: Line }
 
-fn file_proxy(locked: LockedBook, edit tx: Tx, sent: SentForm) -> Created<Filed> {
+fn file_proxy(locked: LockedBook, edit tx: Tx, sent: SentForm) -> Created<Numbered> {
   locked.check_open()
   (book, form) = (locked.book, sent.to_form())
   forms.check_resolutions(form.lines.map(line => line.resolution), book.resolution_count(edit tx))
@@ -44,7 +43,7 @@ fn file_proxy(locked: LockedBook, edit tx: Tx, sent: SentForm) -> Created<Filed>
 
   rows = form.lines.map(line => LineRow { holding_id: book.id, proxy: number, line })
   _ = tx.insert_all(locked.lines(), rows)
-  Created(Filed { number, statement: Flat(ledger.recount(locked, edit tx)) })
+  Created(Numbered { number, statement: Flat(ledger.recount(locked, edit tx)) })
 }
 
 data Heading is Json, Row {

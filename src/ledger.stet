@@ -6,34 +6,45 @@ import server/db { Tx }
 import ./access { Book, LockedBook }
 import ./count { Count, Position }
 import ./forms { Kind, Line }
-import ./proxy { Proxy }
+import ./proxy { Instruction, Proxy }
+import ./strike { Strike }
 import ./votes { Shares, Votes }
 
 data Heading is Row { number: Int, kind: Kind, withdrawn_at: Moment? }
 data FiledLine is Row { proxy: Int, line: Line }
 pub data Ballot is Row { proxy: Int, resolution: Int, votes: Votes }
+pub data Ruling is Row { proxy: Int, resolution: Int, strike: Strike }
 
-// The proxies are in the order received. They're numbered from 1, with no gaps.
+// The proxies are in the order received. They're numbered from 1, with no gaps, and their lines are
+// as the ballots and rulings have left them.
 pub data Ledger { entitlement: Shares, proxies: List<Proxy> }
 
 pub fn load(book: Book, edit tx: Tx) -> Ledger {
   headings = tx.all<Heading>("select * from {book.proxies()} order by number")
-  var proxies = headings.map(heading => {
+  proxies = headings.map(heading => {
     Proxy { number: heading.number, lines: Map(), is_withdrawn: heading.withdrawn_at is not none }
   })
 
+  var loaded = Ledger { entitlement: book.entitlement(edit tx), proxies }
   for filed in tx.all<FiledLine>("select * from {book.lines()}") {
     at = filed.proxy - 1
-    proxies[at].lines[filed.line.resolution] = filed.line.instruction(headings[at].kind)
+    loaded.proxies[at].lines[filed.line.resolution] = filed.line.instruction(headings[at].kind)
   }
 
   for ballot in tx.all<Ballot>("select * from {book.ballots()}") {
-    edit line = proxies[ballot.proxy - 1].lines.get(ballot.resolution)
-      else panic("a ballot's line is in the book")
-    line.record_ballot(ballot.votes)
+    loaded.line(ballot.proxy, ballot.resolution).record_ballot(ballot.votes)
   }
 
-  Ledger { entitlement: book.entitlement(edit tx), proxies }
+  for ruling in tx.all<Ruling>("select * from {book.rulings()} where withdrawn_at is null") {
+    edit line = loaded.line(ruling.proxy, ruling.resolution)
+    line = ruling.strike.applied_to(line) else panic("a ruling fits the line that it strikes")
+  }
+
+  loaded
+}
+
+fn Ledger.line(self, number: Int, resolution: Int) -> edit Instruction {
+  @proxies[number - 1].lines.get(resolution) else panic("a foreign key names a line of this book")
 }
 
 pub fn Ledger.find(self, number: Int) -> Proxy? {
@@ -46,6 +57,9 @@ pub fn Ledger.count_on(self, resolution: Int) -> Count {
 
 pub data StatementLine is Json { resolution: Int, position: Flat<Position> }
 pub data Statement is Json { entitlement: Shares, resolutions: List<StatementLine> }
+
+// The reply to a new proxy or ruling.
+pub data Numbered is Json { number: Int, statement: Flat<Statement> }
 
 // Counts every resolution afresh.
 pub fn statement(book: Book, edit tx: Tx) -> Statement {

@@ -16,6 +16,7 @@ import ./filing
 import ./meetings
 import ./register
 import ./reports
+import ./rulings
 import ./statements
 
 fn add_routes(edit router: http.Router<Text>) {
@@ -24,6 +25,7 @@ fn add_routes(edit router: http.Router<Text>) {
   register.add_routes(edit router)
   filing.add_routes(edit router)
   ballots.add_routes(edit router)
+  rulings.add_routes(edit router)
   statements.add_routes(edit router)
   reports.add_routes(edit router)
   router.health("/healthz", () => true)

@@ -84,6 +84,15 @@ pub fn Desk.withdraw(self, number: Int) -> Reply {
   @client.post("{@path}/proxies/{number}/withdraw", "")
 }
 
+pub fn Desk.strike(self, number: Int, resolution: Int, shares: Str) -> Reply {
+  fields = "\"proxy\":{number},\"resolution\":{resolution},\"strike\":{shares}"
+  @client.post("{@path}/rulings", "\{{fields},\"reason\":\"On loan\"}")
+}
+
+pub fn Desk.withdraw_ruling(self, number: Int) -> Reply {
+  @client.post("{@path}/rulings/{number}/withdraw", "")
+}
+
 pub fn Desk.set_entitlement(self, shares: Int) -> Reply {
   @client.put("{@path}/entitlement", json.object().put("shares", shares).finish())
 }
