@@ -1,0 +1,114 @@
+#!/usr/bin/env python3
+"""Runs two copies of the built program on one database, at the limits of a meeting and of a book.
+
+The one argument is how many lines each of the full book's 1,000 proxies has, from 1 to 100.
+"""
+import http.client
+import json
+import os
+import subprocess
+import sys
+import time
+from concurrent.futures import ThreadPoolExecutor
+
+BROKERS, RESOLUTIONS, PROXIES, MOST_SHARES = 5000, 100, 1000, 10**12
+LINES = int(sys.argv[1]) if len(sys.argv) > 1 else 2
+TOKEN = "a token for this script alone"
+PORTS = [int(os.environ["PORT"]), int(os.environ["PORT"]) + 1]
+
+
+def call(method, path, body=None, status=200, copy=0):
+    connection = http.client.HTTPConnection("127.0.0.1", PORTS[copy % 2], timeout=60)
+    headers = {"authorization": f"Bearer {TOKEN}", "content-type": "application/json"}
+    connection.request(method, path, body and json.dumps(body), headers)
+    reply = connection.getresponse()
+    text = reply.read()
+    connection.close()
+    assert reply.status == status, (method, path, reply.status, text[:300])
+    return json.loads(text) if text else None
+
+
+def timed(method, path, body=None, status=200):
+    started = time.monotonic()
+    reply = call(method, path, body, status)
+    print(f"{time.monotonic() - started:5.2f} s  {method} {path}", flush=True)
+    return reply
+
+
+def wait_until_up(copy):
+    for _ in range(300):
+        try:
+            return call("GET", "/meetings", copy=copy)
+        except OSError:
+            time.sleep(0.1)
+    sys.exit("the server didn't start")
+
+
+def in_parallel(count, action):
+    with ThreadPoolExecutor(4) as pool:
+        return list(pool.map(action, range(count)))
+
+
+def form(reference, lines, kind="additional", choice="for", **more):
+    lines = [{"resolution": n + 1, choice: MOST_SHARES} for n in range(lines)]
+    return {"kind": kind, "reference": reference, "lines": lines, **more}
+
+
+def add_broker(n):
+    return call("POST", "/accounts", {"name": f"broker {n}", "role": "broker"}, 201, n)["id"]
+
+
+def check_limits():
+    *brokers, spare = in_parallel(BROKERS + 1, add_broker)
+    new_meeting = {
+        "name": "AGM",
+        "resolutions": [{"title": "\N{BALLOT BOX WITH BALLOT}" * 300}] * RESOLUTIONS,
+        "entitlements": [{"broker": id, "shares": MOST_SHARES} for id in brokers],
+    }
+    meeting = f"/meetings/{timed('POST', '/meetings', new_meeting, 201)['id']}"
+    refused = timed("POST", f"{meeting}/brokers", {"broker": spare, "shares": 1}, 409)
+    assert refused["code"] == "too_many"
+
+    # Both copies file into one book at once, and each form gets a number of its own.
+    book = f"{meeting}/brokers/{brokers[0]}"
+    numbers = in_parallel(
+        PROXIES - 1, lambda n: call("POST", f"{book}/proxies", form(str(n), LINES), 201, n)["number"]
+    )
+    assert sorted(numbers) == list(range(1, PROXIES))
+    timed("POST", f"{book}/proxies", form("last", RESOLUTIONS, "legal", "shares", attendee="Cy"), 201)
+    assert call("POST", f"{book}/proxies", form("extra", 1), 409)["code"] == "too_many"
+
+    ballot = {"lines": form("", RESOLUTIONS, choice="against")["lines"]}
+    timed("POST", f"{book}/proxies/{PROXIES}/ballot", ballot)
+    ruling = {"proxy": 1, "resolution": 1, "strike": {"for": MOST_SHARES}, "reason": "On loan"}
+    timed("POST", f"{book}/rulings", ruling, 201)
+    timed("POST", f"{book}/proxies/2/withdraw")
+    timed("PUT", f"{book}/entitlement", {"shares": MOST_SHARES})
+    assert len(timed("GET", f"{book}/resolutions/1")["proxies"]) == PROXIES - 1
+
+    # With the widest forms, every other broker votes too.
+    voters = brokers[1:] if LINES == RESOLUTIONS else brokers[1:50]
+    in_parallel(len(voters), lambda n: call(
+        "POST", f"{meeting}/brokers/{voters[n]}/proxies", form("all", RESOLUTIONS), 201, n
+    ))
+
+    first = timed("GET", f"{meeting}/results")["resolutions"][0]
+    assert first["counted"] == {"for": len(voters) * MOST_SHARES, "against": MOST_SHARES, "abstain": 0}
+    assert first["held"] == (PROXIES - 3) * MOST_SHARES
+    assert first["unvoted"] == (BROKERS - 1 - len(voters)) * MOST_SHARES
+    assert len(timed("GET", f"{meeting}/overvotes")["items"]) == LINES
+    timed("POST", f"{meeting}/close", status=204)
+
+
+servers = [
+    subprocess.Popen([os.environ["PROGRAM"]], env={**os.environ, "PORT": str(port), "ADMIN_TOKEN": TOKEN})
+    for port in PORTS
+]
+try:
+    for copy in range(2):
+        wait_until_up(copy)
+    check_limits()
+finally:
+    for server in servers:
+        server.terminate()
+        server.wait()
