@@ -18,6 +18,14 @@ test "only inspectors hand out tokens, and a new token ends the last one" {
   })
 }
 
+test "inspectors can look up a broker's id" {
+  with_server(() => {
+    expect add_broker("ann").client.get("/accounts").status() == 403
+    expect inspector().get("/accounts").json_at("items.1")
+      == `{"id":2,"name":"ann","role":"broker"}`
+  })
+}
+
 test "whatever fails, a form that's sent again is counted once" {
   set_time_limit(5m)
   with_server(() => {
