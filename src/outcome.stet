@@ -27,6 +27,7 @@ pub fn decide(threshold: Threshold, positions: [Position], is_open: Bool) -> Out
   claim result.counted.abstain == positions.sum(each => each.counted.abstain)
   claim result.held == positions.sum(each => each.held)
   claim result.unvoted == positions.sum(each => each.unvoted)
+  claim result.outstanding == result.held + (if is_open { result.unvoted } else { 0 })
   claim result.is_passing == is_carried(threshold, result.counted.in_favor, result.counted.against)
 
   in_favor = positions.sum(each => Int(each.counted.in_favor))

@@ -38,6 +38,11 @@ fn Entry.is_pass(self) -> Bool { @instruction is :pass(_) }
 fn Entry.is_replacement(self) -> Bool { @instruction is :replace(_) }
 
 fn Proxy.entry_on(self, resolution: Int) -> Entry? {
+  claim (result is not none) == (@lines.has(resolution) and not @is_withdrawn)
+  claim if result is some(entry) {
+    entry.proxy == @number and @lines.get(resolution) == some(entry.instruction)
+  }
+
   if @is_withdrawn { return none }
   Entry { proxy: @number, instruction: try @lines.get(resolution) }
 }
@@ -45,7 +50,47 @@ fn Proxy.entry_on(self, resolution: Int) -> Entry? {
 // Returns the lines that stand on a resolution, in the order in which they draw on the entitlement.
 // `proxies` are one broker's, in the order received.
 pub fn standing_on(proxies: [Proxy], resolution: Int) -> List<Entry> {
-  standing(proxies.filter_map(proxy => proxy.entry_on(resolution)))
+  // A proxy's line stands if no later proxy that's still in force replaces that resolution.
+  claim every at in 0..proxies.size {
+    if proxies[at].entry_on(resolution) is some(entry)
+        and not is_replaced_on(proxies, at, resolution) {
+      result.has(entry)
+    }
+  }
+
+  entries = proxies.filter_map(proxy => proxy.entry_on(resolution))
+  prove every at in 0..proxies.size {
+    if proxies[at].entry_on(resolution) is some(entry)
+        and not is_replaced_on(proxies, at, resolution) {
+      any place in 0..entries.size { entries[place] == entry and not is_replaced(entries, place) }
+    }
+  } by {
+    keeps_its_place(proxies, at, resolution)
+  }
+
+  standing(entries)
+}
+
+proof fn keeps_its_place(proxies: [Proxy], at: Int, resolution: Int) {
+  require 0 <= at < proxies.size
+
+  spec entries = proxies.filter_map(proxy => proxy.entry_on(resolution))
+  spec place = proxies[..at].filter_map(proxy => proxy.entry_on(resolution)).size
+
+  claim if proxies[at].entry_on(resolution) is some(entry)
+      and not is_replaced_on(proxies, at, resolution) {
+    place < entries.size and entries[place] == entry and not is_replaced(entries, place)
+  }
+
+  if at < proxies.size - 1 { keeps_its_place(proxies[..proxies.size - 1], at, resolution) }
+}
+
+spec fn is_replaced_on(proxies: [Proxy], at: Int, resolution: Int) -> Bool {
+  any later in 0..proxies.size {
+    later > at
+      and not proxies[later].is_withdrawn
+      and proxies[later].lines.get(resolution) is some(:replace(_))
+  }
 }
 
 // Legal proxies come first, since a broker can't vote shares whose rights it has passed on.
