@@ -18,3 +18,18 @@ SPEC.md leaves these open. Each has the answer that the program gives today.
 5. A result is called settled only if no use of the outstanding shares could reverse it.
 6. No form is counted twice, and none is taken once the polls have closed.
 7. A broker never sees or changes another broker's votes, and never sees the running totals.
+
+## Other rules
+- Proxies take effect in the order received, whatever date is on the paper.
+- A broker's `reference` can be used once in a meeting, even if that form is withdrawn.
+- Shares are whole numbers. A choice that's left out of a line is zero, so a replacement with an empty line cancels the broker's votes on that resolution.
+- When a line is cut in proportion, the votes for are rounded down first, then those against, and abstentions get what's left.
+- Shares that are passed to an attendee are unvoted until its ballot is entered. They can't be passed on again.
+- An attendee with several legal proxies casts a ballot under each. A ballot for more than its legal proxy passes is refused, and not held.
+- A later ballot replaces an earlier one on the resolutions that it names, and only the latest is kept.
+- Once an attendee has voted, only an inspector can withdraw its legal proxy. The ballot then counts for nothing.
+- A ruling strikes at most as many shares as are held for that broker on that resolution, from any line that stands. It stays in force until it's withdrawn, even if the excess later goes away for another reason.
+- Closed polls can't be reopened. After that, no proxy or ballot is taken, and brokers can't withdraw. Inspectors can still withdraw a proxy, rule, and correct the register.
+- Results go by the register alone, so every holder who may vote has to be on it, as a broker. To take one off, set its entitlement to zero.
+- Every inspector can see and manage every meeting and account.
+- A meeting has up to 100 resolutions and 5,000 brokers. A broker can file 1,000 proxies in it, counting withdrawn ones. An entitlement or a line has up to a trillion shares.
