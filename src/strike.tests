@@ -34,7 +34,7 @@ const single_shares = [
 ]
 
 // Tries every series of rulings on one broker's lines, beside another broker's fixed votes.
-test "no rulings reverse a settled result" (
+fn try_all_rulings(
   lines: SmallLines,
   entitlement: Few,
   other: SmallLine,
@@ -72,5 +72,30 @@ test "no rulings reverse a settled result" (
         }
       }
     }
+  }
+}
+
+test "no rulings reverse a settled result" (
+  lines: SmallLines,
+  entitlement: Few,
+  other: SmallLine,
+  threshold: Threshold,
+  is_open: Bool,
+) {
+  try_all_rulings(lines, entitlement, other, threshold, is_open)
+}
+
+fn voting(in_favor: Few, against: Few) -> SmallLine {
+  SmallLine { in_favor, against, abstain: 0, passed: none }
+}
+
+// Generated cases are seldom close enough for a displaced vote to matter.
+test "no rulings reverse a settled result in a close vote" {
+  (first, second, entitlement, other) = (each(0..=4), each(0..=4), each(0..=4), each(0..=4))
+  for threshold in Threshold.all {
+    for_first = [voting(first, 0), voting(0, second)]
+    try_all_rulings(for_first, entitlement, voting(other, 0), threshold, is_open: true)
+    against_first = [voting(0, first), voting(second, 0)]
+    try_all_rulings(against_first, entitlement, voting(0, other), threshold, is_open: true)
   }
 }

@@ -1,5 +1,6 @@
 #!/usr/bin/env python3
-"""Runs two copies of the built program on one database, at the limits of a meeting and of a book.
+"""Runs two copies of the built program on one database, at the limits of a meeting and of a book,
+and races brokers against the closing of the polls.
 
 The one argument is how many lines each of the full book's 1,000 proxies has, from 1 to 100.
 """
@@ -17,13 +18,15 @@ TOKEN = "a token for this script alone"
 PORTS = [int(os.environ["PORT"]), int(os.environ["PORT"]) + 1]
 
 
-def call(method, path, body=None, status=200, copy=0):
+def call(method, path, body=None, status=200, copy=0, may_be_closed=False):
     connection = http.client.HTTPConnection("127.0.0.1", PORTS[copy % 2], timeout=60)
     headers = {"authorization": f"Bearer {TOKEN}", "content-type": "application/json"}
     connection.request(method, path, body and json.dumps(body), headers)
     reply = connection.getresponse()
     text = reply.read()
     connection.close()
+    if may_be_closed and reply.status == 409 and json.loads(text)["code"] == "closed":
+        return None
     assert reply.status == status, (method, path, reply.status, text[:300])
     return json.loads(text) if text else None
 
@@ -100,6 +103,29 @@ def check_limits():
     timed("POST", f"{meeting}/close", status=204)
 
 
+def check_closing():
+    """Brokers file without a pause, and the results just after the closing have to be final."""
+    brokers = in_parallel(3, add_broker)
+    new_meeting = {
+        "name": "AGM",
+        "resolutions": [{"title": "Item"}] * RESOLUTIONS,
+        "entitlements": [{"broker": id, "shares": MOST_SHARES} for id in brokers],
+    }
+    meeting = f"/meetings/{call('POST', '/meetings', new_meeting, 201)['id']}"
+
+    def act(n):
+        if n == len(brokers):
+            time.sleep(0.05)
+            call("POST", f"{meeting}/close", status=204)
+            return call("GET", f"{meeting}/results")
+        for count in range(PROXIES):
+            path = f"{meeting}/brokers/{brokers[n]}/proxies"
+            if not call("POST", path, form(str(count), RESOLUTIONS), 201, n, may_be_closed=True):
+                break
+
+    assert in_parallel(len(brokers) + 1, act)[-1] == call("GET", f"{meeting}/results")
+
+
 servers = [
     subprocess.Popen([os.environ["PROGRAM"]], env={**os.environ, "PORT": str(port), "ADMIN_TOKEN": TOKEN})
     for port in PORTS
@@ -107,6 +133,8 @@ servers = [
 try:
     for copy in range(2):
         wait_until_up(copy)
+    for _ in range(10):
+        check_closing()
     check_limits()
 finally:
     for server in servers:
