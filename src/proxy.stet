@@ -1,4 +1,6 @@
 // What a broker's proxies say, and which of their lines still stand.
+part proofs/proxy
+
 import ./votes { Shares, Votes }
 
 // What one form says about one resolution.
@@ -50,39 +52,50 @@ fn Proxy.entry_on(self, resolution: Int) -> Entry? {
 // Returns the lines that stand on a resolution, in the order in which they draw on the entitlement.
 // `proxies` are one broker's, in the order received.
 pub fn standing_on(proxies: [Proxy], resolution: Int) -> List<Entry> {
-  // A proxy's line stands if no later proxy that's still in force replaces that resolution.
+  claim result == passed_on(proxies, resolution) + voted_on(proxies, resolution)
+
+  // It has each line that stands, and no other. So one that's replaced or withdrawn is gone.
   claim every at in 0..proxies.size {
-    if proxies[at].entry_on(resolution) is some(entry)
-        and not is_replaced_on(proxies, at, resolution) {
+    if stands(proxies, at, resolution) and proxies[at].entry_on(resolution) is some(entry) {
       result.has(entry)
     }
   }
 
-  entries = proxies.filter_map(proxy => proxy.entry_on(resolution))
-  prove every at in 0..proxies.size {
-    if proxies[at].entry_on(resolution) is some(entry)
-        and not is_replaced_on(proxies, at, resolution) {
-      any place in 0..entries.size { entries[place] == entry and not is_replaced(entries, place) }
+  claim every entry in result {
+    any at in 0..proxies.size {
+      stands(proxies, at, resolution) and proxies[at].entry_on(resolution) == some(entry)
     }
-  } by {
-    keeps_its_place(proxies, at, resolution)
   }
 
-  standing(entries)
+  // No line stands twice.
+  claim every number: Int {
+    result.count(entry => entry.proxy == number) <= proxies.count(each => each.number == number)
+  }
+
+  // Legal proxies come first, since a broker can't vote shares whose rights it has passed on.
+  claim if is_numbered_in_order(proxies) {
+    every later in 0..result.size {
+      every earlier in 0..later { draws_before(result[earlier], result[later]) }
+    }
+  }
+
+  entries = proxies.filter_map(proxy => proxy.entry_on(resolution))
+  start = entries.find_last_where(entry => entry.is_replacement()) else 0
+  proof in_two_parts(proxies, resolution)
+  proof none_stands_twice(proxies, resolution)
+  proof passed_stand(proxies, resolution)
+  proof voted_stand(proxies, resolution)
+  entries.filter(entry => entry.is_pass()) + entries[start..].filter(entry => not entry.is_pass())
 }
 
-proof fn keeps_its_place(proxies: [Proxy], at: Int, resolution: Int) {
-  require 0 <= at < proxies.size
+// ## What "standing" means
 
-  spec entries = proxies.filter_map(proxy => proxy.entry_on(resolution))
-  spec place = proxies[..at].filter_map(proxy => proxy.entry_on(resolution)).size
-
-  claim if proxies[at].entry_on(resolution) is some(entry)
-      and not is_replaced_on(proxies, at, resolution) {
-    place < entries.size and entries[place] == entry and not is_replaced(entries, place)
-  }
-
-  if at < proxies.size - 1 { keeps_its_place(proxies[..proxies.size - 1], at, resolution) }
+// A line stands unless its proxy is withdrawn, or it's the broker's own vote and has been replaced.
+pub spec fn stands(proxies: [Proxy], at: Int, resolution: Int) -> Bool {
+  0 <= at < proxies.size
+    and not proxies[at].is_withdrawn
+    and proxies[at].lines.get(resolution) is some(instruction)
+    and (instruction is :pass(_) or not is_replaced_on(proxies, at, resolution))
 }
 
 spec fn is_replaced_on(proxies: [Proxy], at: Int, resolution: Int) -> Bool {
@@ -93,30 +106,37 @@ spec fn is_replaced_on(proxies: [Proxy], at: Int, resolution: Int) -> Bool {
   }
 }
 
-// Legal proxies come first, since a broker can't vote shares whose rights it has passed on.
-fn standing(entries: [Entry]) -> List<Entry> {
-  // A line stands unless it's the broker's own vote, and a replacement came after it.
-  claim every at in 0..entries.size {
-    if entries[at].is_pass() or not is_replaced(entries, at) { result.has(entries[at]) }
+pub spec fn is_numbered_in_order(proxies: [Proxy]) -> Bool {
+  every later in 0..proxies.size {
+    every earlier in 0..later { proxies[earlier].number < proxies[later].number }
   }
-
-  claim every entry in result {
-    any at in 0..entries.size {
-      entries[at] == entry and (entry.is_pass() or not is_replaced(entries, at))
-    }
-  }
-
-  // No line stands twice.
-  claim every entry: Entry {
-    result.count(each => each == entry) <= entries.count(each => each == entry)
-  }
-
-  start = entries.find_last_where(entry => entry.is_replacement()) else 0
-  entries.filter(entry => entry.is_pass()) + entries[start..].filter(entry => not entry.is_pass())
 }
 
-spec fn is_replaced(entries: [Entry], at: Int) -> Bool {
-  any later in 0..entries.size { later > at and entries[later].is_replacement() }
+spec fn draws_before(first: Entry, second: Entry) -> Bool {
+  if (first.instruction is :pass(_)) == (second.instruction is :pass(_)) {
+    first.proxy < second.proxy
+  } else {
+    first.instruction is :pass(_)
+  }
+}
+
+// These two work out the same lines a proxy at a time: the legal proxies', and the broker's own.
+spec fn passed_on(proxies: [Proxy], resolution: Int) -> [Entry] {
+  last = proxies.last() else return []
+  earlier = passed_on(proxies[..proxies.size - 1], resolution)
+  entry = last.entry_on(resolution) else return earlier
+  if entry.instruction is :pass(_) { earlier + [entry] } else { earlier }
+}
+
+spec fn voted_on(proxies: [Proxy], resolution: Int) -> [Entry] {
+  last = proxies.last() else return []
+  earlier = voted_on(proxies[..proxies.size - 1], resolution)
+  entry = last.entry_on(resolution) else return earlier
+  match entry.instruction {
+    :add(_) => earlier + [entry]
+    :replace(_) => [entry]
+    :pass(_) => earlier
+  }
 }
 
 // A proxy that's withdrawn, or that doesn't name a resolution, might as well never have been filed.
