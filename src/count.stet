@@ -31,10 +31,39 @@ pub fn match_entitlement(entitlement: Shares, entries: [Entry]) -> Count {
   claim counted.total() + result.position.held
     >= entries.sum(entry => min(entry.marked().total(), entry.shares()))
 
+  // Each line gets what the lines before it have left, so the excess is held from the last.
+  claim result.allotments.size == entries.size
+  claim every at in 0..entries.size { is_allotted(result.allotments[at], entitlement, entries, at) }
+
+  // No line has shares held while a later one has votes counted.
+  claim every later in 0..entries.size {
+    every earlier in 0..later {
+      result.allotments[earlier].held == 0 or result.allotments[later].counted.total() == 0
+    }
+  }
+
+  // The lines add up to the position.
+  claim counted.in_favor == result.allotments.sum(line => line.counted.in_favor)
+  claim counted.against == result.allotments.sum(line => line.counted.against)
+  claim counted.abstain == result.allotments.sum(line => line.counted.abstain)
+  claim result.position.held == result.allotments.sum(line => line.held)
+  claim result.position.unvoted
+    == result.allotments.sum(line => line.unvoted) + max(entitlement - claimed, 0)
+
   var room: Shares = entitlement, total = Votes {}, held: Size = 0, allotments = List<Allotment>()
   for at, entry in entries {
     invariant held - room == entries[..at].sum(each => each.shares()) - entitlement
     invariant held == 0 or room == 0
+    invariant allotments.size == at
+    invariant every done in 0..at { is_allotted(allotments[done], entitlement, entries, done) }
+    invariant every done in 0..at { allotments[done].held == 0 or room == 0 }
+    invariant every later in 0..at {
+      every earlier in 0..later {
+        allotments[earlier].held == 0 or allotments[later].counted.total() == 0
+      }
+    }
+
+    invariant total.total() + allotments.sum(line => line.unvoted) + room == entitlement
 
     allotment = allot(entry, room)
     room -= min(entry.shares(), room)
@@ -47,6 +76,15 @@ pub fn match_entitlement(entitlement: Shares, entries: [Entry]) -> Count {
     position: Position { counted: total, held, unvoted: entitlement - total.total() },
     allotments,
   }
+}
+
+spec fn is_allotted(line: Allotment, entitlement: Int, entries: [Entry], at: Int) -> Bool {
+  entry = entries.get(at) else return false
+  left = max(entitlement - entries[..at].sum(each => each.shares()), 0)
+  line.proxy == entry.proxy
+    and line.held == max(entry.shares() - left, 0)
+    and line.counted == entry.marked().cut_to(entry.shares() - line.held)
+    and line.counted.total() + line.held + line.unvoted == entry.shares()
 }
 
 fn allot(entry: Entry, room: Shares) -> Allotment {

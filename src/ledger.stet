@@ -52,6 +52,8 @@ pub fn Ledger.find(self, number: Int) -> Proxy? {
 }
 
 pub fn Ledger.count_on(self, resolution: Int) -> Count {
+  claim result == count.match_entitlement(@entitlement, proxy.standing_on(@proxies, resolution))
+
   count.match_entitlement(@entitlement, proxy.standing_on(@proxies, resolution))
 }
 

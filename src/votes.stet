@@ -44,12 +44,28 @@ pub fn Votes.is_within(self, other: Votes) -> Bool {
 pub fn Votes.cut_to(self, room: Shares) -> Votes {
   claim result.total() == min(@total(), room)
   claim result.is_within(self)
+  claim if @total() <= room { result == self }
+
+  // The votes for get their proportion of the room, and those against get theirs of what's left.
+  claim if @total() > room {
+    is_rounded_down(result.in_favor, @in_favor * room, @total())
+      and (@against + @abstain == 0
+        or is_rounded_down(
+          result.against,
+          @against * (room - result.in_favor),
+          @against + @abstain,
+        ))
+  }
 
   if @total() <= room { return self }
   in_favor = portion(@in_favor, @total(), room)
   rest = room - in_favor
   against = portion(@against, @against + @abstain, rest)
   Votes { in_favor, against, abstain: rest - against }
+}
+
+spec fn is_rounded_down(quotient: Int, dividend: Int, divisor: Int) -> Bool {
+  0 <= dividend - quotient * divisor < divisor
 }
 
 // Returns what `part` gets when `whole` is cut down to `room`, rounded down.
@@ -61,4 +77,27 @@ fn portion(part: Shares, whole: Shares, room: Shares) -> Shares {
 
   if whole == 0 { return 0 }
   Int(i128(part) * room / whole)
+}
+
+// No choice gains a vote when the room shrinks.
+pub proof fn less_room_gains_nothing(votes: Votes, less: Shares, more: Shares) {
+  require less <= more
+
+  claim votes.cut_to(less).is_within(votes.cut_to(more))
+
+  if less < votes.total() and more < votes.total() {
+    portion_grows(votes.in_favor, votes.total(), less, more)
+    portion_grows(
+      votes.against,
+      votes.against + votes.abstain,
+      less - portion(votes.in_favor, votes.total(), less),
+      more - portion(votes.in_favor, votes.total(), more),
+    )
+  }
+}
+
+proof fn portion_grows(part: Shares, whole: Shares, less: Shares, more: Shares) {
+  require part <= whole and less <= more <= whole
+
+  claim 0 <= portion(part, whole, more) - portion(part, whole, less) <= more - less
 }
