@@ -27,6 +27,11 @@ pub fn match_entitlement(entitlement: Shares, entries: [Entry]) -> Count {
   claim counted.against <= entries.sum(entry => entry.marked().against)
   claim counted.abstain <= entries.sum(entry => entry.marked().abstain)
 
+  // Nor is a ballot counted for more than its legal proxy passes.
+  claim counted.in_favor <= entries.sum(entry => entry.in_full().in_favor)
+  claim counted.against <= entries.sum(entry => entry.in_full().against)
+  claim counted.abstain <= entries.sum(entry => entry.in_full().abstain)
+
   // No vote is lost, unless as many shares are held.
   claim counted.total() + result.position.held
     >= entries.sum(entry => min(entry.marked().total(), entry.shares()))
@@ -66,6 +71,7 @@ pub fn match_entitlement(entitlement: Shares, entries: [Entry]) -> Count {
     invariant total.total() + allotments.sum(line => line.unvoted) + room == entitlement
 
     allotment = allot(entry, room)
+    proof votes.less_room_gains_nothing(entry.marked(), min(entry.shares(), room), entry.shares())
     room -= min(entry.shares(), room)
     total = total.plus(allotment.counted)
     held += allotment.held
@@ -78,7 +84,7 @@ pub fn match_entitlement(entitlement: Shares, entries: [Entry]) -> Count {
   }
 }
 
-spec fn is_allotted(line: Allotment, entitlement: Int, entries: [Entry], at: Int) -> Bool {
+pub spec fn is_allotted(line: Allotment, entitlement: Int, entries: [Entry], at: Int) -> Bool {
   entry = entries.get(at) else return false
   left = max(entitlement - entries[..at].sum(each => each.shares()), 0)
   line.proxy == entry.proxy

@@ -52,7 +52,14 @@ pub fn Ledger.find(self, number: Int) -> Proxy? {
 }
 
 pub fn Ledger.count_on(self, resolution: Int) -> Count {
-  claim result == count.match_entitlement(@entitlement, proxy.standing_on(@proxies, resolution))
+  spec standing = proxy.standing_in(@proxies, resolution)
+
+  claim result.position.counted.total() + result.position.unvoted == @entitlement
+  claim result.position.held == max(standing.sum(entry => entry.shares()) - @entitlement, 0)
+  claim result.allotments.size == standing.size
+  claim every at in 0..standing.size {
+    count.is_allotted(result.allotments[at], @entitlement, standing, at)
+  }
 
   count.match_entitlement(@entitlement, proxy.standing_on(@proxies, resolution))
 }

@@ -14,6 +14,7 @@ import ./ballots
 import ./database
 import ./filing
 import ./meetings
+import ./outstanding
 import ./register
 import ./reports
 import ./rulings

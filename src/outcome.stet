@@ -76,7 +76,7 @@ pub spec data Ending { in_favor: Int, against: Int }
 
 // Held shares can be cast any way, and so can unvoted ones while the polls are open. A counted vote
 // is only lost by giving its place to a held share.
-spec fn could_end(position: Position, is_open: Bool, ending: Ending) -> Bool {
+pub spec fn could_end(position: Position, is_open: Bool, ending: Ending) -> Bool {
   more_for = ending.in_favor - position.counted.in_favor
   more_against = ending.against - position.counted.against
   gained = max(more_for, 0) + max(more_against, 0)
@@ -87,7 +87,7 @@ spec fn could_end(position: Position, is_open: Bool, ending: Ending) -> Bool {
     and lost <= position.held
 }
 
-spec fn could_all_end(positions: [Position], is_open: Bool, endings: [Ending]) -> Bool {
+pub spec fn could_all_end(positions: [Position], is_open: Bool, endings: [Ending]) -> Bool {
   endings.size == positions.size
     and every at in 0..positions.size { could_end(positions[at], is_open, endings[at]) }
 }

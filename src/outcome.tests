@@ -34,3 +34,6 @@ expect verdict([broker(60, 0), broker(0, 40, held: 19)]) == "passing, settled"
 // Once the polls have closed, only held shares are outstanding.
 expect verdict([broker(60, 40, unvoted: 500)], is_open: false) == "passing, settled"
 expect verdict([broker(60, 40, held: 10)], is_open: false) == "passing"
+
+// The answer is cautious. Held shares may go on top of a full entitlement, which no ruling can do.
+expect verdict([broker(900, 0), broker(0, 100, held: 900)], is_open: false) == "passing"

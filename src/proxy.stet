@@ -36,10 +36,14 @@ pub fn Entry.marked(self) -> Votes {
   }
 }
 
+// Returns what would be counted if the entitlement had room for the whole line. That's less than
+// was marked only if a ruling has cut a legal proxy to less than its ballot.
+pub spec fn Entry.in_full(self) -> Votes { @marked().cut_to(@shares()) }
+
 fn Entry.is_pass(self) -> Bool { @instruction is :pass(_) }
 fn Entry.is_replacement(self) -> Bool { @instruction is :replace(_) }
 
-fn Proxy.entry_on(self, resolution: Int) -> Entry? {
+pub fn Proxy.entry_on(self, resolution: Int) -> Entry? {
   claim (result is not none) == (@lines.has(resolution) and not @is_withdrawn)
   claim if result is some(entry) {
     entry.proxy == @number and @lines.get(resolution) == some(entry.instruction)
@@ -52,7 +56,7 @@ fn Proxy.entry_on(self, resolution: Int) -> Entry? {
 // Returns the lines that stand on a resolution, in the order in which they draw on the entitlement.
 // `proxies` are one broker's, in the order received.
 pub fn standing_on(proxies: [Proxy], resolution: Int) -> List<Entry> {
-  claim result == passed_on(proxies, resolution) + voted_on(proxies, resolution)
+  claim result == standing_in(proxies, resolution)
 
   // It has each line that stands, and no other. So one that's replaced or withdrawn is gone.
   claim every at in 0..proxies.size {
@@ -120,15 +124,19 @@ spec fn draws_before(first: Entry, second: Entry) -> Bool {
   }
 }
 
-// These two work out the same lines a proxy at a time: the legal proxies', and the broker's own.
-spec fn passed_on(proxies: [Proxy], resolution: Int) -> [Entry] {
+// The same lines, worked out a proxy at a time: the legal proxies', and then the broker's own.
+pub spec fn standing_in(proxies: [Proxy], resolution: Int) -> [Entry] {
+  passed_on(proxies, resolution) + voted_on(proxies, resolution)
+}
+
+pub spec fn passed_on(proxies: [Proxy], resolution: Int) -> [Entry] {
   last = proxies.last() else return []
   earlier = passed_on(proxies[..proxies.size - 1], resolution)
   entry = last.entry_on(resolution) else return earlier
   if entry.instruction is :pass(_) { earlier + [entry] } else { earlier }
 }
 
-spec fn voted_on(proxies: [Proxy], resolution: Int) -> [Entry] {
+pub spec fn voted_on(proxies: [Proxy], resolution: Int) -> [Entry] {
   last = proxies.last() else return []
   earlier = voted_on(proxies[..proxies.size - 1], resolution)
   entry = last.entry_on(resolution) else return earlier

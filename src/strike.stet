@@ -17,6 +17,8 @@ pub fn Strike.applied_to(self, line: Instruction) -> Instruction? {
       == Entry { proxy: 0, instruction: line }.shares() - @size()
   }
 
+  claim (result is not none) == @is_on(line)
+
   match line {
     :add(marked) if @passed == 0 => :add(try marked.minus(@votes))
     :replace(marked) if @passed == 0 => :replace(try marked.minus(@votes))
@@ -27,10 +29,26 @@ pub fn Strike.applied_to(self, line: Instruction) -> Instruction? {
   }
 }
 
+pub spec fn Strike.is_on(self, line: Instruction) -> Bool {
+  match line {
+    :add(marked) | :replace(marked) => @passed == 0 and @votes.is_within(marked)
+    :pass(transfer) => @votes.total() == 0 and @passed <= transfer.shares
+  }
+}
+
+// A ruling may strike shares that a standing line has, up to as many as are held.
+pub spec fn Strike.is_allowed(self, number: Int, entitlement: Int, standing: [Entry]) -> Bool {
+  standing.find_where(each => each.proxy == number) is some(at)
+    and @is_on(standing[at].instruction)
+    and @size() <= max(standing.sum(entry => entry.shares()) - entitlement, 0)
+}
+
 pub type Refusal = not_standing | not_on_proxy | over_excess
 
 // Says why a proxy's line can't be struck, given the lines that stand on its resolution.
 pub fn Strike.refusal(self, number: Int, entitlement: Shares, standing: [Entry]) -> Refusal? {
+  claim (result is none) == @is_allowed(number, entitlement, standing)
+
   // A ruling only ever removes excess, so it can't cost a broker shares that it's entitled to.
   claim if result is none {
     standing.sum(entry => entry.shares()) - @size() >= entitlement or @size() == 0

@@ -39,7 +39,7 @@ proof fn none_stands_twice(proxies: [Proxy], resolution: Int) {
   if proxies.size > 0 { none_stands_twice(proxies[..proxies.size - 1], resolution) }
 }
 
-proof fn passed_stand(proxies: [Proxy], resolution: Int) {
+pub proof fn passed_stand(proxies: [Proxy], resolution: Int) {
   spec passed = passed_on(proxies, resolution)
 
   claim every entry in passed { entry.is_pass() }
@@ -60,7 +60,7 @@ proof fn passed_stand(proxies: [Proxy], resolution: Int) {
   if proxies.size > 0 { passed_stand(proxies[..proxies.size - 1], resolution) }
 }
 
-proof fn voted_stand(proxies: [Proxy], resolution: Int) {
+pub proof fn voted_stand(proxies: [Proxy], resolution: Int) {
   spec voted = voted_on(proxies, resolution)
 
   claim every entry in voted { not entry.is_pass() }

@@ -1,0 +1,155 @@
+// Proves that the service's own ways of using the outstanding shares stay within what "settled"
+// allows for, in outcome.stet. Nothing here runs.
+part proofs/outstanding
+
+import ./count { Count, Position }
+import ./ledger { Ledger }
+import ./outcome { Ending, Threshold }
+import ./proxy { Entry, Instruction, Proxy, Transfer, standing_in }
+import ./strike { Strike }
+import ./votes { Votes }
+
+// What can be done with a broker's outstanding shares. `at` is a proxy's place in its book.
+type Use =
+  | ruling(at: Int, strike: Strike)
+  | ballot(at: Int, votes: Votes)
+  | recall(at: Int)
+  | further_proxy
+
+// Returns true if `use` takes a book from `before` to `after`, as far as one resolution goes.
+spec fn is_use(use: Use, before: Ledger, after: Ledger, resolution: Int, is_open: Bool) -> Bool {
+  standing = standing_in(before.proxies, resolution)
+  after.entitlement == before.entitlement and match use {
+    // Any ruling that the service would take.
+    :ruling(at, strike) => differs_only_at(before.proxies, after.proxies, at, resolution)
+      and strike.is_allowed(before.proxies[at].number, before.entitlement, standing)
+      and before.proxies[at].entry_on(resolution) is some(was)
+      and after.proxies[at].entry_on(resolution) is some(now)
+      and strike.applied_to(was.instruction) == some(now.instruction)
+
+    // An attendee votes for the first time, or adds to its ballot.
+    :ballot(at, votes) => is_open
+      and differs_only_at(before.proxies, after.proxies, at, resolution)
+      and before.proxies[at].entry_on(resolution) is some(was)
+      and after.proxies[at].entry_on(resolution) is some(now)
+      and was.instruction is :pass(transfer)
+      and transfer.ballot.is_within(votes)
+      and votes.total() <= transfer.shares
+      and now.instruction == :pass(Transfer { ..transfer, ballot: votes })
+
+    // A legal proxy that hasn't been voted is withdrawn, which frees its shares.
+    :recall(at) => differs_only_at(before.proxies, after.proxies, at, resolution)
+      and before.proxies[at].entry_on(resolution) is some(was)
+      and after.proxies[at].is_withdrawn
+      and was.instruction is :pass(transfer)
+      and transfer.ballot.total() == 0
+
+    // An additional or a legal proxy takes shares that no other has claimed.
+    :further_proxy => is_open
+      and added_line(before.proxies, after.proxies, resolution) is some(added)
+      and added.instruction is not :replace(_)
+      and claimed(standing) + added.shares() <= before.entitlement
+  }
+}
+
+spec fn claimed(standing: [Entry]) -> Int { standing.sum(entry => entry.shares()) }
+
+spec fn differs_only_at(before: [Proxy], after: [Proxy], at: Int, resolution: Int) -> Bool {
+  0 <= at < before.size and after.size == before.size and every other in 0..before.size {
+    other == at or after[other].entry_on(resolution) == before[other].entry_on(resolution)
+  }
+}
+
+spec fn added_line(before: [Proxy], after: [Proxy], resolution: Int) -> Entry? {
+  if after.size != before.size + 1 or not identical(after[..before.size], before) { return none }
+  after[before.size].entry_on(resolution)
+}
+
+// Returns true if each of one broker's books follows from the one before by some use.
+spec fn is_series(books: [Ledger], resolution: Int, is_open: Bool) -> Bool {
+  books.size > 0
+    and (every book in books { proxy.is_numbered_in_order(book.proxies) })
+    and every at in 1..books.size {
+      any use: Use { is_use(use, books[at - 1], books[at], resolution, is_open) }
+    }
+}
+
+spec fn ending_of(position: Position) -> Ending {
+  Ending { in_favor: position.counted.in_favor, against: position.counted.against }
+}
+
+// However many uses there are, and in whatever order, a broker's count ends where it could.
+pub proof fn uses_stay_within(
+  books: [Ledger],
+  resolution: Int,
+  is_open: Bool,
+  first: Position,
+  last: Position,
+) {
+  require is_series(books, resolution, is_open)
+  require first == books[0].count_on(resolution).position
+  require last == books[books.size - 1].count_on(resolution).position
+
+  claim outcome.could_end(first, is_open, ending_of(last))
+
+  series_narrows(books, resolution, is_open)
+  full_total(standing_in(books[0].proxies, resolution))
+  full_total(standing_in(books[books.size - 1].proxies, resolution))
+}
+
+// So no such uses, by any number of brokers, reverse a settled result. `series` has one for each
+// broker, and `first` and `last` have its counts at the two ends.
+pub proof fn no_uses_reverse_a_settled_result(
+  threshold: Threshold,
+  resolution: Int,
+  is_open: Bool,
+  series: [List<Ledger>],
+  first: [Position],
+  last: [Position],
+) {
+  require first.size == series.size and last.size == series.size
+  require every at in 0..series.size {
+    is_series(series[at], resolution, is_open)
+      and series[at][0].count_on(resolution) returns _
+      and series[at][0].count_on(resolution).position == first[at]
+      and series[at][series[at].size - 1].count_on(resolution) returns _
+      and series[at][series[at].size - 1].count_on(resolution).position == last[at]
+  }
+
+  claim if outcome.decide(threshold, first, is_open).is_settled {
+    outcome.decide(threshold, last, is_open).is_passing
+      == outcome.decide(threshold, first, is_open).is_passing
+  }
+
+  prove every at in 0..series.size {
+    outcome.could_end(first[at], is_open, ending_of(last[at]))
+  } by {
+    uses_stay_within(series[at], resolution, is_open, first[at], last[at])
+  }
+
+  endings_add_up(last)
+  outcome.settled_is_safe(threshold, first, is_open, last.map(position => ending_of(position)))
+}
+
+// An additional proxy that claims too much isn't such a use, but it takes no vote from the count.
+pub proof fn an_overvote_displaces_nothing(
+  before: Ledger,
+  after: Ledger,
+  resolution: Int,
+  first: Count,
+  last: Count,
+) {
+  require after.entitlement == before.entitlement
+  require added_line(before.proxies, after.proxies, resolution) is some(added)
+    and added.instruction is :add(_)
+  require first == before.count_on(resolution) and last == after.count_on(resolution)
+
+  claim first.position.counted.is_within(last.position.counted)
+  claim outcome.could_end(first.position, true, ending_of(last.position))
+
+  standing = standing_in(before.proxies, resolution)
+  if added_line(before.proxies, after.proxies, resolution) is some(added) {
+    prove standing_in(after.proxies, resolution) == standing + [added]
+    earlier_lines_are_kept(before.entitlement, standing, added, first.allotments, last.allotments)
+  }
+}
