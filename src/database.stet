@@ -149,5 +149,54 @@ pub Migrations is db.Schema {
           foreign key (holding_id, proxy, resolution) references line)
         """,
     ),
+    // A write to a book lists it here, and saving its count takes it off again. Give these triggers
+    // to any new table that a count is worked out from.
+    db.step(
+      "create_uncounted_book",
+      """
+        create table uncounted_book (holding_id bigint primary key);
+        create function note_change() returns trigger language plpgsql as $$
+          begin
+            insert into uncounted_book
+            select id from (values (old.holding_id), (new.holding_id)) as book (id)
+            where id is not null on conflict do nothing;
+            return null;
+          end $$;
+        create function note_lines() returns trigger language plpgsql as $$
+          begin
+            insert into uncounted_book select distinct holding_id from added on conflict do nothing;
+            return null;
+          end $$;
+        create function note_correction() returns trigger language plpgsql as $$
+          begin
+            insert into uncounted_book values (new.id) on conflict do nothing;
+            return null;
+          end $$;
+        create function note_count() returns trigger language plpgsql as $$
+          begin
+            delete from uncounted_book where holding_id in (select holding_id from saved);
+            return null;
+          end $$;
+        create trigger changed after insert or update or delete on proxy
+          for each row execute function note_change();
+        create trigger added after insert on line referencing new table as added
+          for each statement execute function note_lines();
+        create trigger changed after update or delete on line
+          for each row execute function note_change();
+        create trigger changed after insert or update or delete on ballot
+          for each row execute function note_change();
+        create trigger changed after insert or update or delete on ruling
+          for each row execute function note_change();
+        create trigger changed after delete on stored_position
+          for each row execute function note_change();
+        create trigger corrected after update of entitlement on holding
+          for each row execute function note_correction();
+        create trigger counted after insert on stored_position referencing new table as saved
+          for each statement execute function note_count();
+        create trigger recounted after update on stored_position referencing new table as saved
+          for each statement execute function note_count()
+        """,
+    ).ignorable(),
+    db_rules.always("book_is_counted", "uncounted_book", "false").ignorable(),
   ]
 }

@@ -82,7 +82,8 @@ pub fn statement(book: Book, edit tx: Tx) -> Statement {
 
 data PositionRow is Row { holding_id: Int, resolution: Int, position: Position }
 
-// The reports add up what this saves, so every change to a book has to end with it.
+// The reports add up what this saves, so every change to a book has to end with it. If one doesn't,
+// the database refuses to commit it.
 pub fn recount(locked: LockedBook, edit tx: Tx) -> Statement {
   counted = statement(locked.book, edit tx)
   rows = counted.resolutions.map(line => {

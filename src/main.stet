@@ -13,12 +13,16 @@ import ./accounts
 import ./ballots
 import ./database
 import ./filing
+import ./ledger
 import ./meetings
 import ./outstanding
 import ./register
 import ./reports
 import ./rulings
 import ./statements
+
+// The database refuses a change to a book unless its count is then saved, and only this saves one.
+claim never uses access.LockedBook.positions except [ledger.recount]
 
 fn add_routes(edit router: http.Router<Text>) {
   accounts.add_routes(edit router)

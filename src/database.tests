@@ -1,0 +1,93 @@
+// Sends the database what no route should, to see that it keeps its rules by itself.
+import keys
+import sql
+import server/scenarios
+import server/test_db
+import ./scenes { Desk, inspector, lone_desk, result_of, with_server }
+
+with scenarios, keys.Keys, keys.KeyChecks = scenes.server_keys()
+
+// Returns the desk of a broker with one of everything, whose book is number 1. Its proxy 2 is a
+// legal proxy that has been voted on resolution 1.
+fn full_book() -> Desk {
+  ann = lone_desk()
+  _ = ann.add("A", `{"resolution":1,"for":900}`)
+  _ = ann.pass("B", `{"resolution":1,"shares":200},{"resolution":2,"shares":200}`)
+  expect ann.used_by(inspector()).ballot(2, `{"resolution":1,"against":200}`).status() == 200
+  expect ann.used_by(inspector()).strike(1, 1, `{"for":50}`).status() == 201
+  ann
+}
+
+// Runs the statements in one transaction, and returns "committed", or else why it was refused.
+fn outcome_of(statements: List<sql.Statement>) -> Text {
+  with db.Pool = db.new_pool(), db.Db = test_db.of_scene() {
+    db.transaction(tx => {
+      for statement in statements { tx.execute(statement) }
+    }) catch e {
+      return "{e.detail()}"
+    }
+  }
+
+  "committed"
+}
+
+fn broke(rule: Str) -> Text { "it broke the rule {rule}" }
+
+// This stands in for `ledger.recount`.
+fn save_count() -> sql.Statement { "update stored_position set held = held" }
+
+fn withdraw_all() -> sql.Statement { "update proxy set withdrawn_by = 2, withdrawn_at = now()" }
+
+fn add_proxy() -> sql.Statement {
+  """
+    insert into proxy (holding_id, number, reference, kind, filed_by)
+    values (1, 3, 'C', 'additional', 2)
+    """
+}
+
+fn add_line() -> sql.Statement { "insert into line values (1, 1, 2, 5, 0, 0)" }
+fn add_ballot() -> sql.Statement { "insert into ballot values (1, 2, 2, 5, 0, 0, 1)" }
+fn change_ballot() -> sql.Statement { "update ballot set against = 0" }
+
+test "no change to a book is committed unless its count is saved afterward" {
+  with_server(() => {
+    ann = full_book()
+    changes: List<sql.Statement> = [
+      add_proxy(),
+      withdraw_all(),
+      add_line(),
+      "update line set abstain = 1 where proxy = 1",
+      add_ballot(),
+      change_ballot(),
+      "insert into ruling values (1, 2, 1, 1, 5, 0, 0, 0, 'On loan', 1)",
+      "update ruling set withdrawn_by = 1, withdrawn_at = now()",
+      "update holding set entitlement = 1000",
+    ]
+
+    for change in changes {
+      expect outcome_of([change]) == broke("book_is_counted")
+      expect outcome_of([save_count(), change]) == broke("book_is_counted")
+    }
+
+    expect outcome_of(["delete from stored_position"]) == broke("book_is_counted")
+    expect ann.position(1) == "800/200/0, 50 held, 0 unvoted"
+    expect outcome_of(changes + [save_count()]) == "committed"
+  })
+}
+
+test "saving one book's count doesn't cover a change to another" {
+  with_server(() => {
+    _ = full_book()
+    _ = lone_desk().add("A", `{"resolution":1,"for":1}`)
+    expect outcome_of([add_line(), "update stored_position set held = held where holding_id = 2"])
+      == broke("book_is_counted")
+  })
+}
+
+test "a count that's saved has to add up to the entitlement" {
+  with_server(() => {
+    _ = full_book()
+    expect outcome_of(["update holding set entitlement = 999", save_count()])
+      == broke("position_matches_entitlement")
+  })
+}
