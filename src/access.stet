@@ -169,6 +169,8 @@ pub fn Book.entitlement(self, edit tx: Tx) -> Shares {
 }
 
 pub fn LockedBook.check_open(self) {
+  claim succeeds == @is_open
+
   if not @is_open { fail error.conflict("the polls have closed", code: "closed") }
 }
 
@@ -200,10 +202,14 @@ pub fn Book.proxies(self) -> sql.Rows<Proxies> {
 pub fn Book.lines(self) -> sql.Rows<Lines> { Lines.rows().where("holding_id = {@id}").read_only() }
 
 pub fn LockedBook.proxies(self) -> sql.Writable<Proxies, sql.Everyone> {
+  proved require @is_open or @is_inspector  // Inspectors can still withdraw one after the closing.
+
   Proxies.rows().restrict_to("holding_id = {@book.id}")
 }
 
 pub fn LockedBook.lines(self) -> sql.Writable<Lines, sql.Everyone> {
+  proved require @is_open
+
   Lines.rows().restrict_to("holding_id = {@book.id}")
 }
 
@@ -219,6 +225,8 @@ pub fn Book.ballots(self) -> sql.Rows<Ballots> {
 }
 
 pub fn Inspection.ballots(self) -> sql.Writable<Ballots, sql.Everyone> {
+  proved require @locked.is_open
+
   Ballots.rows().restrict_to("holding_id = {@locked.book.id}")
 }
 

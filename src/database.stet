@@ -5,6 +5,12 @@ import server/idempotency_sql
 
 pub type Migrations {}
 
+// Of a row that belongs to a book. Rules that have run use this, so never edit it.
+const polls_are_open: Literal = """
+  (select meeting.closed_at is null from holding join meeting on meeting.id = holding.meeting_id
+    where holding.id = new.holding_id)
+  """
+
 // At startup the server runs any of these that it hasn't run before. To change a table, add a step
 // at the end, and never edit one that has run.
 pub Migrations is db.Schema {
@@ -198,5 +204,22 @@ pub Migrations is db.Schema {
         """,
     ).ignorable(),
     db_rules.always("book_is_counted", "uncounted_book", "false").ignorable(),
+    db_rules.on_insert("proxy_needs_open_polls", "proxy", polls_are_open).ignorable(),
+    db_rules.on_insert("ballot_needs_open_polls", "ballot", polls_are_open).ignorable(),
+    db_rules.on_update("new_ballot_needs_open_polls", "ballot", polls_are_open).ignorable(),
+    db_rules.on_update(
+      "late_withdrawal_needs_inspector",
+      "proxy",
+      """
+        (select meeting.closed_at is null from holding join meeting on meeting.id = holding.meeting_id
+          where holding.id = new.holding_id)
+        or exists (select 1 from account where id = new.withdrawn_by and role = 'inspector')
+        """,
+    ).ignorable(),
+    db_rules.on_update(
+      "closing_is_final",
+      "meeting",
+      "old.closed_at is null or new.closed_at = old.closed_at",
+    ).ignorable(),
   ]
 }

@@ -91,3 +91,23 @@ test "a count that's saved has to add up to the entitlement" {
       == broke("position_matches_entitlement")
   })
 }
+
+test "no form is taken once the polls have closed, and they stay closed" {
+  with_server(() => {
+    scenes.close_polls(full_book().meeting)
+    expect outcome_of([add_proxy(), save_count()]) == broke("proxy_needs_open_polls")
+    expect outcome_of([add_ballot(), save_count()]) == broke("ballot_needs_open_polls")
+    expect outcome_of([change_ballot(), save_count()]) == broke("new_ballot_needs_open_polls")
+    expect outcome_of([withdraw_all(), save_count()]) == broke("late_withdrawal_needs_inspector")
+    expect outcome_of(["update meeting set closed_at = null"]) == broke("closing_is_final")
+  })
+}
+
+test "closing one meeting leaves the others open" {
+  with_server(() => {
+    _ = full_book()
+    scenes.close_polls(lone_desk().meeting)
+    changes = [add_proxy(), add_ballot(), change_ballot(), withdraw_all(), save_count()]
+    expect outcome_of(changes) == "committed"
+  })
+}
