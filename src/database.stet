@@ -221,5 +221,16 @@ pub Migrations is db.Schema {
       "meeting",
       "old.closed_at is null or new.closed_at = old.closed_at",
     ).ignorable(),
+    // A ruling that was edited or brought back could strike shares that aren't excess.
+    db_rules.on_update(
+      "ruling_is_only_withdrawn",
+      "ruling",
+      """
+        new.withdrawn_at is not null
+        and (new.holding_id, new.proxy, new.resolution) = (old.holding_id, old.proxy, old.resolution)
+        and (new.in_favor, new.against, new.abstain, new.passed)
+          = (old.in_favor, old.against, old.abstain, old.passed)
+        """,
+    ).ignorable(),
   ]
 }

@@ -111,3 +111,18 @@ test "closing one meeting leaves the others open" {
     expect outcome_of(changes) == "committed"
   })
 }
+
+test "a ruling can't be enlarged, or brought back once it's withdrawn" {
+  with_server(() => {
+    expect full_book().used_by(inspector()).withdraw_ruling(1).status() == 200
+    changes: List<sql.Statement> = [
+      "update ruling set in_favor = 500",
+      "update ruling set proxy = 2",
+      "update ruling set withdrawn_by = null, withdrawn_at = null",
+    ]
+
+    for change in changes {
+      expect outcome_of([change, save_count()]) == broke("ruling_is_only_withdrawn")
+    }
+  })
+}

@@ -24,6 +24,9 @@ import ./statements
 // The database refuses a change to a book unless its count is then saved, and only this saves one.
 claim never uses access.LockedBook.positions except [ledger.recount]
 
+// Only the first of these adds a ruling, and it's proved to strike only excess.
+claim never uses access.Inspection.rulings except [rulings.add_ruling, rulings.withdraw_ruling]
+
 fn add_routes(edit router: http.Router<Text>) {
   accounts.add_routes(edit router)
   meetings.add_routes(edit router)

@@ -42,6 +42,20 @@ data NewRuling is Json { proxy: Int, resolution: Int, strike: Struck, reason: Re
 data RulingRow is Row { holding_id: Int, number: Int, ruling: Ruling, reason: Text, ruled_by: Int }
 
 fn add_ruling(inspection: Inspection, edit tx: Tx, new: NewRuling) -> Created<Numbered> {
+  // What's saved strikes only excess, going by the same book as it was read under its lock.
+  claim before Tx.insert<access.Rulings, sql.Everyone, RulingRow>(_, _, saved) {
+    saved.holding_id == inspection.locked.book.id
+      and last ledger.load(inspection.locked.book) returned loaded
+      and saved.ruling.strike.is_allowed(
+        saved.ruling.proxy,
+        loaded.entitlement,
+        proxy.standing_in(loaded.proxies, saved.ruling.resolution),
+      )
+  }
+
+  // A second ruling would have to be judged by what the first had left.
+  claim Tx.insert.calls.size <= 1
+
   book = inspection.locked.book
   Struck { in_favor, against, abstain, passed } = new.strike
   wanted = Strike { votes: Votes { in_favor, against, abstain }, passed }
