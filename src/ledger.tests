@@ -1,7 +1,7 @@
 // Compares the server with a plain model, which uses none of its code.
 import keys
-import server/scenarios { kill, start }
-import ./scenes { Desk, add_broker, figures, inspector, meeting_body, with_server }
+import server/scenarios { Reply, kill, start }
+import ./scenes { Desk, add_broker, figures, inspector, meeting_body, refusal, with_server }
 
 with scenarios, keys.Keys, keys.KeyChecks = scenes.server_keys()
 
@@ -9,11 +9,13 @@ type Few = Int where 0 <= it <= 6
 type Item = Int where 1 <= it <= 2
 type Named = first | second | both
 type FormKind = additional | replacement | legal
+type Needed = majority | two_thirds | three_quarters
 
 // An action picks a proxy or a ruling by counting back from the latest.
 type Action =
   | file(kind: FormKind, named: Named, marks: [Few; 3])
-  | withdraw(back: Few)
+  | file_again(back: Few)
+  | withdraw(back: Few, by_broker: Bool)
   | ballot(back: Few, resolution: Item, marks: [Few; 3])
   | strike(back: Few, resolution: Item, choice: Few, shares: Item)
   | withdraw_ruling(back: Few)
@@ -29,7 +31,9 @@ data ModelRuling { proxy: Int, resolution: Int, choice: Int, shares: Int, is_wit
 
 data ModelBook {
   entitlement: Int = 10,
+  is_open: Bool = true,
   filed: Int = 0,
+  voted: Set<Int> = Set(),      // The legal proxies that have had a ballot.
   lines: List<ModelLine> = [],  // A withdrawn proxy's are deleted.
   rulings: List<ModelRuling> = [],
 }
@@ -61,30 +65,81 @@ fn ModelBook.standing(self, resolution: Int) -> List<ModelLine> {
   passes + own
 }
 
-// Returns the shares counted for, against and abstaining, and then those held.
-fn ModelBook.count(self, resolution: Int) -> [Int; 4] {
-  var totals = [0; 4], room = @entitlement
+// `amounts` has the shares counted for, against and abstaining, and then those held.
+data ModelPart { proxy: Int, amounts: [Int; 4], unvoted: Int }
+
+fn ModelBook.parts(self, resolution: Int) -> List<ModelPart> {
+  var parts = List<ModelPart>(), room = @entitlement
   for line in @standing(resolution) {
     granted = min(line.amounts.sum(), room)
     room -= granted
-    totals[3] += line.amounts.sum() - granted
+    var amounts = [0, 0, 0, line.amounts.sum() - granted]
 
     marks = if line.kind is :legal { line.ballot[..] } else { line.amounts[..3] }
     var left = min(granted, marks.sum())
     for choice in 0..3 {
       kept = if left == 0 { 0 } else { marks[choice] * left / marks[choice..].sum() }
-      totals[choice] += kept
+      amounts[choice] = kept
       left -= kept
     }
+
+    parts.push(ModelPart { proxy: line.proxy, amounts, unvoted: granted - amounts[..3].sum() })
   }
 
-  totals
+  parts
+}
+
+fn ModelBook.count(self, resolution: Int) -> List<Int> {
+  parts = @parts(resolution)
+  List.filled_by(4, at => parts.sum(part => part.amounts[at]))
+}
+
+fn totals_of(books: [ModelBook], resolution: Int) -> List<Int> {
+  List.filled_by(4, at => books.sum(book => book.count(resolution)[at]))
+}
+
+fn unvoted_in(books: [ModelBook], resolution: Int) -> Int {
+  books.sum(book => book.entitlement) - totals_of(books, resolution)[..3].sum()
+}
+
+fn outstanding_in(books: [ModelBook], resolution: Int) -> Int {
+  totals_of(books, resolution)[3] + if books[0].is_open { unvoted_in(books, resolution) } else { 0 }
+}
+
+fn as_figures(amounts: [Int], unvoted: Int) -> Text {
+  "{amounts[0]}/{amounts[1]}/{amounts[2]}, {amounts[3]} held, {unvoted} unvoted"
 }
 
 fn describe(books: [ModelBook], resolution: Int) -> Text {
-  totals = List.filled_by(4, at => books.sum(book => book.count(resolution)[at]))
-  unvoted = books.sum(book => book.entitlement) - totals[..3].sum()
-  "{totals[0]}/{totals[1]}/{totals[2]}, {totals[3]} held, {unvoted} unvoted"
+  as_figures(totals_of(books, resolution), unvoted_in(books, resolution))
+}
+
+fn is_carried(needed: Needed, totals: [Int]) -> Bool {
+  (in_favor, cast) = (totals[0], totals[0] + totals[1])
+  cast > 0 and match needed {
+    :majority => in_favor * 2 > cast
+    :two_thirds => in_favor * 3 >= cast * 2
+    :three_quarters => in_favor * 4 >= cast * 3
+  }
+}
+
+// Gives the outstanding shares to each side in turn, one at a time. A held share also pushes out
+// one of the same broker's votes for the other side, while there are any.
+fn could_be_reversed(books: [ModelBook], resolution: Int, needed: Needed) -> Bool {
+  is_passing = is_carried(needed, totals_of(books, resolution))
+  for side in 0..2 {
+    var totals = totals_of(books, resolution)
+    for at, book in books {
+      own = book.count(resolution)
+      for share in 0..outstanding_in(books[at..=at], resolution) {
+        totals[side] += 1
+        if share < own[3] and share < own[1 - side] { totals[1 - side] -= 1 }
+        if is_carried(needed, totals) != is_passing { return true }
+      }
+    }
+  }
+
+  false
 }
 
 fn vote_line(resolution: Int, marks: [Few; 3]) -> Text {
@@ -97,7 +152,7 @@ fn vote_line(resolution: Int, marks: [Few; 3]) -> Text {
 }
 
 fn ModelBook.file(edit self, desk: Desk, kind: FormKind, named: Named, marks: [Few; 3]) {
-  @filed += 1
+  number = @filed + 1
   is_legal = kind is :legal
   amounts: [Int; 4] = if is_legal {
     [0, 0, 0, marks.sum()]
@@ -105,22 +160,41 @@ fn ModelBook.file(edit self, desk: Desk, kind: FormKind, named: Named, marks: [F
     [marks[0], marks[1], marks[2], 0]
   }
 
-  var sent = List<Text>()
+  var sent = List<Text>(), added = List<ModelLine>()
   for resolution in 1..=2 {
     if named == (if resolution == 1 { Named.second } else { Named.first }) { continue }
-    @lines.push(ModelLine { proxy: @filed, kind, resolution, amounts, ballot: [0; 3] })
+    added.push(ModelLine { proxy: number, kind, resolution, amounts, ballot: [0; 3] })
     pass_line = json.object().put("resolution", resolution).put("shares", amounts[3]).finish()
     sent.push(if is_legal { pass_line } else { vote_line(resolution, marks) })
   }
 
-  (reference, lines) = ("form {@filed}", sent.join(","))
+  (reference, lines) = ("form {number}", sent.join(","))
   reply = if is_legal {
     desk.pass(reference, lines)
   } else {
     desk.file(kind.name, reference, lines)
   }
 
-  expect reply.int_at("number") == @filed
+  if not @is_open {
+    expect refusal(reply) == "409 closed"
+    return
+  }
+
+  expect reply.int_at("number") == number
+  @filed = number
+  @lines.append(added)
+}
+
+fn ModelBook.withdraw(edit self, desk: Desk, number: Int, by_broker: Bool) {
+  reply = desk.withdraw(number)
+  if by_broker and not @is_open {
+    expect refusal(reply) == "409 closed"
+  } else if by_broker and @voted.has(number) {
+    expect refusal(reply) == "409 voted"
+  } else {
+    expect reply.status() == if @filed > 0 { 200 } else { 404 }
+    @lines.retain(line => line.proxy != number)
+  }
 }
 
 // Counts back from the last of `size` things. If there are none, it's a number that isn't found.
@@ -129,22 +203,26 @@ fn pick(size: Int, back: Int) -> Int {
 }
 
 // Takes an action on both the model and the server.
-fn ModelBook.act(edit self, desk: Desk, action: Action) {
+fn ModelBook.act(edit self, own_desk: Desk, action: Action) {
+  desk = own_desk.used_by(inspector())
   match action {
-    :file(kind, named, marks) => @file(desk, kind, named, marks)
-    :withdraw(back) => {
-      number = pick(@filed, back)
-      expect desk.withdraw(number).status() == if @filed > 0 { 200 } else { 404 }
-      @lines.retain(line => line.proxy != number)
+    :file(kind, named, marks) =>
+      @file(if marks[0] % 2 == 0 { own_desk } else { desk }, kind, named, marks)
+    :file_again(back) => if @filed > 0 {
+      reply = own_desk.add("form {pick(@filed, back)}", vote_line(1, [1, 2, 3]))
+      expect refusal(reply) == if @is_open { "409 duplicate" } else { "409 closed" }
     }
+    :withdraw(back, by_broker) =>
+      @withdraw(if by_broker { own_desk } else { desk }, pick(@filed, back), by_broker)
     :ballot(back, resolution, marks) => {
       number = pick(@filed, back)
-      fits = @standing(resolution).any(line => {
+      fits = @is_open and @standing(resolution).any(line => {
         line.proxy == number and line.kind is :legal and marks.sum() <= line.amounts[3]
       })
 
       status = desk.ballot(number, vote_line(resolution, marks)).status()
-      expect status == if fits { 200 } else if @filed > 0 { 409 } else { 404 }
+      expect status == if fits { 200 } else if @filed > 0 or not @is_open { 409 } else { 404 }
+      if fits { @voted.add(number) }
       for edit line in @lines {
         if fits and line.proxy == number and line.resolution == resolution {
           line.ballot = [marks[0], marks[1], marks[2]]
@@ -191,24 +269,116 @@ const opening: List<Step> = [
   Step { is_ann: true, action: :file(:legal, :both, [3, 3, 3]) },
 ]
 
-test "statements and results agree with a plain model after every step" (steps: Steps) {
-  set_time_limit(120s)
+fn compare_book(desk: Desk, book: ModelBook) {
+  shown = desk.get()
+  for resolution in 1..=2 {
+    expect figures(shown, "resolutions.{resolution - 1}") == describe([book], resolution)
+
+    (breakdown, parts) = (desk.get("/resolutions/{resolution}"), book.parts(resolution))
+    expect breakdown.int_at("proxies.size") == parts.size
+    for at, part in parts {
+      expect breakdown.int_at("proxies.{at}.proxy") == part.proxy
+      expect figures(breakdown, "proxies.{at}") == as_figures(part.amounts, part.unvoted)
+    }
+  }
+}
+
+// The first resolution needs a majority, and the second needs `special`.
+fn compare_results(books: [ModelBook], special: Needed) {
+  results = inspector().get("/meetings/1/results")
+  expect results.json_at("is_open") == "{books[0].is_open}"
+  for at, needed in [Needed.majority, special] {
+    (path, resolution) = ("resolutions.{at}", at + 1)
+    expect figures(results, path) == describe(books, resolution)
+    expect results.int_at("{path}.outstanding") == outstanding_in(books, resolution)
+    expect results.json_at("{path}.is_passing")
+      == "{is_carried(needed, totals_of(books, resolution))}"
+    expect results.json_at("{path}.is_settled")
+      == "{not could_be_reversed(books, resolution, needed)}"
+  }
+}
+
+fn compare_overvotes(ids: [Int], books: [ModelBook]) {
+  var items = List<Text>()
+  for at, book in books {
+    for resolution in 1..=2 {
+      held = book.count(resolution)[3]
+      if held == 0 { continue }
+      item = json.object().put("broker", ids[at]).put("resolution", resolution)
+      items.push(item.put("entitlement", book.entitlement).put("held", held).finish())
+    }
+  }
+
+  expect inspector().get("/meetings/1/overvotes").json_at("items") == "[{items.join(",")}]"
+}
+
+// The polls close after `steps`, and `late_steps` follow.
+fn play(steps: [Step], late_steps: [Step], special: Needed, bos_shares: Int) {
   with_server(() => {
     brokers = [add_broker("ann"), add_broker("bo")]
-    _ = inspector().post("/meetings", meeting_body(brokers.map(broker => (broker.id, 10))))
-    desks = brokers.map(broker => broker.desk("/meetings/1").used_by(inspector()))
+    body = meeting_body([(brokers[0].id, 10), (brokers[1].id, bos_shares)])
+    _ = inspector()
+      .post("/meetings", body.replace(`"Item 2"`, "\"Item 2\",\"threshold\":\"{special.name}\""))
+    desks = brokers.map(broker => broker.desk("/meetings/1"))
 
-    var books = [ModelBook {}, ModelBook {}]
-    for step in opening + steps {
-      who = if step.is_ann { 0 } else { 1 }
-      books[who].act(desks[who], step.action)
-
-      (shown, results) = (desks[who].get(), inspector().get("/meetings/1/results"))
-      for resolution in 1..=2 {
-        path = "resolutions.{resolution - 1}"
-        expect figures(shown, path) == describe(books[who..=who], resolution)
-        expect figures(results, path) == describe(books, resolution)
+    var books = [ModelBook {}, ModelBook { entitlement: bos_shares }]
+    for phase in [opening + steps, copy late_steps] {
+      for step in phase {
+        who = if step.is_ann { 0 } else { 1 }
+        books[who].act(desks[who], step.action)
+        compare_book(desks[who], books[who])
+        compare_results(books, special)
+        compare_overvotes(brokers.map(broker => broker.id), books)
       }
+
+      // The second time, this changes nothing.
+      scenes.close_polls("/meetings/1")
+      for edit book in books { book.is_open = false }
+      compare_results(books, special)
     }
   })
+}
+
+type LateSteps = List<Step> where it.size <= 6
+type Holding = Int where 0 <= it <= 30
+
+test "statements and reports agree with a plain model after every step" (
+  steps: Steps,
+  late_steps: LateSteps,
+  special: Needed,
+  bos_shares: Holding,
+) {
+  set_time_limit(120s)
+  play(steps, late_steps, special, bos_shares)
+}
+
+fn ann(action: Action) -> Step { Step { is_ann: true, action } }
+fn bo(action: Action) -> Step { Step { is_ann: false, action } }
+
+// Generated steps may miss a result that turns or settles, or an action after the closing.
+test "they agree through a close vote that's decided after the closing" {
+  steps = [
+    ann(:ballot(0, 1, [6, 2, 0])),
+    ann(:ballot(0, 2, [6, 3, 0])),
+    ann(:withdraw(0, by_broker: true)),
+    bo(:file(:additional, :both, [0, 3, 0])),
+    bo(:file(:replacement, :second, [2, 0, 0])),
+    bo(:file(:additional, :first, [2, 0, 0])),
+    bo(:file_again(0)),
+    ann(:file(:replacement, :both, [0, 3, 0])),
+  ]
+
+  late_steps = [
+    bo(:file(:additional, :both, [4, 0, 0])),
+    ann(:ballot(1, 1, [6, 0, 0])),
+    bo(:withdraw(0, by_broker: true)),
+    ann(:strike(0, 1, 1, 2)),
+    ann(:strike(1, 2, 3, 2)),
+    bo(:strike(2, 1, 1, 1)),
+    ann(:withdraw_ruling(0)),
+    ann(:withdraw(1, by_broker: false)),
+    bo(:correct(6)),
+  ]
+
+  play(steps, late_steps, each(Needed.all), bos_shares: 4)
 }
