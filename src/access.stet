@@ -161,6 +161,8 @@ fn holding_at(user: MaybeStaff<Text>, path: BookPath) -> sql.Writable<Holdings, 
 }
 
 fn book_of(user: MaybeStaff<Text>, path: BookPath, id: Int) -> Book {
+  proved require user.staff is not none or account_id(user) == path.broker
+
   Book { id, meeting_id: path.meeting, account_id: account_id(user) }
 }
 
