@@ -43,6 +43,11 @@ fn enter_ballot(inspection: Inspection, edit tx: Tx, number: Int, new: NewBallot
 
 // The attendee is in the room, so a ballot for too many shares is handed back instead of held.
 fn check_authority(legal_proxy: Proxy, line: VoteLine) {
+  claim succeeds
+    == (not legal_proxy.is_withdrawn
+      and legal_proxy.lines.get(line.resolution) is some(:pass(passed))
+      and line.votes.value.total() <= passed.shares)
+
   if legal_proxy.is_withdrawn {
     fail error.conflict("that proxy is withdrawn", code: "withdrawn")
   }

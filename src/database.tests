@@ -84,6 +84,18 @@ test "saving one book's count doesn't cover a change to another" {
   })
 }
 
+// A new table has to be given the triggers, or listed here as one that no count is worked out from.
+test "every table of a book's notes its changes" {
+  with_server(() => {
+    unwatched = test_db.rows("""
+      select table_name::text from information_schema.columns where column_name = 'holding_id'
+      except select event_object_table::text from information_schema.triggers
+      where trigger_name = 'changed'
+      """)
+    expect unwatched == [[some("uncounted_book")]]
+  })
+}
+
 test "a count that's saved has to add up to the entitlement" {
   with_server(() => {
     _ = full_book()

@@ -51,6 +51,30 @@ test "a form that's sent twice at once is filed once" {
   })
 }
 
+test "a reference stays used once its form is withdrawn, but only for that broker and meeting" {
+  with_server(() => {
+    (ann, bo) = (add_broker("ann"), add_broker("bo"))
+    desk = ann.desk(open_meeting([ann, bo]))
+    _ = desk.add("A", for_100)
+    expect desk.withdraw(1).status() == 200
+    expect refusal(desk.add("A", for_100)) == "409 duplicate"
+    expect bo.desk(desk.meeting).add("A", for_100).status() == 201
+    expect ann.desk(open_meeting([ann])).add("A", for_100).status() == 201
+  })
+}
+
+test "a broker that repeats another's request and idempotency key isn't sent that reply" {
+  with_server(() => {
+    (ann, bo) = (add_broker("ann"), add_broker("bo"))
+    (meeting, bos_client) = (open_meeting([ann, bo]), bo.client.with_header("idempotency-key", "k"))
+    desk = ann.desk(meeting).used_by(ann.client.with_header("idempotency-key", "k"))
+    expect desk.add("A", for_100).status() == 201
+    expect desk.used_by(bos_client).add("A", for_100).status() == 404
+    expect bo.desk(meeting).used_by(bos_client).add("A", for_100).status() == 201
+    expect result_of(meeting, 1) == "200/0/0, 0 held, 1800 unvoted: passing"
+  })
+}
+
 test "another broker's book can't be found" {
   with_server(() => {
     (ann, bo) = (add_broker("ann"), add_broker("bo"))

@@ -21,7 +21,14 @@ pub type Action =
   | crash
 
 // `amounts` has the votes for, against and abstaining, and then the shares that are passed.
-pub data ModelLine { proxy: Int, kind: FormKind, resolution: Int, amounts: [Int; 4], ballot: [Int; 3] }
+pub data ModelLine {
+  proxy: Int,
+  kind: FormKind,
+  resolution: Int,
+  amounts: [Int; 4],
+  ballot: [Int; 3],
+}
+
 pub data ModelRuling { proxy: Int, resolution: Int, choice: Int, shares: Int, is_withdrawn: Bool }
 
 pub data ModelBook {

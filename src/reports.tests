@@ -24,6 +24,18 @@ test "a result is settled once the brokers who haven't voted can't reverse it" {
   })
 }
 
+// This takes back shares that were counted, as a replacement does. NOTES.md asks about it.
+test "a legal proxy for shares that the broker has voted can reverse a settled result" {
+  with_server(() => {
+    ann = lone_desk()
+    _ = ann.add("A", `{"resolution":1,"for":1000}`)
+    expect result_of(ann.meeting, 1) == "1000/0/0, 0 held, 0 unvoted: passing, settled"
+    _ = ann.pass("B", `{"resolution":1,"shares":600}`)
+    _ = ann.used_by(inspector()).ballot(2, `{"resolution":1,"against":600}`)
+    expect result_of(ann.meeting, 1) == "400/600/0, 600 held, 0 unvoted: failing"
+  })
+}
+
 test "a result goes by its own resolution's threshold" {
   with_server(() => {
     ann = add_broker("ann")
