@@ -86,6 +86,7 @@ pub proof fn less_room_gains_nothing(votes: Votes, less: Shares, more: Shares) {
   claim votes.cut_to(less).is_within(votes.cut_to(more))
 
   if less < votes.total() and more < votes.total() {
+    // The votes in favor grow no faster than the room, so the rest of the room grows too.
     portion_grows(votes.in_favor, votes.total(), less, more)
     portion_grows(
       votes.against,

@@ -190,7 +190,6 @@ proof fn earlier_lines_are_kept(
   claim before.sum(line => line.counted.abstain) <= after.sum(line => line.counted.abstain)
 
   prove after[..before.size] == before
-  prove after == before + [after[before.size]]
 }
 
 proof fn endings_add_up(positions: [Position]) {
