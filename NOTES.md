@@ -6,8 +6,8 @@ SPEC.md leaves these open. Each has the answer that the program gives today.
 - **What does a replacement replace?** All of the broker's own earlier votes on the resolutions that it names, and never a legal proxy. To correct just one form, withdraw it and file another.
 - **Does withdrawing a replacement bring back what it replaced?** Yes, since a withdrawn proxy counts for nothing, and that includes replacing.
 - **Which shares of an overvote are the excess?** The last received, except that legal proxies come before the broker's own votes. A form that only partly fits is counted in proportion to its choices.
-- **What use could be made of held shares?** Any. They could be cast either way, on top of the count or in place of the same broker's counted shares. So a result may be called unsettled although the held forms happen to agree with it.
-- **Is a settled result final?** No. It's safe from the outstanding shares, but not from a counted vote being replaced or withdrawn, or from a corrected register.
+- **What use could be made of held shares?** Any. They could be cast either way, on top of the count or in place of the same broker's counted shares. So a result may be called unsettled although the held forms happen to agree with it, or the broker's entitlement is too small for them to matter.
+- **Is a settled result final?** No. It's safe from the outstanding shares. It isn't safe from a counted vote being replaced or withdrawn, a changed ballot, a withdrawn ruling, a corrected register, or rulings on an overvote that comes later. Nor is it safe from a legal proxy for shares that the broker has already claimed, which pushes the broker's counted votes into the excess.
 - **What does a resolution need to pass?** More for than against, unless it asks for two thirds or three quarters of those votes. A tie fails, abstentions are on neither side, and there's no quorum.
 
 ## Rules that must always hold
@@ -18,6 +18,8 @@ SPEC.md leaves these open. Each has the answer that the program gives today.
 5. A result is called settled only if no use of the outstanding shares could reverse it.
 6. No form is counted twice, and none is taken once the polls have closed.
 7. A broker never sees or changes another broker's votes, and never sees the running totals.
+8. A ruling strikes only excess: at most as many shares as are held for that broker on that resolution when it's made.
+9. The reports always reflect every change to every book.
 
 ## Other rules
 - Proxies take effect in the order received, whatever date is on the paper.
@@ -28,7 +30,7 @@ SPEC.md leaves these open. Each has the answer that the program gives today.
 - An attendee with several legal proxies casts a ballot under each. A ballot for more than its legal proxy passes is refused, and not held.
 - A later ballot replaces an earlier one on the resolutions that it names, and only the latest is kept.
 - Once an attendee has voted, only an inspector can withdraw its legal proxy. The ballot then counts for nothing.
-- A ruling strikes at most as many shares as are held for that broker on that resolution, from any line that stands. It stays in force until it's withdrawn, even if the excess later goes away for another reason.
+- A ruling can strike from any line that stands. It stays in force until it's withdrawn, even if the excess later goes away for another reason.
 - Closed polls can't be reopened. After that, no proxy or ballot is taken, and brokers can't withdraw. Inspectors can still withdraw a proxy, rule, and correct the register.
 - Results go by the register alone, so every holder who may vote has to be on it, as a broker. To take one off, set its entitlement to zero.
 - Every inspector can see and manage every meeting and account.

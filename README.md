@@ -56,13 +56,34 @@ Counted and unvoted shares add up to the entitlement, and held shares are the ex
 A list has `items`, and a `next` to pass as `?after=`. A refusal has an `error`, and often a `code`. A write that's repeated with the same `Idempotency-Key` header gets the first reply. `GET /healthz` needs no token.
 
 ## What's proved, and what's tested
-These are proved of the functions that do the counting, for any proxies and entitlements:
-- A broker's counted shares never exceed its entitlement, and exactly the excess is held.
-- No choice is counted for more than was marked for it, and if nothing is held, every vote that stands is counted. The exception is a ballot whose legal proxy was cut by a ruling.
-- A proxy has no effect on a resolution that it doesn't name, and a withdrawn proxy has none at all. Any other line stands until a later one replaces it.
-- A result is called settled exactly when no use of the outstanding shares could reverse it. That includes held shares taking the place of the same broker's counted ones.
-- A ruling can only strike excess shares.
+### Proved of the counting
+These hold for any proxies and entitlements. They're about a book once it has been read from the database, and rest on the few lines that say how many shares a line claims and how it's marked.
+- A line stands exactly if its proxy isn't withdrawn, and it's a legal proxy's or no later replacement names its resolution. None stands twice. A proxy has no effect on a resolution that it doesn't name, and a withdrawn proxy has none at all.
+- Legal proxies draw on the entitlement first, and then the broker's own votes, each in the order received. Each line gets what those before it have left, and the rest of it is held.
+- A line that fits is counted as it was marked. One that partly fits is cut in proportion, and so is a ballot whose legal proxy was cut by a ruling.
+- A broker's counted shares never exceed its entitlement, exactly the excess is held, and the lines add up to the broker's position.
 
-The database also checks, at every commit, that each saved count adds up to its entitlement.
+### Proved of "settled"
+- A result is settled exactly if it would stand however each broker's outstanding shares were added to either side, while up to as many of its counted votes as it has shares held were taken away.
+- No series of the following, by any number of brokers, reverses a settled result: rulings, withdrawing a legal proxy that hasn't been voted, and while the polls are open, a first ballot or one that only adds votes, and additional or legal proxies for shares that no other proxy has claimed.
+- An additional proxy that claims too much takes no vote from the count. Rulings on the new excess that it makes aren't covered, and nor are the other changes that NOTES.md lists under "Is a settled result final?"
 
-The rest is only tested: reading and saving the proxies, ballots and rulings, keeping the saved counts up to date, which lines the excess is held from, closing the polls, refusing duplicates, and who may do what. The tests compare the server with a plain model, race its callers, inject faults, and run two copies at the largest sizes.
+The test is cautious, so an unsettled result may be one that nothing could really reverse. It lets held shares go on top of a full entitlement. With the polls closed, 900 counted for, and a broker with 100 shares that votes 1,000 against, the result isn't settled, although no ruling could reverse it.
+
+### Proved of the routes
+These cover routes that are added later too. A proof knows which functions are called and with what, but not what their SQL does.
+- A book is only opened for the broker in its path, or for an inspector.
+- A route can only write a form's lines or a ballot if the polls were open when it locked the book, and a broker can only write its proxies then.
+- The route that adds a ruling saves just one, which strikes no more than is held in the book as it was read, from a line that stands and has those shares. The only other code that can write to the rulings is the route that withdraws one.
+
+### Checked by the database, at every commit
+- A change to a book's proxies, lines, ballots, rulings or entitlement is followed by saving its count, and each saved count adds up to its entitlement. That the count is the right one is only tested.
+- Once the polls have closed, no proxy or ballot is added, no ballot is changed, only an inspector withdraws a proxy, and the polls stay closed.
+- A reference is used once in a book.
+- A saved ruling's strike is never changed, and a withdrawn one never comes back.
+
+### Only tested
+- Reading and saving books, adding up the right saved counts for the reports, the locks, signing in, and which routes are for inspectors.
+- The server agrees with a plain model after each of a generated series of actions, before and after the closing: on what's refused, each line's part, the statements, the results and the overvotes.
+- What a broker is told doesn't depend on another's votes. One test plays the same meetings with and without one broker's votes, and compares every reply to the other, on every route. It doesn't compare how long they take.
+- Other tests race the callers, inject faults, search for 500s, and run two copies at the largest sizes.
