@@ -1,7 +1,7 @@
 import keys
 import tasks
 import server/scenarios { wait }
-import ./scenes { add_broker, inspector, open_meeting, with_server }
+import ./scenes { add_broker, inspector, lone_desk, open_meeting, with_server }
 
 with scenarios, keys.Keys, keys.KeyChecks = scenes.server_keys()
 
@@ -21,5 +21,69 @@ test "a form that's still arriving when its token is replaced isn't counted" {
 
     expect statuses == [401, 201]
     expect desk.used_by(inspector()).position(1) == "0/0/0, 0 held, 1000 unvoted"
+  })
+}
+
+// One request for each route that saves. Ann is account 2, Bo is 3, and the deputy inspector is 4.
+const writes: List<(Text, Text, Text)> = [
+  ("POST", "/accounts", `{"name":"Eve","role":"inspector"}`),
+  ("POST", "/meetings", scenes.meeting_body([(2, 5)])),
+  ("POST", "/meetings/1/brokers", `{"broker":3,"shares":5}`),
+  ("PUT", "/meetings/1/brokers/2/entitlement", `{"shares":900}`),
+  (
+    "POST",
+    "/meetings/1/brokers/2/proxies",
+    `{"kind":"additional","reference":"B","lines":[{"resolution":1}]}`,
+  ),
+  ("POST", "/meetings/1/brokers/2/proxies/1/ballot", `{"lines":[{"resolution":1,"for":5}]}`),
+  (
+    "POST",
+    "/meetings/1/brokers/2/rulings",
+    `{"proxy":1,"resolution":1,"strike":{"shares":5},"reason":"Sold"}`,
+  ),
+  ("POST", "/meetings/1/brokers/2/rulings/1/withdraw", `{}`),
+  ("POST", "/meetings/1/brokers/2/proxies/1/withdraw", `{}`),
+  ("POST", "/meetings/1/close", `{}`),
+  ("POST", "/accounts/4/token", `{}`),
+]
+
+test "no route saves anything for a token that's replaced while the request arrives" {
+  with_server(() => {
+    ann = lone_desk()
+    _ = add_broker("bo")
+    _ = ann.pass("A", `{"resolution":1,"shares":1200}`)
+    _ = ann.used_by(inspector()).strike(1, 1, `{"shares":5}`)
+    _ = inspector().post("/accounts", `{"name":"Di","role":"inspector"}`)
+
+    for (method, path, body) in writes {
+      thief = scenes.with_new_token("thief", 4).with_slow_body(1s)
+      (reply, deputy) = tasks.all(
+        () => thief.call(method, path, body),
+        () => {
+          wait(200ms)
+          scenes.with_new_token("deputy", 4)
+        },
+      )
+
+      expect (path, reply.status()) == (path, 401)
+      expect deputy.call(method, path, body).status() is 200..=204
+    }
+  })
+}
+
+test "forms that are queued for a book aren't saved after their token's replacement has replied" {
+  with_server(() => {
+    ann = lone_desk()
+    floor = ann.used_by(inspector())
+    (statuses, counted) = tasks.all(
+      () => tasks.map_index(6, i => ann.add("form {i}", `{"resolution":1,"for":1}`).status()),
+      () => {
+        _ = scenes.with_new_token("ann", 2)
+        floor.get().int_at("resolutions.0.counted.for")
+      },
+    )
+
+    expect statuses.count(status => status == 201) == counted
+    expect statuses.count(status => status == 401) == 6 - counted
   })
 }

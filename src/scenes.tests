@@ -22,13 +22,16 @@ fn with_token(name: Str, token: Str) -> TestClient {
 
 pub fn inspector() -> TestClient { with_token("admin", admin_token) }
 
+pub fn with_new_token(name: Str, account: Int) -> TestClient {
+  with_token(name, inspector().post("/accounts/{account}/token", "").text_at("token"))
+}
+
 pub data Broker { id: Int, client: TestClient }
 
 pub fn add_broker(name: Str) -> Broker {
   body = json.object().put("name", name).put("role", "broker").finish()
   id = inspector().post("/accounts", body).int_at("id")
-  token = inspector().post("/accounts/{id}/token", "").text_at("token")
-  Broker { id, client: with_token(name, token) }
+  Broker { id, client: with_new_token(name, id) }
 }
 
 pub fn meeting_body(entitlements: [(Int, Int)], resolutions: Int = 2) -> Text {
