@@ -20,6 +20,7 @@ SPEC.md leaves these open. Each has the answer that the program gives today.
 7. A broker never sees or changes another broker's votes, and never sees the running totals.
 8. A ruling strikes only excess: at most as many shares as are held for that broker on that resolution when it's made.
 9. The reports always reflect every change to every book.
+10. Once a token's replacement has been answered, nothing more is saved under the old one, even by a request that was already under way.
 
 ## Other rules
 - Proxies take effect in the order received, whatever date is on the paper.

@@ -7,7 +7,8 @@ import keys
 import sql { Row }
 import server/auth
 import server/db { Tx }
-import server/http { MaybeStaff, Staff }
+import server/http { MaybeStaff, SignedIn, Staff }
+import server/owned
 import server/row
 import server/tables
 import server/verbs
@@ -22,31 +23,66 @@ pub Role is Json
 pub Role is Row
 
 // The first migration adds this account, which is an inspector's.
-const admin_id: Str = "1"
+const admin_id = 1
+
+// Who signed in, and with which stored token. The admin's isn't one of those.
+pub type User { id: Int, token_hash: [u8; 32]? = none }
 
 data TokenOwner is Row { id: Int, role: Role }
 
 // The admin's token is a setting. Every other is stored, as its hash.
-pub fn sign_in(request: http.SignInRequest, admin_token: keys.Key) -> auth.SignIn<Text> {
+pub fn sign_in(request: http.SignInRequest, admin_token: keys.Key) -> auth.SignIn<User> {
   proof = auth.verify_key("ADMIN_TOKEN", request.bearer(), admin_token) catch e {
     return auth.key_unavailable(e)
   }
 
   if proof is not none {
-    return auth.by_proof_lookup(proof, _ => :found(copy admin_id, Int(Role.inspector)))
+    return auth.by_proof_lookup_with_id(
+      proof,
+      _ => :found(User { id: admin_id }, Int(Role.inspector)),
+      user => "{user.id}",
+    )
   }
 
-  auth.by_hash(request.bearer(), hash => {
-    owner = Accounts.whole().find_by_token<TokenOwner>("token_hash", hash) else return :unknown
-    :found("{owner.id}", Int(owner.role))
-  })
+  auth.by_hash_with_id(request.bearer(), hash => find_user(hash), user => "{user.id}")
 }
 
-fn account_id(user: MaybeStaff<Text>) -> Int {
-  user.caller.id.to_int() else panic("sign_in names each caller by its account's number")
+fn find_user(token_hash: [u8; 32]) -> auth.LookupResult<User> {
+  owner = Accounts.whole().find_by_token<TokenOwner>("token_hash", token_hash) else return :unknown
+  :found(User { id: owner.id, token_hash }, Int(owner.role))
+}
+
+fn account_id(user: MaybeStaff<User>) -> Int { user.caller.id.id }
+
+// A token may be replaced between the sign-in and the change. This refuses it if it has been, and
+// otherwise makes a replacement wait for the commit. Every change takes this lock before any other.
+fn lock_token(caller: SignedIn<User>, edit tx: Tx) {
+  hash = caller.id.token_hash else return
+  tx.lock(caller.owner())
+  _ = tx.one<Int>("select id from {Accounts.readable(caller.owner())} where token_hash = {hash}")
+    else fail error.new(401, code: "token_replaced")
+}
+
+// The caller of a change that only an inspector may make, and that isn't to one book.
+pub check Inspector { staff: Staff<User> }
+
+pub Inspector is verbs.Caller<User> {
+  checks = ["an inspector"]
+
+  fn admit(take by: Staff<User>, _given: (), edit tx: Tx) -> Inspector {
+    lock_token(http.caller_of_staff(by), edit tx)
+    Inspector { staff: by }
+  }
+}
+
+// Waits for any change that's being made with the account's last token.
+pub fn Inspector.set_token(self, edit tx: Tx, account: Int, hash: [u8; 32]) {
+  tx.lock(error.found(owned.owner_by_row_in(edit tx, Accounts.whole(), "id", account)))
+  tx.must_change("update {@accounts()} set token_hash = {hash} where id = {account}")
 }
 
 // ## Tables
+// A Staff can only read them. Writing takes a caller whose token is locked.
 
 pub type Accounts {}
 
@@ -55,8 +91,12 @@ Accounts is tables.OfMember {
   member_column = "id"
 }
 
-pub fn accounts(inspector: Staff<Text>) -> sql.Writable<Accounts, sql.Everyone> {
-  Accounts.whole().for_staff(inspector)
+pub fn accounts(inspector: Staff<User>) -> sql.Rows<Accounts> {
+  Accounts.whole().for_staff(inspector).read_only()
+}
+
+pub fn Inspector.accounts(self) -> sql.Writable<Accounts, sql.Everyone> {
+  Accounts.whole().for_staff(@staff)
 }
 
 pub type Meetings {}
@@ -76,24 +116,26 @@ Holdings is tables.Shared {
 pub type Positions {}
 Positions is tables.Shared { name = "stored_position" }
 
-pub fn all_positions(_: Staff<Text>) -> sql.Rows<Positions> { Positions.rows().read_only() }
+pub fn all_positions(_: Staff<User>) -> sql.Rows<Positions> { Positions.rows().read_only() }
 
-pub fn all_meetings(_: Staff<Text>) -> sql.Writable<Meetings, sql.Everyone> { Meetings.rows() }
+pub fn all_meetings(_: Staff<User>) -> sql.Rows<Meetings> { Meetings.rows().read_only() }
 
-pub fn all_resolutions(_: Staff<Text>) -> sql.Writable<Resolutions, sql.Everyone> {
-  Resolutions.rows()
-}
+pub fn all_resolutions(_: Staff<User>) -> sql.Rows<Resolutions> { Resolutions.rows().read_only() }
 
-pub fn all_holdings(_: Staff<Text>) -> sql.Writable<Holdings, sql.Everyone> { Holdings.rows() }
+pub fn all_holdings(_: Staff<User>) -> sql.Rows<Holdings> { Holdings.rows().read_only() }
+
+pub fn Inspector.meetings(self) -> sql.Writable<Meetings, sql.Everyone> { Meetings.rows() }
+pub fn Inspector.resolutions(self) -> sql.Writable<Resolutions, sql.Everyone> { Resolutions.rows() }
+pub fn Inspector.holdings(self) -> sql.Writable<Holdings, sql.Everyone> { Holdings.rows() }
 
 // A broker sees only the meetings whose register it's on.
-pub fn visible_meetings(user: MaybeStaff<Text>) -> sql.Rows<Meetings> {
+pub fn visible_meetings(user: MaybeStaff<User>) -> sql.Rows<Meetings> {
   if user.staff is not none { return Meetings.rows().read_only() }
   own = Holdings.rows().where("broker_id = {account_id(user)}")
   Meetings.rows().where("id in (select holding.meeting_id from {own})").read_only()
 }
 
-pub fn visible_resolutions(user: MaybeStaff<Text>) -> sql.Rows<Resolutions> {
+pub fn visible_resolutions(user: MaybeStaff<User>) -> sql.Rows<Resolutions> {
   meetings = visible_meetings(user)
   Resolutions.rows().where("meeting_id in (select meeting.id from {meetings})").read_only()
 }
@@ -108,7 +150,7 @@ pub check Book {
   pub readonly account_id: Int,  // The caller's, which may be an inspector's.
 }
 
-// Every write to a book takes this lock first, so they take turns across all copies of the server.
+// Every write to a book takes this lock, so they take turns across all copies of the server.
 pub check LockedBook {
   pub readonly book: Book,
   pub readonly is_open: Bool,  // The polls can't close while the lock is held.
@@ -120,32 +162,33 @@ pub check Inspection { pub readonly locked: LockedBook }
 
 data BookPath { meeting: Int, broker: Int }
 
-pub Book is verbs.Caller<Text> {
+pub Book is verbs.Caller<User> {
   checks = ["the book's broker or an inspector"]
 
-  fn admit(take by: MaybeStaff<Text>, given: BookPath, edit tx: Tx) -> Book {
+  fn admit(take by: MaybeStaff<User>, given: BookPath, edit tx: Tx) -> Book {
     book_of(by, given, error.found(tx.one<Int>("select id from {holding_at(by, given)}")))
   }
 }
 
-pub LockedBook is verbs.Caller<Text> {
+pub LockedBook is verbs.Caller<User> {
   checks = ["the book's broker or an inspector"]
 
-  fn admit(take by: MaybeStaff<Text>, given: BookPath, edit tx: Tx) -> LockedBook {
+  fn admit(take by: MaybeStaff<User>, given: BookPath, edit tx: Tx) -> LockedBook {
     lock_book(by, given, edit tx)
   }
 }
 
-pub Inspection is verbs.Caller<Text> {
+pub Inspection is verbs.Caller<User> {
   checks = ["an inspector"]
 
-  fn admit(take by: MaybeStaff<Text>, given: BookPath, edit tx: Tx) -> Inspection {
+  fn admit(take by: MaybeStaff<User>, given: BookPath, edit tx: Tx) -> Inspection {
     if by.staff is none { fail error.forbidden() }
     Inspection { locked: lock_book(by, given, edit tx) }
   }
 }
 
-fn lock_book(user: MaybeStaff<Text>, path: BookPath, edit tx: Tx) -> LockedBook {
+fn lock_book(user: MaybeStaff<User>, path: BookPath, edit tx: Tx) -> LockedBook {
+  lock_token(user.caller, edit tx)
   id = error.found(tx.one<Int>("select id from {holding_at(user, path)} for update"))
 
   // This has to be a later statement, to see a closing that the lock had to wait for.
@@ -155,12 +198,12 @@ fn lock_book(user: MaybeStaff<Text>, path: BookPath, edit tx: Tx) -> LockedBook 
   LockedBook { book: book_of(user, path, id), is_open, is_inspector: user.staff is not none }
 }
 
-fn holding_at(user: MaybeStaff<Text>, path: BookPath) -> sql.Writable<Holdings, sql.Everyone> {
+fn holding_at(user: MaybeStaff<User>, path: BookPath) -> sql.Writable<Holdings, sql.Everyone> {
   if user.staff is none and account_id(user) != path.broker { fail error.not_found() }
   Holdings.rows().where("meeting_id = {path.meeting} and broker_id = {path.broker}")
 }
 
-fn book_of(user: MaybeStaff<Text>, path: BookPath, id: Int) -> Book {
+fn book_of(user: MaybeStaff<User>, path: BookPath, id: Int) -> Book {
   proved require user.staff is not none or account_id(user) == path.broker
 
   Book { id, meeting_id: path.meeting, account_id: account_id(user) }

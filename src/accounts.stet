@@ -6,10 +6,10 @@ import server/db { Page, Tx }
 import server/http { Created, Staff }
 import server/row
 import server/verbs { Verbs }
-import ./access { Role }
+import ./access { Inspector, Role, User }
 import ./meetings { Paging }
 
-pub fn add_routes(edit router: http.Router<Text>) {
+pub fn add_routes(edit router: http.Router<User>) {
   router.change("POST /accounts", add_account)
   router.read("GET /accounts", list_accounts)
 
@@ -22,24 +22,22 @@ type Name = Text where 1 <= it.char_count() <= 100
 data NewAccount is Json { name: Name, role: Role }
 data Added is Json, Row { id: Int }
 
-fn add_account(inspector: Staff<Text>, edit tx: Tx, new: NewAccount) -> Created<Added> {
+fn add_account(inspector: Inspector, edit tx: Tx, new: NewAccount) -> Created<Added> {
   Created(row.required(tx.execute_one<Added>("""
-    insert into {access.accounts(inspector)} (name, role) values ({new.name}, {new.role})
+    insert into {inspector.accounts()} (name, role) values ({new.name}, {new.role})
     returning *
     """)))
 }
 
 data Account is Json, Row { id: Int, name: Text, role: Role }
 
-fn list_accounts(inspector: Staff<Text>, paging: Paging) -> Page<Account> {
+fn list_accounts(inspector: Staff<User>, paging: Paging) -> Page<Account> {
   db.page<Account>(access.accounts(inspector), "id", paging.page())
 }
 
-// The account's last token stops working. `must_change` fails with 404 if no row matches.
-fn replace_token(inspector: Staff<Text>, edit tx: Tx, id: Int) -> http.Response {
+// The account's last token stops working.
+fn replace_token(inspector: Inspector, edit tx: Tx, id: Int) -> http.Response {
   token = auth.new_token()
-  tx.must_change(
-    "update {access.accounts(inspector)} set token_hash = {token.hash} where id = {id}"
-  )
+  inspector.set_token(edit tx, id, token.hash)
   http.json_with_token(201, "token", token)
 }

@@ -5,12 +5,12 @@ import sql { Row }
 import server/db { Tx }
 import server/http
 import server/verbs { Verbs }
-import ./access { Inspection }
+import ./access { Inspection, User }
 import ./forms { VoteLine, VoteLines }
 import ./ledger { Ballot, Statement }
 import ./proxy { Proxy }
 
-pub fn add_routes(edit router: http.Router<Text>) {
+pub fn add_routes(edit router: http.Router<User>) {
   router.change("POST /meetings/:meeting/brokers/:broker/proxies/:number/ballot", enter_ballot)
 }
 

@@ -7,12 +7,12 @@ import server/db { Page, Tx }
 import server/http { Created }
 import server/row
 import server/verbs { Verbs }
-import ./access { Book, LockedBook }
+import ./access { Book, LockedBook, User }
 import ./forms { Kind, Line, LineView, SentForm, VoteLine }
 import ./ledger { Ballot, Numbered, Statement }
 import ./meetings { Paging }
 
-pub fn add_routes(edit router: http.Router<Text>) {
+pub fn add_routes(edit router: http.Router<User>) {
   router.change("POST /meetings/:meeting/brokers/:broker/proxies", file_proxy)
   router.query("GET /meetings/:meeting/brokers/:broker/proxies", list_proxies)
   router.query("GET /meetings/:meeting/brokers/:broker/proxies/:number", show_proxy)

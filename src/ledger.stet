@@ -3,7 +3,7 @@ import format { Flat }
 import json { Json }
 import sql { Row }
 import server/db { Tx }
-import ./access { Book, LockedBook }
+import ./access { Book, LockedBook, User }
 import ./count { Count, Position }
 import ./forms { Kind, Line }
 import ./proxy { Instruction, Proxy }

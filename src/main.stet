@@ -8,7 +8,7 @@ import system
 import server/config
 import server/db { Db, Tx }
 import server/http
-import ./access { Role }
+import ./access { Role, User }
 import ./accounts
 import ./ballots
 import ./database
@@ -27,7 +27,7 @@ claim never uses access.LockedBook.positions except [ledger.recount]
 // Only the first of these adds a ruling, and it's proved to strike only excess.
 claim never uses access.Inspection.rulings except [rulings.add_ruling, rulings.withdraw_ruling]
 
-fn add_routes(edit router: http.Router<Text>) {
+fn add_routes(edit router: http.Router<User>) {
   accounts.add_routes(edit router)
   meetings.add_routes(edit router)
   register.add_routes(edit router)

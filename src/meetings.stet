@@ -8,11 +8,11 @@ import server/http { Created, MaybeStaff, Staff }
 import server/owned
 import server/row
 import server/verbs { Verbs }
-import ./access
+import ./access { Inspector, User }
 import ./outcome { Threshold }
 import ./register { Entitlement, max_brokers }
 
-pub fn add_routes(edit router: http.Router<Text>) {
+pub fn add_routes(edit router: http.Router<User>) {
   router.with(http.Options { max_body: 1 << 20 }, group => {
     group.change("POST /meetings", add_meeting)
   })
@@ -41,15 +41,15 @@ data Added is Json { id: Int }
 pub data Resolution is Json, Row { number: Int, title: Text, threshold: Threshold }
 data ResolutionRow is Row { meeting_id: Int, resolution: Resolution }
 
-fn add_meeting(inspector: Staff<Text>, edit tx: Tx, new: NewMeeting) -> Created<Added> {
+fn add_meeting(inspector: Inspector, edit tx: Tx, new: NewMeeting) -> Created<Added> {
   meeting_id = row.required(
     tx.execute_one<Int>(
-      "insert into {access.all_meetings(inspector)} (name) values ({new.name}) returning id"
+      "insert into {inspector.meetings()} (name) values ({new.name}) returning id"
     )
   )
 
   _ = tx.insert_all(
-    access.all_resolutions(inspector),
+    inspector.resolutions(),
     List.filled_by(new.resolutions.size, at => {
       NewResolution { title, threshold } = new.resolutions[at]
       ResolutionRow { meeting_id, resolution: Resolution { number: at + 1, title, threshold } }
@@ -62,22 +62,22 @@ fn add_meeting(inspector: Staff<Text>, edit tx: Tx, new: NewMeeting) -> Created<
 
 pub data Meeting is Json, Row { id: Int, name: Text, closed_at: Moment? }
 
-pub fn find(inspector: Staff<Text>, edit tx: Tx, id: Int) -> Meeting {
+pub fn find(inspector: Staff<User>, edit tx: Tx, id: Int) -> Meeting {
   error.found(tx.find<Meeting>(access.all_meetings(inspector), id))
 }
 
 // Whatever also locks a book has to lock its meeting first.
-pub fn lock(inspector: Staff<Text>, edit tx: Tx, id: Int) -> Meeting {
-  error.found(tx.find_for_update<Meeting>(access.all_meetings(inspector), id))
+pub fn lock(inspector: Inspector, edit tx: Tx, id: Int) -> Meeting {
+  error.found(tx.find_for_update<Meeting>(inspector.meetings(), id))
 }
 
-fn list_meetings(user: MaybeStaff<Text>, paging: Paging) -> Page<Meeting> {
+fn list_meetings(user: MaybeStaff<User>, paging: Paging) -> Page<Meeting> {
   db.page<Meeting>(access.visible_meetings(user), "id", paging.page())
 }
 
 data MeetingView is Json { meeting: Flat<Meeting>, resolutions: List<Resolution> }
 
-fn show_meeting(user: MaybeStaff<Text>, edit tx: Tx, meeting: Int) -> MeetingView {
+fn show_meeting(user: MaybeStaff<User>, edit tx: Tx, meeting: Int) -> MeetingView {
   found = error.found(tx.find<Meeting>(access.visible_meetings(user), meeting))
   resolutions = tx.all<Resolution>(
     "select * from {access.visible_resolutions(user)} where meeting_id = {meeting} order by number"
@@ -87,13 +87,11 @@ fn show_meeting(user: MaybeStaff<Text>, edit tx: Tx, meeting: Int) -> MeetingVie
 }
 
 // Locking every book waits for the forms that are being filed, so none is saved after this replies.
-fn close_polls(inspector: Staff<Text>, edit tx: Tx, meeting: Int) {
+fn close_polls(inspector: Inspector, edit tx: Tx, meeting: Int) {
   if lock(inspector, edit tx, meeting).closed_at is not none { return }
-  _ = tx.all<Int>(
-    "select id from {access.all_holdings(inspector)} where meeting_id = {meeting} for update"
-  )
+  _ = tx.all<Int>("select id from {inspector.holdings()} where meeting_id = {meeting} for update")
 
   tx.must_change(
-    "update {access.all_meetings(inspector)} set closed_at = clock_timestamp() where id = {meeting}"
+    "update {inspector.meetings()} set closed_at = clock_timestamp() where id = {meeting}"
   )
 }

@@ -6,12 +6,12 @@ import server/db { Page, Tx }
 import server/http { Created, Staff }
 import server/row
 import server/verbs { Verbs }
-import ./access { Inspection, Role }
+import ./access { Inspection, Inspector, Role, User }
 import ./ledger { Statement }
 import ./meetings { Paging }
 import ./votes { Shares }
 
-pub fn add_routes(edit router: http.Router<Text>) {
+pub fn add_routes(edit router: http.Router<User>) {
   router.query("GET /meetings/:meeting/brokers", list_entitlements)
   router.change("POST /meetings/:meeting/brokers", add_entitlement)
   router.change("PUT /meetings/:meeting/brokers/:broker/entitlement", correct_entitlement)
@@ -23,16 +23,16 @@ pub data Entitlement is Json, Row { broker: Int, shares: Shares }
 data HoldingRow is Row { meeting_id: Int, broker_id: Int, entitlement: Shares }
 
 // Adds brokers to the register of a meeting that the caller has just added, or has locked.
-pub fn enter(inspector: Staff<Text>, edit tx: Tx, meeting_id: Int, entitlements: [Entitlement]) {
+pub fn enter(inspector: Inspector, edit tx: Tx, meeting_id: Int, entitlements: [Entitlement]) {
   ids = entitlements.map(each => each.broker)
   error.check(Set.of(ids).size == ids.size, "a broker is listed twice", code: "repeated")
   brokers = row.required(tx.one<Int>("""
-    select count(*) from {access.accounts(inspector)}
+    select count(*) from {inspector.accounts()}
     where id = any({ids}) and role = {Role.broker}
     """))
   error.check(brokers == ids.size, "an account isn't a broker's", code: "unknown_broker")
 
-  holdings = access.all_holdings(inspector)
+  holdings = inspector.holdings()
   listed = tx.all<Int>("select broker_id from {holdings} where meeting_id = {meeting_id}")
   if Set.of(listed).has_any(Set.of(ids)) {
     fail error.conflict("that broker is already on the register", code: "duplicate")
@@ -50,7 +50,7 @@ pub fn enter(inspector: Staff<Text>, edit tx: Tx, meeting_id: Int, entitlements:
 }
 
 fn list_entitlements(
-  inspector: Staff<Text>,
+  inspector: Staff<User>,
   edit tx: Tx,
   meeting: Int,
   paging: Paging,
@@ -64,7 +64,7 @@ fn list_entitlements(
 }
 
 fn add_entitlement(
-  inspector: Staff<Text>,
+  inspector: Inspector,
   edit tx: Tx,
   meeting: Int,
   new: Entitlement,

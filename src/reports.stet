@@ -6,13 +6,13 @@ import sql { Row }
 import server/db { Page, Tx }
 import server/http { Staff }
 import server/verbs { Verbs }
-import ./access
+import ./access { User }
 import ./count { Position }
 import ./meetings { Paging, Resolution }
 import ./outcome { Outcome }
 import ./votes { Shares }
 
-pub fn add_routes(edit router: http.Router<Text>) {
+pub fn add_routes(edit router: http.Router<User>) {
   router.query("GET /meetings/:meeting/results", show_results)
   router.query("GET /meetings/:meeting/overvotes", list_overvotes)
 }
@@ -20,7 +20,7 @@ pub fn add_routes(edit router: http.Router<Text>) {
 data ResolutionResult is Json { resolution: Flat<Resolution>, outcome: Flat<Outcome> }
 data Results is Json { is_open: Bool, resolutions: List<ResolutionResult> }
 
-fn show_results(inspector: Staff<Text>, edit tx: Tx, meeting: Int) -> Results {
+fn show_results(inspector: Staff<User>, edit tx: Tx, meeting: Int) -> Results {
   is_open = meetings.find(inspector, edit tx, meeting).closed_at is none
   agenda = tx.all<Resolution>(
     "select * from {access.all_resolutions(inspector)} where meeting_id = {meeting} order by number"
@@ -38,7 +38,7 @@ fn show_results(inspector: Staff<Text>, edit tx: Tx, meeting: Int) -> Results {
 
 // Returns a position for every broker. One that has filed nothing has all of its shares unvoted.
 fn positions_on(
-  inspector: Staff<Text>,
+  inspector: Staff<User>,
   edit tx: Tx,
   meeting: Int,
   resolution: Int,
@@ -57,7 +57,7 @@ fn positions_on(
 data Overvote is Json, Row { broker: Int, resolution: Int, entitlement: Shares, held: Int }
 
 fn list_overvotes(
-  inspector: Staff<Text>,
+  inspector: Staff<User>,
   edit tx: Tx,
   meeting: Int,
   paging: Paging,

@@ -8,14 +8,14 @@ import server/db { Page, Tx }
 import server/http { Created }
 import server/row
 import server/verbs { Verbs }
-import ./access { Book, Inspection }
+import ./access { Book, Inspection, User }
 import ./ledger { Numbered, Ruling, Statement }
 import ./meetings { Paging }
 import ./proxy
 import ./strike { Refusal, Strike }
 import ./votes { Shares, Votes }
 
-pub fn add_routes(edit router: http.Router<Text>) {
+pub fn add_routes(edit router: http.Router<User>) {
   router.change("POST /meetings/:meeting/brokers/:broker/rulings", add_ruling)
   router.query("GET /meetings/:meeting/brokers/:broker/rulings", list_rulings)
   router.change("POST /meetings/:meeting/brokers/:broker/rulings/:number/withdraw", withdraw_ruling)

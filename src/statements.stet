@@ -5,12 +5,12 @@ import json { Json }
 import server/db { Tx }
 import server/http
 import server/verbs { Verbs }
-import ./access { Book }
+import ./access { Book, User }
 import ./count { Allotment, Position }
 import ./ledger { Statement }
 import ./votes { Shares }
 
-pub fn add_routes(edit router: http.Router<Text>) {
+pub fn add_routes(edit router: http.Router<User>) {
   router.query("GET /meetings/:meeting/brokers/:broker", show_statement)
   router.query("GET /meetings/:meeting/brokers/:broker/resolutions/:resolution", show_breakdown)
 }
