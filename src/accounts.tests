@@ -87,3 +87,11 @@ test "forms that are queued for a book aren't saved after their token's replacem
     expect statuses.count(status => status == 401) == 6 - counted
   })
 }
+
+test "the admin's token is a setting, so no request can replace it" {
+  with_server(() => {
+    reply = inspector().post("/accounts/1/token", "")
+    expect reply.status() == 409 and reply.text_at("code") == "admin_token"
+    expect inspector().post("/accounts/99/token", "").status() == 404
+  })
+}
