@@ -232,5 +232,10 @@ pub Migrations is db.Schema {
           = (old.in_favor, old.against, old.abstain, old.passed)
         """,
     ).ignorable(),
+    // The admin signs in by ADMIN_TOKEN alone, so that changing it leaves no other way in.
+    db.step("end_stored_admin_token", "update account set token_hash = null where id = 1")
+      .ignorable(),
+    db_rules.always("admin_has_no_stored_token", "account", "id <> 1 or token_hash is null")
+      .ignorable(),
   ]
 }

@@ -138,3 +138,10 @@ test "a ruling can't be enlarged, or brought back once it's withdrawn" {
     }
   })
 }
+
+test "the admin's account can't be given a second token" {
+  with_server(() => {
+    expect outcome_of(["update account set token_hash = 'a' where id = 1"])
+      == broke("admin_has_no_stored_token")
+  })
+}
