@@ -34,7 +34,7 @@ BOOK stands for `/meetings/:meeting/brokers/:broker`, which is one broker's busi
 | Route | What it takes or gives |
 |-|-|
 | `POST /accounts`, `GET /accounts` | A `name`, and a `role` of `broker` or `inspector` |
-| `POST /accounts/:id/token` | A new bearer token, which ends the last one |
+| `POST /accounts/:id/token` | A new bearer token, which ends the last one. It's refused for account 1, whose only token is ADMIN_TOKEN |
 | `POST /meetings` | A `name`, `resolutions` and `entitlements`. A resolution has a `title`, and a `threshold` of `majority` (the default), `two_thirds` or `three_quarters` |
 | `GET /meetings` *, `GET /meetings/:meeting` * | The meetings, and one meeting's numbered resolutions |
 | `POST /meetings/:meeting/brokers`, and `GET` | The register: a `broker` and its `shares` |

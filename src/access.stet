@@ -77,6 +77,10 @@ pub Inspector is verbs.Caller<User> {
 
 // Waits for any change that's being made with the account's last token.
 pub fn Inspector.set_token(self, edit tx: Tx, account: Int, hash: [u8; 32]) {
+  if account == admin_id {
+    fail error.conflict("to replace the admin's token, change ADMIN_TOKEN", code: "admin_token")
+  }
+
   tx.lock(error.found(owned.owner_by_row_in(edit tx, Accounts.whole(), "id", account)))
   tx.must_change("update {@accounts()} set token_hash = {hash} where id = {account}")
 }
