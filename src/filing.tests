@@ -1,6 +1,7 @@
 import keys
 import tasks
 import server/scenarios
+import server/test_db
 import ./scenes { add_broker, inspector, lone_desk, open_meeting, refusal, result_of, with_server }
 
 with scenarios, keys.Keys, keys.KeyChecks = scenes.server_keys()
@@ -132,5 +133,19 @@ test "a form's lines have to suit its kind" {
     expect ann.pass("A", for_100).status() == 400
     expect ann.add("A", `{"resolution":1,"shares":100}`).status() == 400
     expect ann.file("legal", "A", `{"resolution":1,"shares":100}`).status() == 400  // No attendee.
+  })
+}
+
+test "forms that wait for a book are timed in the order that they take effect" {
+  with_server(() => {
+    ann = lone_desk()
+    floor = ann.used_by(inspector())
+    _ = tasks.all(
+      () => tasks.map_index(4, i => ann.replace("sent {i}", for_100)),
+      () => List.filled_by(4, i => floor.replace("handed in {i}", for_100)),
+    )
+
+    expect test_db.rows("select string_agg(number::text, ' ' order by filed_at, number) from proxy")
+      == [[some("1 2 3 4 5 6 7 8")]]
   })
 }
