@@ -23,7 +23,7 @@ SPEC.md leaves these open. Each has the answer that the program gives today.
 10. Once a token's replacement has been answered, nothing more is saved under the old one, even by a request that was already under way.
 
 ## Other rules
-- Proxies take effect in the order received, whatever date is on the paper.
+- Proxies take effect in the order received, whatever date is on the paper. The time that's recorded for a change is when it got its turn at the book.
 - A broker's `reference` can be used once in a meeting, even if that form is withdrawn.
 - Shares are whole numbers. A choice that's left out of a line is zero, so a replacement with an empty line cancels the broker's votes on that resolution.
 - When a line is cut in proportion, the votes for are rounded down first, then those against, and abstentions get what's left.

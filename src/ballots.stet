@@ -36,7 +36,7 @@ fn enter_ballot(inspection: Inspection, edit tx: Tx, number: Int, new: NewBallot
   _ = tx.insert_all(inspection.ballots(), rows, on_conflict: """
     (holding_id, proxy, resolution) do update set
       in_favor = excluded.in_favor, against = excluded.against, abstain = excluded.abstain,
-      entered_by = excluded.entered_by, entered_at = now()
+      entered_by = excluded.entered_by, entered_at = excluded.entered_at
     """)
   ledger.recount(locked, edit tx)
 }

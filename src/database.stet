@@ -237,5 +237,14 @@ pub Migrations is db.Schema {
       .ignorable(),
     db_rules.always("admin_has_no_stored_token", "account", "id <> 1 or token_hash is null")
       .ignorable(),
+    // `now()` is when the transaction began, which is before it waited for its book.
+    db.step(
+      "time_changes_under_lock",
+      """
+        alter table proxy alter column filed_at set default clock_timestamp();
+        alter table ballot alter column entered_at set default clock_timestamp();
+        alter table ruling alter column ruled_at set default clock_timestamp()
+        """,
+    ).ignorable(),
   ]
 }

@@ -77,7 +77,7 @@ fn withdraw_proxy(locked: LockedBook, edit tx: Tx, number: Int) -> Statement {
 
   if find_proxy(locked.book, edit tx, number).withdrawn_at is none {
     tx.must_change("""
-      update {locked.proxies()} set withdrawn_by = {locked.book.account_id}, withdrawn_at = now()
+      update {locked.proxies()} set withdrawn_by = {locked.book.account_id}, withdrawn_at = clock_timestamp()
       where number = {number}
       """)
   }

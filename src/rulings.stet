@@ -109,7 +109,7 @@ fn withdraw_ruling(inspection: Inspection, edit tx: Tx, number: Int) -> Statemen
   tx.must_change("""
     update {inspection.rulings()}
     set withdrawn_by = coalesce(withdrawn_by, {inspection.locked.book.account_id}),
-      withdrawn_at = coalesce(withdrawn_at, now())
+      withdrawn_at = coalesce(withdrawn_at, clock_timestamp())
     where number = {number}
     """)
   ledger.recount(inspection.locked, edit tx)
