@@ -100,3 +100,9 @@ wait_until(has_disconnected)
 
 results = check("GET", f"{meeting}/results")["resolutions"]
 assert [each["counted"]["for"] for each in results] == [6 * BROKERS] * RESOLUTIONS
+
+# These are the other ways to reach the saved counts. Every change to a book saves them as these do.
+book = f"{meeting}/brokers/{brokers[0]}"
+check("PUT", f"{book}/entitlement", {"shares": 5})
+check("POST", f"{book}/proxies", {"kind": "additional", "reference": "A", "lines": [{"resolution": 1, "for": 7}]})
+assert [each["held"] for each in check("GET", f"{meeting}/overvotes")["items"]] == [2]
