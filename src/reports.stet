@@ -43,13 +43,17 @@ fn positions_on(
   meeting: Int,
   resolution: Int,
 ) -> List<Position> {
+  // The `limit` makes Postgres look each count up by its key. Given a plain join, it prefers to
+  // scan every meeting's counts, and would do so again for each resolution.
   tx.all<Position>("""
     select coalesce(in_favor, 0) as in_favor, coalesce(against, 0) as against,
       coalesce(abstain, 0) as abstain, coalesce(held, 0) as held,
       coalesce(unvoted, entitlement) as unvoted
     from {access.all_holdings(inspector)}
-    left join {access.all_positions(inspector)}
-      on holding_id = holding.id and resolution = {resolution}
+    left join lateral (
+      select * from {access.all_positions(inspector)}
+      where holding_id = holding.id and resolution = {resolution} limit 1
+    ) saved on true
     where meeting_id = {meeting}
     """)
 }
