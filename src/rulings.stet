@@ -55,6 +55,8 @@ fn add_ruling(inspection: Inspection, edit tx: Tx, new: NewRuling) -> Created<Nu
 
   // A second ruling would have to be judged by what the first had left.
   claim Tx.insert.calls.size <= 1
+  claim if succeeds { Tx.insert called }
+  claim never uses db.Db except [ledger.load, Tx.one, Tx.insert, ledger.recount]
 
   book = inspection.locked.book
   Struck { in_favor, against, abstain, passed } = new.strike

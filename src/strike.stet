@@ -17,6 +17,15 @@ pub fn Strike.applied_to(self, line: Instruction) -> Instruction? {
       == Entry { proxy: 0, instruction: line }.shares() - @size()
   }
 
+  // Each choice loses just the votes that were struck from it.
+  claim if result is some(left) {
+    was = Entry { proxy: 0, instruction: line }.marked()
+    now = Entry { proxy: 0, instruction: left }.marked()
+    now.in_favor == was.in_favor - @votes.in_favor
+      and now.against == was.against - @votes.against
+      and now.abstain == was.abstain - @votes.abstain
+  }
+
   claim (result is not none) == @is_on(line)
 
   match line {
