@@ -58,12 +58,14 @@ A list has `items`, and a `next` to pass as `?after=`. A refusal has an `error`,
 ## What's proved, and what's tested
 ### Proved of the counting
 These hold for any proxies and entitlements. They're about a book once it has been read from the database, and rest on the few lines that say how many shares a line claims and how it's marked.
-- A line stands exactly if its proxy isn't withdrawn, and it's a legal proxy's or no later replacement names its resolution. None stands twice. A proxy has no effect on a resolution that it doesn't name, and a withdrawn proxy has none at all.
+- A line stands exactly if its proxy isn't withdrawn, and it's a legal proxy's or no later replacement names its resolution. None stands twice. A proxy has no effect on a resolution that it doesn't name, and a withdrawn proxy has none at all, though a ruling that it led to still cuts another proxy's line.
 - Legal proxies draw on the entitlement first, and then the broker's own votes, each in the order received. Each line gets what those before it have left, and the rest of it is held.
 - A line that fits is counted as it was marked. One that partly fits is cut in proportion, and so is a ballot whose legal proxy was cut by a ruling.
+- A ruling takes from each choice on its line just the votes that it strikes.
 - A broker's counted shares never exceed its entitlement, exactly the excess is held, and the lines add up to the broker's position.
 
 ### Proved of "settled"
+These are about the function that decides a result. That the report gives it the right counts, threshold and state of the polls is only tested.
 - A result is settled exactly if it would stand however each broker's outstanding shares were added to either side, while up to as many of its counted votes as it has shares held were taken away.
 - No series of the following, by any number of brokers, reverses a settled result: rulings, withdrawing a legal proxy that hasn't been voted, and while the polls are open, a first ballot or one that only adds votes, and additional or legal proxies for shares that no other proxy has claimed.
 - An additional proxy that claims too much takes no vote from the count. Rulings on the new excess that it makes aren't covered, and nor are the other changes that NOTES.md lists under "Is a settled result final?"
@@ -81,9 +83,12 @@ These cover routes that are added later too. A proof knows which functions are c
 - Once the polls have closed, no proxy or ballot is added, no ballot is changed, only an inspector withdraws a proxy, and the polls stay closed.
 - A reference is used once in a book.
 - A saved ruling's strike is never changed, and a withdrawn one never comes back.
+- The admin has no token but ADMIN_TOKEN.
 
 ### Only tested
 - Reading and saving books, adding up the right saved counts for the reports, the locks, signing in, and which routes are for inspectors.
 - The server agrees with a plain model after each of a generated series of actions, before and after the closing: on what's refused, each line's part, the statements, the results and the overvotes.
 - What a broker is told doesn't depend on another's votes. One test plays the same meetings with and without one broker's votes, and compares every reply to the other, on every route. It doesn't compare how long they take.
+- A replaced token saves nothing more, on each route that writes.
+- A report makes at most one pass over the saved counts. That test needs `psql`.
 - Other tests race the callers, inject faults, search for 500s, and run two copies at the largest sizes.

@@ -36,6 +36,44 @@ test "a legal proxy for shares that the broker has voted can reverse a settled r
   })
 }
 
+// The next three also record today's answers to questions in NOTES.md.
+test "a ruling on a later overvote can reverse a settled result" {
+  with_server(() => {
+    ann = lone_desk()
+    _ = ann.add("A", `{"resolution":1,"for":600}`)
+    expect result_of(ann.meeting, 1) == "600/0/0, 0 held, 400 unvoted: passing, settled"
+    _ = ann.add("B", `{"resolution":1,"against":700}`)
+    _ = ann.used_by(inspector()).strike(1, 1, `{"for":300}`)
+    expect result_of(ann.meeting, 1) == "300/700/0, 0 held, 0 unvoted: failing, settled"
+  })
+}
+
+test "a ruling outlasts the withdrawal of the proxy that made the excess" {
+  with_server(() => {
+    ann = lone_desk()
+    _ = ann.add("A", `{"resolution":1,"for":600,"against":400}`)
+    _ = ann.add("B", `{"resolution":1,"for":300}`)
+    _ = ann.used_by(inspector()).strike(1, 1, `{"for":300}`)
+    _ = ann.withdraw(2)
+    expect result_of(ann.meeting, 1) == "300/400/0, 0 held, 300 unvoted: failing"
+    _ = ann.used_by(inspector()).withdraw_ruling(1)
+    expect result_of(ann.meeting, 1) == "600/400/0, 0 held, 0 unvoted: passing, settled"
+  })
+}
+
+test "a broker with no shares keeps a result unsettled, since the register may be corrected" {
+  with_server(() => {
+    (ann, bo) = (add_broker("ann"), add_broker("bo"))
+    _ = inspector().post("/meetings", meeting_body([(ann.id, 900), (bo.id, 0)]))
+    _ = ann.desk("/meetings/1").add("A", `{"resolution":1,"for":900}`)
+    _ = bo.desk("/meetings/1").add("A", `{"resolution":1,"against":1000}`)
+    scenes.close_polls("/meetings/1")
+    expect result_of("/meetings/1", 1) == "900/0/0, 1000 held, 0 unvoted: passing"
+    _ = bo.desk("/meetings/1").used_by(inspector()).set_entitlement(1000)
+    expect result_of("/meetings/1", 1) == "900/1000/0, 0 held, 0 unvoted: failing, settled"
+  })
+}
+
 test "a result goes by its own resolution's threshold" {
   with_server(() => {
     ann = add_broker("ann")
