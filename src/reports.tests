@@ -3,7 +3,8 @@ import server/db
 import server/scenarios
 import server/test_db
 import ./scenes {
-  add_broker, figures, inspector, lone_desk, meeting_body, open_meeting, result_of, with_server,
+  Desk, add_broker, figures, inspector, lone_desk, meeting_body, open_meeting, result_of,
+  with_server,
 }
 
 with scenarios, keys.Keys, keys.KeyChecks = scenes.server_keys()
@@ -58,6 +59,27 @@ test "a ruling outlasts the withdrawal of the proxy that made the excess" {
     expect result_of(ann.meeting, 1) == "300/400/0, 0 held, 300 unvoted: failing"
     _ = ann.used_by(inspector()).withdraw_ruling(1)
     expect result_of(ann.meeting, 1) == "600/400/0, 0 held, 0 unvoted: passing, settled"
+  })
+}
+
+// Returns the inspector's desk for a broker whose only form fits its entitlement, and is still cut
+// by a ruling on an overvote that's gone.
+fn forgotten_ruling() -> Desk {
+  ann = lone_desk()
+  desk = ann.used_by(inspector())
+  _ = ann.add("A", `{"resolution":1,"for":600,"against":400}`)
+  _ = ann.add("B", `{"resolution":1,"for":300}`)
+  _ = desk.strike(1, 1, `{"for":300}`)
+  _ = ann.withdraw(2)
+  scenes.close_polls(ann.meeting)
+  desk
+}
+
+test "a result that a forgotten ruling has turned isn't settled by the closing" {
+  with_server(() => {
+    meeting = forgotten_ruling().meeting
+    expect result_of(meeting, 1) == "300/400/0, 0 held, 300 unvoted: failing"
+    expect inspector().get("{meeting}/results").int_at("resolutions.0.outstanding") == 300
   })
 }
 
