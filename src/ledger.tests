@@ -5,7 +5,7 @@ import ./model {
   Action, ModelBook, Needed, as_figures, could_be_reversed, describe, is_carried, outstanding_in,
   totals_of,
 }
-import ./scenes { Desk, add_broker, figures, inspector, meeting_body, with_server }
+import ./scenes { Desk, add_broker, figures, inspector, meeting_body, result_of, with_server }
 
 with scenarios, keys.Keys, keys.KeyChecks = scenes.server_keys()
 
@@ -61,6 +61,22 @@ fn compare_overvotes(ids: [Int], books: [ModelBook]) {
   expect inspector().get("/meetings/1/overvotes").json_at("items") == "[{items.join(",")}]"
 }
 
+// Withdraws each ruling whose shares the entitlement has room for. That mustn't reverse a result
+// that's settled, whatever the model takes to be outstanding.
+fn give_back_what_fits(desk: Desk, edit book: ModelBook) {
+  for at, ruling in copy book.rulings {
+    var without = copy book
+    without.rulings[at].is_withdrawn = true
+    if without.count(ruling.resolution)[3] > 0 { continue }
+
+    before = result_of(desk.meeting, ruling.resolution)
+    expect desk.used_by(inspector()).withdraw_ruling(at + 1).status() == 200
+    after = result_of(desk.meeting, ruling.resolution)
+    expect not before.ends_with("settled") or before.cut(':').1 == after.cut(':').1
+    book = without
+  }
+}
+
 // The polls close after `steps`, and `late_steps` follow.
 fn play(steps: [Step], late_steps: [Step], special: Needed, bos_shares: Int) {
   with_server(() => {
@@ -71,7 +87,7 @@ fn play(steps: [Step], late_steps: [Step], special: Needed, bos_shares: Int) {
     desks = brokers.map(broker => broker.desk("/meetings/1"))
 
     var books = [ModelBook {}, ModelBook { entitlement: bos_shares }]
-    for phase in [opening + steps, copy late_steps] {
+    for phase in [copy steps, copy late_steps] {
       for step in phase {
         who = if step.is_ann { 0 } else { 1 }
         books[who].act(desks[who], step.action)
@@ -85,6 +101,9 @@ fn play(steps: [Step], late_steps: [Step], special: Needed, bos_shares: Int) {
       for edit book in books { book.is_open = false }
       compare_results(books, special)
     }
+
+    for at, desk in desks { give_back_what_fits(desk, edit books[at]) }
+    compare_results(books, special)
   })
 }
 
@@ -98,11 +117,39 @@ test "statements and reports agree with a plain model after every step" (
   bos_shares: Holding,
 ) {
   set_time_limit(120s)
-  play(steps, late_steps, special, bos_shares)
+  play(opening + steps, late_steps, special, bos_shares)
 }
 
 fn ann(action: Action) -> Step { Step { is_ann: true, action } }
 fn bo(action: Action) -> Step { Step { is_ann: false, action } }
+
+// Ann's entitlement is 2, and rulings have struck the excess from her own lines and a legal
+// proxy's.
+fn ruled_opening() -> List<Step> {
+  [
+    ann(:correct(2)),
+    ann(:file(:additional, :both, [2, 1, 0])),
+    ann(:file(:legal, :both, [2, 0, 0])),
+    ann(:ballot(0, 2, [2, 0, 0])),
+    ann(:strike(1, 1, 0, 2)),
+    ann(:strike(0, 1, 3, 1)),
+    ann(:strike(1, 2, 1, 1)),
+    ann(:strike(0, 2, 3, 2)),
+  ]
+}
+
+type Actions = List<Action> where it.size <= 5
+
+// The first test seldom gets as far as a ruling whose excess then goes away.
+test "they agree whatever becomes of the excess that rulings have struck" (
+  actions: Actions,
+  late_actions: Actions,
+  special: Needed,
+) {
+  set_time_limit(120s)
+  steps = ruled_opening() + actions.map(action => ann(action))
+  play(steps, late_actions.map(action => ann(action)), special, bos_shares: 0)
+}
 
 // Generated steps may miss a result that turns or settles, or an action after the closing.
 test "they agree through a close vote that's decided after the closing" {
@@ -129,5 +176,5 @@ test "they agree through a close vote that's decided after the closing" {
     bo(:correct(6)),
   ]
 
-  play(steps, late_steps, each(Needed.all), bos_shares: 4)
+  play(opening + steps, late_steps, each(Needed.all), bos_shares: 4)
 }

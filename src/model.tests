@@ -104,8 +104,23 @@ fn unvoted_in(books: [ModelBook], resolution: Int) -> Int {
   books.sum(book => book.entitlement) - totals_of(books, resolution)[..3].sum()
 }
 
+fn ModelBook.claimed(self, resolution: Int) -> Int {
+  @standing(resolution).sum(line => line.amounts.sum())
+}
+
+// What the lines would claim without any rulings, less what they do claim, within the entitlement.
+pub fn ModelBook.overstruck(self, resolution: Int) -> Int {
+  unruled = ModelBook { ..self, rulings: [] }
+  min(unruled.claimed(resolution), @entitlement) - min(@claimed(resolution), @entitlement)
+}
+
+pub fn overstruck_in(books: [ModelBook], resolution: Int) -> Int {
+  books.sum(book => book.overstruck(resolution))
+}
+
 pub fn outstanding_in(books: [ModelBook], resolution: Int) -> Int {
-  totals_of(books, resolution)[3] + if books[0].is_open { unvoted_in(books, resolution) } else { 0 }
+  held = totals_of(books, resolution)[3]
+  held + if books[0].is_open { unvoted_in(books, resolution) } else { overstruck_in(books, resolution) }
 }
 
 pub fn as_figures(amounts: [Int], unvoted: Int) -> Text {
