@@ -5,8 +5,10 @@ import ./proxy { Entry }
 import ./votes { Shares, Votes }
 
 // Where one broker stands on one resolution. Each share of its entitlement is either counted or
-// unvoted, and the held shares are those that its proxies claim beyond that.
-pub data Position is Json, Row { counted: Votes, held: Size, unvoted: Shares }
+// unvoted, and the held shares are those that its proxies claim beyond that. The overstruck
+// shares are the unvoted ones that only a ruling keeps its lines from claiming.
+pub data Position is Row { counted: Votes, held: Size, unvoted: Shares, overstruck: Shares = 0 }
+pub Position is Json { skip overstruck }  // Only the inspectors' reports show those.
 
 // What became of one line. Its unvoted shares are an attendee's.
 pub data Allotment is Json { proxy: Int, counted: Votes, held: Shares, unvoted: Shares }
@@ -21,6 +23,11 @@ pub fn match_entitlement(entitlement: Shares, entries: [Entry]) -> Count {
   claim counted.total() <= entitlement
   claim counted.total() + result.position.unvoted == entitlement
   claim result.position.held == max(claimed - entitlement, 0)
+
+  // Struck shares are overstruck as far as the entitlement now has room for them.
+  claim result.position.overstruck
+    == min(entries.sum(entry => entry.struck), max(entitlement - claimed, 0))
+  claim result.position.overstruck <= result.position.unvoted
 
   // No vote is made up.
   claim counted.in_favor <= entries.sum(entry => entry.marked().in_favor)
@@ -78,8 +85,9 @@ pub fn match_entitlement(entitlement: Shares, entries: [Entry]) -> Count {
     allotments.push(allotment)
   }
 
+  overstruck = min(entries.sum(entry => Int(entry.struck)), room)
   Count {
-    position: Position { counted: total, held, unvoted: entitlement - total.total() },
+    position: Position { counted: total, held, unvoted: entitlement - total.total(), overstruck },
     allotments,
   }
 }

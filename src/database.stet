@@ -246,5 +246,15 @@ pub Migrations is db.Schema {
         alter table ruling alter column ruled_at set default clock_timestamp()
         """,
     ).ignorable(),
+    // An older build would call a result settled in spite of these shares. With no default, one
+    // that's still serving can't save a count that leaves them out.
+    db.step(
+      "add_overstruck",
+      """
+        alter table stored_position
+          add column overstruck bigint not null default 0 check (overstruck between 0 and unvoted);
+        alter table stored_position alter column overstruck drop default
+        """,
+    ).block_rollback(),
   ]
 }

@@ -36,8 +36,7 @@ pub fn load(book: Book, edit tx: Tx) -> Ledger {
   }
 
   for ruling in tx.all<Ruling>("select * from {book.rulings()} where withdrawn_at is null") {
-    edit line = loaded.line(ruling.proxy, ruling.resolution)
-    line = ruling.strike.applied_to(line) else panic("a ruling fits the line that it strikes")
+    ruling.strike.take_from(edit loaded.proxies[ruling.proxy - 1], ruling.resolution)
   }
 
   loaded
@@ -56,6 +55,10 @@ pub fn Ledger.count_on(self, resolution: Int) -> Count {
 
   claim result.position.counted.total() + result.position.unvoted == @entitlement
   claim result.position.held == max(standing.sum(entry => entry.shares()) - @entitlement, 0)
+  claim result.position.overstruck == min(
+    standing.sum(entry => entry.struck),
+    max(@entitlement - standing.sum(entry => entry.shares()), 0),
+  )
   claim result.allotments.size == standing.size
   claim every at in 0..standing.size {
     count.is_allotted(result.allotments[at], @entitlement, standing, at)
@@ -97,7 +100,7 @@ pub fn recount(locked: LockedBook, edit tx: Tx) -> Statement {
   _ = tx.insert_all(locked.positions(), rows, on_conflict: """
     (holding_id, resolution) do update set
       in_favor = excluded.in_favor, against = excluded.against, abstain = excluded.abstain,
-      held = excluded.held, unvoted = excluded.unvoted
+      held = excluded.held, unvoted = excluded.unvoted, overstruck = excluded.overstruck
     """)
   counted
 }

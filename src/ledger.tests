@@ -3,7 +3,7 @@ import keys
 import server/scenarios
 import ./model {
   Action, ModelBook, Needed, as_figures, could_be_reversed, describe, is_carried, outstanding_in,
-  totals_of,
+  overstruck_in, totals_of,
 }
 import ./scenes { Desk, add_broker, figures, inspector, meeting_body, result_of, with_server }
 
@@ -39,6 +39,7 @@ fn compare_results(books: [ModelBook], special: Needed) {
   for at, needed in [Needed.majority, special] {
     (path, resolution) = ("resolutions.{at}", at + 1)
     expect figures(results, path) == describe(books, resolution)
+    expect results.int_at("{path}.overstruck") == overstruck_in(books, resolution)
     expect results.int_at("{path}.outstanding") == outstanding_in(books, resolution)
     expect results.json_at("{path}.is_passing")
       == "{is_carried(needed, totals_of(books, resolution))}"

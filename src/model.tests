@@ -120,7 +120,12 @@ pub fn overstruck_in(books: [ModelBook], resolution: Int) -> Int {
 
 pub fn outstanding_in(books: [ModelBook], resolution: Int) -> Int {
   held = totals_of(books, resolution)[3]
-  held + if books[0].is_open { unvoted_in(books, resolution) } else { overstruck_in(books, resolution) }
+  held
+    + if books[0].is_open {
+      unvoted_in(books, resolution)
+    } else {
+      overstruck_in(books, resolution)
+    }
 }
 
 pub fn as_figures(amounts: [Int], unvoted: Int) -> Text {

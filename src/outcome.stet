@@ -15,6 +15,7 @@ pub data Outcome is Json {
   counted: Tally,
   held: Int,
   unvoted: Int,
+  overstruck: Int,
   outstanding: Int,
   is_passing: Bool,
   is_settled: Bool,
@@ -27,7 +28,9 @@ pub fn decide(threshold: Threshold, positions: [Position], is_open: Bool) -> Out
   claim result.counted.abstain == positions.sum(each => each.counted.abstain)
   claim result.held == positions.sum(each => each.held)
   claim result.unvoted == positions.sum(each => each.unvoted)
-  claim result.outstanding == result.held + (if is_open { result.unvoted } else { 0 })
+  claim result.overstruck == positions.sum(each => each.overstruck)
+  claim result.outstanding
+    == result.held + (if is_open { result.unvoted } else { result.overstruck })
   claim result.is_passing == is_carried(threshold, result.counted.in_favor, result.counted.against)
 
   in_favor = positions.sum(each => Int(each.counted.in_favor))
@@ -35,7 +38,8 @@ pub fn decide(threshold: Threshold, positions: [Position], is_open: Bool) -> Out
   abstain = positions.sum(each => Int(each.counted.abstain))
   held = positions.sum(each => Int(each.held))
   unvoted = positions.sum(each => Int(each.unvoted))
-  outstanding = if is_open { held + unvoted } else { held }
+  overstruck = positions.sum(each => Int(each.overstruck))
+  outstanding = if is_open { held + unvoted } else { held + overstruck }
   is_passing = passes(threshold, in_favor, against)
 
   // At worst, every outstanding share goes to the losing side, and each held one also takes the
@@ -49,7 +53,7 @@ pub fn decide(threshold: Threshold, positions: [Position], is_open: Bool) -> Out
   }
 
   counted = Tally { in_favor, against, abstain }
-  Outcome { counted, held, unvoted, outstanding, is_passing, is_settled }
+  Outcome { counted, held, unvoted, overstruck, outstanding, is_passing, is_settled }
 }
 
 fn passes(threshold: Threshold, in_favor: Int, against: Int) -> Bool {
@@ -74,8 +78,8 @@ spec fn is_carried(threshold: Threshold, in_favor: Int, against: Int) -> Bool {
 // How one broker's shares might be counted in the end.
 pub spec data Ending { in_favor: Int, against: Int }
 
-// Held shares can be cast any way, and so can unvoted ones while the polls are open. A counted vote
-// is only lost by giving its place to a held share.
+// Held shares can be cast any way. So can unvoted ones while the polls are open, and after that
+// just those that are overstruck. A counted vote is only lost by giving its place to a held share.
 pub spec fn could_end(position: Position, is_open: Bool, ending: Ending) -> Bool {
   more_for = ending.in_favor - position.counted.in_favor
   more_against = ending.against - position.counted.against
@@ -83,7 +87,7 @@ pub spec fn could_end(position: Position, is_open: Bool, ending: Ending) -> Bool
   lost = max(-more_for, 0) + max(-more_against, 0)
   ending.in_favor >= 0
     and ending.against >= 0
-    and gained <= position.held + (if is_open { position.unvoted } else { 0 })
+    and gained <= position.held + (if is_open { position.unvoted } else { position.overstruck })
     and lost <= position.held
 }
 
@@ -118,7 +122,11 @@ proof fn endings_are_bounded(positions: [Position], is_open: Bool, endings: [End
   spec in_favor = positions.sum(each => each.counted.in_favor)
   spec against = positions.sum(each => each.counted.against)
   spec outstanding = positions.sum(each => each.held)
-    + (if is_open { positions.sum(each => each.unvoted) } else { 0 })
+    + (if is_open {
+      positions.sum(each => each.unvoted)
+    } else {
+      positions.sum(each => each.overstruck)
+    })
 
   claim 0
     <= in_favor - positions.sum(each => min(each.held, each.counted.in_favor))
@@ -152,7 +160,11 @@ proof fn worst_totals(positions: [Position], is_open: Bool) {
   spec in_favor = positions.sum(each => each.counted.in_favor)
   spec against = positions.sum(each => each.counted.against)
   spec outstanding = positions.sum(each => each.held)
-    + (if is_open { positions.sum(each => each.unvoted) } else { 0 })
+    + (if is_open {
+      positions.sum(each => each.unvoted)
+    } else {
+      positions.sum(each => each.overstruck)
+    })
 
   claim if_passing.sum(each => each.against) == against + outstanding
   claim if_passing.sum(each => each.in_favor)
@@ -164,7 +176,7 @@ proof fn worst_totals(positions: [Position], is_open: Bool) {
 
 spec fn worst_ending(position: Position, is_open: Bool, is_passing: Bool) -> Ending {
   (in_favor, against) = (position.counted.in_favor, position.counted.against)
-  free = position.held + (if is_open { position.unvoted } else { 0 })
+  free = position.held + (if is_open { position.unvoted } else { position.overstruck })
   if is_passing {
     return Ending { in_favor: max(in_favor - position.held, 0), against: against + free }
   }

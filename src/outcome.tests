@@ -1,7 +1,13 @@
 import ./votes { Shares, Votes }
 
-fn broker(in_favor: Shares, against: Shares, held: Size = 0, unvoted: Shares = 0) -> Position {
-  Position { counted: Votes { in_favor, against }, held, unvoted }
+fn broker(
+  in_favor: Shares,
+  against: Shares,
+  held: Size = 0,
+  unvoted: Shares = 0,
+  overstruck: Shares = 0,
+) -> Position {
+  Position { counted: Votes { in_favor, against }, held, unvoted, overstruck }
 }
 
 fn verdict(positions: [Position], threshold: Threshold = :majority, is_open: Bool = true) -> Text {
@@ -31,9 +37,16 @@ expect verdict([broker(60, 40, held: 9)]) == "passing, settled"
 expect verdict([broker(60, 40, held: 10)]) == "passing"
 expect verdict([broker(60, 0), broker(0, 40, held: 19)]) == "passing, settled"
 
-// Once the polls have closed, only held shares are outstanding.
+// Once the polls have closed, only held and overstruck shares are outstanding.
 expect verdict([broker(60, 40, unvoted: 500)], is_open: false) == "passing, settled"
 expect verdict([broker(60, 40, held: 10)], is_open: false) == "passing"
+
+// An overstruck share takes no vote's place, and while the polls are open it's outstanding once.
+expect verdict([broker(60, 40, unvoted: 500, overstruck: 19)], is_open: false) == "passing, settled"
+expect verdict([broker(60, 40, unvoted: 500, overstruck: 20)], is_open: false) == "passing"
+expect verdict([broker(40, 60, unvoted: 500, overstruck: 20)], is_open: false) == "failing, settled"
+expect verdict([broker(40, 60, unvoted: 500, overstruck: 21)], is_open: false) == "failing"
+expect verdict([broker(60, 40, unvoted: 19, overstruck: 19)]) == "passing, settled"
 
 // The answer is cautious. Held shares may go on top of a full entitlement, which no ruling can do.
 expect verdict([broker(900, 0), broker(0, 100, held: 900)], is_open: false) == "passing"

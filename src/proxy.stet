@@ -15,10 +15,17 @@ pub fn Instruction.record_ballot(edit self, ballot: Votes) {
 }
 
 // `lines` has an instruction for each resolution that the form names, by the resolution's number.
-pub data Proxy { number: Int, lines: Map<Int, Instruction>, is_withdrawn: Bool = false }
+// `struck` has how many shares the rulings in force have taken from each line that has any.
+pub data Proxy {
+  number: Int,
+  lines: Map<Int, Instruction>,
+  struck: Map<Int, Shares> = Map(),
+  is_withdrawn: Bool = false,
+}
 
-// One line of the proxy that has this number.
-pub data Entry { proxy: Int, instruction: Instruction }
+// One line of the proxy that has this number. Its instruction is what's left without the shares
+// that are struck.
+pub data Entry { proxy: Int, instruction: Instruction, struck: Shares = 0 }
 
 // Returns how much of the entitlement this needs. Passed shares are taken even if nobody votes
 // them.
@@ -46,11 +53,14 @@ fn Entry.is_replacement(self) -> Bool { @instruction is :replace(_) }
 pub fn Proxy.entry_on(self, resolution: Int) -> Entry? {
   claim (result is not none) == (@lines.has(resolution) and not @is_withdrawn)
   claim if result is some(entry) {
-    entry.proxy == @number and @lines.get(resolution) == some(entry.instruction)
+    entry.proxy == @number
+      and @lines.get(resolution) == some(entry.instruction)
+      and entry.struck == (@struck.get(resolution) else 0)
   }
 
   if @is_withdrawn { return none }
-  Entry { proxy: @number, instruction: try @lines.get(resolution) }
+  instruction = try @lines.get(resolution)
+  Entry { proxy: @number, instruction, struck: @struck.get(resolution) else 0 }
 }
 
 // Returns the lines that stand on a resolution, in the order in which they draw on the entitlement.

@@ -48,7 +48,7 @@ fn positions_on(
   tx.all<Position>("""
     select coalesce(in_favor, 0) as in_favor, coalesce(against, 0) as against,
       coalesce(abstain, 0) as abstain, coalesce(held, 0) as held,
-      coalesce(unvoted, entitlement) as unvoted
+      coalesce(unvoted, entitlement) as unvoted, coalesce(overstruck, 0) as overstruck
     from {access.all_holdings(inspector)}
     left join lateral (
       select * from {access.all_positions(inspector)}

@@ -62,27 +62,6 @@ test "a ruling outlasts the withdrawal of the proxy that made the excess" {
   })
 }
 
-// Returns the inspector's desk for a broker whose only form fits its entitlement, and is still cut
-// by a ruling on an overvote that's gone.
-fn forgotten_ruling() -> Desk {
-  ann = lone_desk()
-  desk = ann.used_by(inspector())
-  _ = ann.add("A", `{"resolution":1,"for":600,"against":400}`)
-  _ = ann.add("B", `{"resolution":1,"for":300}`)
-  _ = desk.strike(1, 1, `{"for":300}`)
-  _ = ann.withdraw(2)
-  scenes.close_polls(ann.meeting)
-  desk
-}
-
-test "a result that a forgotten ruling has turned isn't settled by the closing" {
-  with_server(() => {
-    meeting = forgotten_ruling().meeting
-    expect result_of(meeting, 1) == "300/400/0, 0 held, 300 unvoted: failing"
-    expect inspector().get("{meeting}/results").int_at("resolutions.0.outstanding") == 300
-  })
-}
-
 test "a broker with no shares keeps a result unsettled, since the register may be corrected" {
   with_server(() => {
     (ann, bo) = (add_broker("ann"), add_broker("bo"))
@@ -148,5 +127,128 @@ test "the database refuses a count that's over the entitlement" {
         ..,
       }
     }
+  })
+}
+
+// ## Overstruck shares
+
+// Describes the first resolution's result, and then its overstruck and outstanding shares.
+fn full_result(desk: Desk) -> Text {
+  reply = inspector().get("{desk.meeting}/results")
+  shares =
+    ["overstruck", "outstanding"].map(name => "{reply.int_at("resolutions.0.{name}")} {name}")
+  "{result_of(desk.meeting, 1)}; {shares.join(", ")}"
+}
+
+// Returns the inspector's desk for a broker whose only form fits its entitlement, and is still cut
+// by a ruling on an overvote that's gone. The polls have closed.
+fn forgotten_ruling() -> Desk {
+  ann = lone_desk()
+  desk = ann.used_by(inspector())
+  _ = ann.add("A", `{"resolution":1,"for":600,"against":400}`)
+  _ = ann.add("B", `{"resolution":1,"for":300}`)
+  _ = desk.strike(1, 1, `{"for":300}`)
+  expect full_result(desk)
+    == "600/400/0, 0 held, 0 unvoted: passing, settled; 0 overstruck, 0 outstanding"
+
+  _ = ann.withdraw(2)
+  expect full_result(desk)
+    == "300/400/0, 0 held, 300 unvoted: failing; 300 overstruck, 300 outstanding"
+  scenes.close_polls(ann.meeting)
+  desk
+}
+
+test "a result that a forgotten ruling has turned isn't settled by the closing" {
+  with_server(() => {
+    desk = forgotten_ruling()
+    expect full_result(desk)
+      == "300/400/0, 0 held, 300 unvoted: failing; 300 overstruck, 300 outstanding"
+    expect desk.get().json_at("resolutions.0")
+      == `{"resolution":1,"counted":{"for":300,"against":400,"abstain":0},"held":0,"unvoted":300}`
+  })
+}
+
+test "withdrawing the ruling clears its overstruck shares" {
+  with_server(() => {
+    desk = forgotten_ruling()
+    _ = desk.withdraw_ruling(1)
+    expect full_result(desk)
+      == "600/400/0, 0 held, 0 unvoted: passing, settled; 0 overstruck, 0 outstanding"
+  })
+}
+
+test "correcting the entitlement to what's still claimed clears the overstruck shares" {
+  with_server(() => {
+    desk = forgotten_ruling()
+    _ = desk.set_entitlement(700)
+    expect full_result(desk)
+      == "300/400/0, 0 held, 0 unvoted: failing, settled; 0 overstruck, 0 outstanding"
+  })
+}
+
+// Returns the inspector's desk for a broker whose excess of 200 has been struck from its proxy 2.
+fn struck_excess() -> Desk {
+  desk = lone_desk().used_by(inspector())
+  _ = desk.add("A", `{"resolution":1,"for":700}`)
+  _ = desk.add("B", `{"resolution":1,"against":500}`)
+  _ = desk.strike(2, 1, `{"against":200}`)
+  desk
+}
+
+test "struck shares are overstruck as far as a corrected entitlement has room for them" {
+  with_server(() => {
+    desk = struck_excess()
+    scenes.close_polls(desk.meeting)
+    _ = desk.set_entitlement(1050)
+    expect full_result(desk)
+      == "700/300/0, 0 held, 50 unvoted: passing, settled; 50 overstruck, 50 outstanding"
+    _ = desk.set_entitlement(2000)
+    expect full_result(desk)
+      == "700/300/0, 0 held, 1000 unvoted: passing, settled; 200 overstruck, 200 outstanding"
+    _ = desk.set_entitlement(900)
+    expect full_result(desk)
+      == "700/200/0, 100 held, 0 unvoted: passing, settled; 0 overstruck, 100 outstanding"
+  })
+}
+
+test "shares are only overstruck while their line stands" {
+  with_server(() => {
+    desk = struck_excess()
+    _ = desk.replace("C", `{"resolution":1,"for":100}`)
+    expect full_result(desk)
+      == "100/0/0, 0 held, 900 unvoted: passing; 0 overstruck, 900 outstanding"
+    _ = desk.withdraw(1)
+    _ = desk.withdraw(3)
+    expect full_result(desk)
+      == "0/300/0, 0 held, 700 unvoted: failing; 200 overstruck, 700 outstanding"
+  })
+}
+
+test "a legal proxy's shares can be overstruck" {
+  with_server(() => {
+    desk = lone_desk().used_by(inspector())
+    _ = desk.add("A", `{"resolution":1,"against":400}`)
+    _ = desk.pass("B", `{"resolution":1,"shares":900}`)
+    _ = desk.ballot(2, `{"resolution":1,"for":900}`)
+    _ = desk.strike(2, 1, `{"shares":300}`)
+    _ = desk.withdraw(1)
+    scenes.close_polls(desk.meeting)
+    expect full_result(desk)
+      == "600/0/0, 0 held, 400 unvoted: passing, settled; 300 overstruck, 300 outstanding"
+  })
+}
+
+test "an attendee's unvoted shares are still claimed, so they leave no room for struck ones" {
+  with_server(() => {
+    desk = lone_desk().used_by(inspector())
+    _ = desk.add("A", `{"resolution":1,"for":600,"against":400}`)
+    _ = desk.pass("B", `{"resolution":1,"shares":300}`)
+    _ = desk.strike(1, 1, `{"for":300}`)
+    scenes.close_polls(desk.meeting)
+    expect full_result(desk)
+      == "300/400/0, 0 held, 300 unvoted: failing, settled; 0 overstruck, 0 outstanding"
+    _ = desk.withdraw(2)
+    expect full_result(desk)
+      == "300/400/0, 0 held, 300 unvoted: failing; 300 overstruck, 300 outstanding"
   })
 }

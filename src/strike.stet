@@ -2,7 +2,7 @@
 // discards them, and striking counted ones lets held shares take their place.
 import sql { Row }
 import ./count
-import ./proxy { Entry, Instruction, Transfer }
+import ./proxy { Entry, Instruction, Proxy, Transfer }
 import ./votes { Shares, Votes }
 
 // Votes are struck from the broker's own lines, and passed shares from a legal proxy's.
@@ -36,6 +36,13 @@ pub fn Strike.applied_to(self, line: Instruction) -> Instruction? {
     }
     else => none
   }
+}
+
+// Moves shares from one of a proxy's lines to those that are struck from it.
+pub fn Strike.take_from(self, edit filed: Proxy, resolution: Int) {
+  edit line = filed.lines.get(resolution) else panic("a foreign key names a line of this proxy")
+  line = @applied_to(line) else panic("a ruling fits the line that it strikes")
+  filed.struck.get_or_insert(resolution, 0) += @size()
 }
 
 pub spec fn Strike.is_on(self, line: Instruction) -> Bool {

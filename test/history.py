@@ -92,8 +92,8 @@ with server():
 
 # This is much quicker than filing a form for each broker.
 sql(f"""
-    insert into stored_position (holding_id, resolution, in_favor, against, abstain, held, unvoted)
-    select id, resolution, 6, 4, 0, 0, 0 from holding, generate_series(1, {RESOLUTIONS}) resolution
+    insert into stored_position (holding_id, resolution, in_favor, against, abstain, held, unvoted, overstruck)
+    select id, resolution, 6, 4, 0, 0, 0, 0 from holding, generate_series(1, {RESOLUTIONS}) resolution
     order by id, resolution;
     analyze holding, stored_position""")
 wait_until(has_disconnected)
