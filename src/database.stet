@@ -1,4 +1,5 @@
 // The tables, and the rules that the database keeps.
+import sql
 import server/db
 import server/db_rules
 import server/idempotency_sql
@@ -9,6 +10,33 @@ pub type Migrations {}
 const polls_are_open: Literal = """
   (select meeting.closed_at is null from holding join meeting on meeting.id = holding.meeting_id
     where holding.id = new.holding_id)
+  """
+
+// Works out the overstruck shares of the counts that were saved without them. The tests compare it
+// with the count. A migration runs this, so never edit it.
+pub const fill_overstruck: Sql = """
+  with strike as (
+    select holding_id, proxy, resolution, sum(in_favor + against + abstain + passed) as shares
+    from ruling where withdrawn_at is null group by holding_id, proxy, resolution
+  ), filed as (
+    select holding_id, proxy, resolution, kind, in_favor + against + abstain + passed as shares,
+      max(proxy) filter (where kind = 'replacement')
+        over (partition by holding_id, resolution) as last_replacement
+    from line join proxy using (holding_id)
+    where number = line.proxy and withdrawn_at is null
+      and (holding_id, resolution) in (select holding_id, resolution from strike)
+  ), standing as (
+    select holding_id, resolution, sum(filed.shares) as filed,
+      coalesce(sum(strike.shares), 0) as struck
+    from filed left join strike using (holding_id, proxy, resolution)
+    where (kind = 'legal' or proxy >= coalesce(last_replacement, 0))
+    group by holding_id, resolution
+  )
+  update stored_position
+  set overstruck = least(struck, greatest(entitlement - (filed - struck), 0))
+  from standing join holding on holding.id = standing.holding_id
+  where stored_position.holding_id = standing.holding_id
+    and stored_position.resolution = standing.resolution
   """
 
 // At startup the server runs any of these that it hasn't run before. To change a table, add a step
@@ -256,5 +284,6 @@ pub Migrations is db.Schema {
         alter table stored_position alter column overstruck drop default
         """,
     ).block_rollback(),
+    db.step("fill_overstruck", fill_overstruck),
   ]
 }

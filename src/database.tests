@@ -3,6 +3,7 @@ import keys
 import sql
 import server/scenarios
 import server/test_db
+import ./main as service
 import ./scenes { Desk, inspector, lone_desk, result_of, with_server }
 
 with scenarios, keys.Keys, keys.KeyChecks = scenes.server_keys()
@@ -143,5 +144,62 @@ test "the admin's account can't be given a second token" {
   with_server(() => {
     expect outcome_of(["update account set token_hash = 'a' where id = 1"])
       == broke("admin_has_no_stored_token")
+  })
+}
+
+// A meeting, as it was saved before the counts had overstruck shares. The broker has 1,000
+// shares. Its proxy 2 is a replacement, 3 is a legal proxy, and 4 is a withdrawn replacement.
+const old_meeting: Sql = """
+  do $$ begin
+  insert into account (name, role) values ('ann', 'broker');
+  insert into meeting (name) values ('AGM');
+  insert into resolution select 1, number, 'Item', 'majority' from generate_series(1, 4) number;
+  insert into holding (meeting_id, broker_id, entitlement) values (1, 2, 1000);
+  insert into proxy (holding_id, number, reference, kind, attendee, filed_by, withdrawn_at) values
+    (1, 1, 'A', 'additional', null, 2, null), (1, 2, 'B', 'replacement', null, 2, null),
+    (1, 3, 'C', 'legal', 'Cy', 2, null), (1, 4, 'D', 'replacement', null, 2, now());
+  insert into line values
+    (1, 1, 1, 600, 400, 0, 0), (1, 4, 1, 300, 0, 0, 0),
+    (1, 1, 2, 1200, 0, 0, 0), (1, 2, 2, 100, 0, 0, 0),
+    (1, 1, 3, 0, 150, 0, 0), (1, 3, 3, 0, 0, 0, 900),
+    (1, 1, 4, 1200, 0, 0, 0);
+  insert into ruling values
+    (1, 1, 1, 1, 100, 0, 0, 0, 'On loan', 1), (1, 2, 1, 1, 200, 0, 0, 0, 'On loan', 1),
+    (1, 3, 1, 2, 200, 0, 0, 0, 'On loan', 1), (1, 4, 3, 3, 0, 0, 0, 300, 'On loan', 1),
+    (1, 5, 1, 4, 100, 0, 0, 0, 'On loan', 1), (1, 6, 2, 2, 50, 0, 0, 0, 'On loan', 1);
+  update ruling set withdrawn_by = 1, withdrawn_at = now() where number = 6;
+  insert into stored_position values
+    (1, 1, 300, 400, 0, 0, 300), (1, 2, 100, 0, 0, 0, 900),
+    (1, 3, 0, 150, 0, 0, 850), (1, 4, 1000, 0, 0, 100, 0);
+  end $$
+  """
+
+test "a meeting that an older build saved shows its overstruck shares" {
+  old_steps = Migrations.steps[..25]  // Up to "add_overstruck".
+  test_db.run(
+    service.main,
+    old_steps,
+    inserts: [old_meeting, "update meeting set closed_at = now()"],
+    () => {
+      results = inspector().get("/meetings/1/results")
+      expect List.filled_by(4, at => results.int_at("resolutions.{at}.overstruck"))
+        == [300, 0, 250, 0]
+      expect result_of("/meetings/1", 1) == "300/400/0, 0 held, 300 unvoted: failing"
+
+      // This counts the book afresh.
+      expect inspector().put("/meetings/1/brokers/2/entitlement", `{"shares":1000}`).status() == 200
+      expect inspector().get("/meetings/1/results").body == results.body
+    },
+  )
+}
+
+test "an older build that's still serving can't save a count without its overstruck shares" {
+  with_server(() => {
+    _ = full_book()
+    old_recount: sql.Statement = """
+      insert into stored_position values (1, 1, 800, 200, 0, 50, 0)
+      on conflict (holding_id, resolution) do update set held = excluded.held
+      """
+    expect outcome_of([old_recount]).contains("overstruck")
   })
 }

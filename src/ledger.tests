@@ -1,6 +1,9 @@
 // Compares the server with the plain model in model.tests.
 import keys
+import server/db
 import server/scenarios
+import server/test_db
+import ./database
 import ./model {
   Action, ModelBook, Needed, as_figures, could_be_reversed, describe, is_carried, outstanding_in,
   overstruck_in, totals_of,
@@ -62,6 +65,14 @@ fn compare_overvotes(ids: [Int], books: [ModelBook]) {
   expect inspector().get("/meetings/1/overvotes").json_at("items") == "[{items.join(",")}]"
 }
 
+// Forgets the overstruck shares, and has the migration work them out as it does for old meetings.
+fn remigrate_counts() {
+  with db.Pool = db.new_pool(), db.Db = test_db.of_scene() {
+    _ = db.execute("update stored_position set overstruck = 0")
+    _ = db.execute("{database.fill_overstruck}")
+  }
+}
+
 // Withdraws each ruling whose shares the entitlement has room for. That mustn't reverse a result
 // that's settled, whatever the model takes to be outstanding.
 fn give_back_what_fits(desk: Desk, edit book: ModelBook) {
@@ -102,6 +113,9 @@ fn play(steps: [Step], late_steps: [Step], special: Needed, bos_shares: Int) {
       for edit book in books { book.is_open = false }
       compare_results(books, special)
     }
+
+    remigrate_counts()
+    compare_results(books, special)
 
     for at, desk in desks { give_back_what_fits(desk, edit books[at]) }
     compare_results(books, special)
