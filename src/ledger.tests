@@ -51,18 +51,36 @@ fn compare_results(books: [ModelBook], special: Needed) {
   }
 }
 
-fn compare_overvotes(ids: [Int], books: [ModelBook]) {
+// A report lists each broker and resolution that has any `shares`, which it calls `field`.
+fn compare_list(
+  report: Str,
+  field: Str,
+  ids: [Int],
+  books: [ModelBook],
+  shares: fn(ModelBook, Int) -> Int,
+) {
   var items = List<Text>()
   for at, book in books {
     for resolution in 1..=2 {
-      held = book.count(resolution)[3]
-      if held == 0 { continue }
+      amount = shares(book, resolution)
+      if amount == 0 { continue }
       item = json.object().put("broker", ids[at]).put("resolution", resolution)
-      items.push(item.put("entitlement", book.entitlement).put("held", held).finish())
+      items.push(item.put("entitlement", book.entitlement).put(field, amount).finish())
     }
   }
 
-  expect inspector().get("/meetings/1/overvotes").json_at("items") == "[{items.join(",")}]"
+  expect inspector().get("/meetings/1/{report}").json_at("items") == "[{items.join(",")}]"
+}
+
+fn compare_lists(ids: [Int], books: [ModelBook]) {
+  compare_list("overvotes", "held", ids, books, (book, resolution) => book.count(resolution)[3])
+  compare_list(
+    "overstruck",
+    "overstruck",
+    ids,
+    books,
+    (book, resolution) => book.overstruck(resolution),
+  )
 }
 
 // Forgets the overstruck shares, and has the migration work them out as it does for old meetings.
@@ -105,7 +123,7 @@ fn play(steps: [Step], late_steps: [Step], special: Needed, bos_shares: Int) {
         books[who].act(desks[who], step.action)
         compare_book(desks[who], books[who])
         compare_results(books, special)
-        compare_overvotes(brokers.map(broker => broker.id), books)
+        compare_lists(brokers.map(broker => broker.id), books)
       }
 
       // The second time, this changes nothing.

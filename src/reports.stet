@@ -15,6 +15,7 @@ import ./votes { Shares }
 pub fn add_routes(edit router: http.Router<User>) {
   router.query("GET /meetings/:meeting/results", show_results)
   router.query("GET /meetings/:meeting/overvotes", list_overvotes)
+  router.query("GET /meetings/:meeting/overstruck", list_overstruck)
 }
 
 data ResolutionResult is Json { resolution: Flat<Resolution>, outcome: Flat<Outcome> }
@@ -74,4 +75,27 @@ fn list_overvotes(
     where meeting_id = {meeting} and held > 0
     """
   tx.page<Overvote>(overvotes, "broker, resolution", paging.page())
+}
+
+data Overstruck is Json, Row {
+  broker: Int,
+  resolution: Int,
+  entitlement: Shares,
+  overstruck: Shares,
+}
+
+fn list_overstruck(
+  inspector: Staff<User>,
+  edit tx: Tx,
+  meeting: Int,
+  paging: Paging,
+) -> Page<Overstruck> {
+  _ = meetings.find(inspector, edit tx, meeting)
+  overstruck: sql.Rows<Overstruck> = """
+    select broker_id as broker, resolution, entitlement, overstruck
+    from {access.all_holdings(inspector)}
+    join {access.all_positions(inspector)} on holding_id = holding.id
+    where meeting_id = {meeting} and overstruck > 0
+    """
+  tx.page<Overstruck>(overstruck, "broker, resolution", paging.page())
 }

@@ -106,7 +106,7 @@ test "an overvote is listed for the inspectors until it's put right" {
 test "only inspectors see the reports" {
   with_server(() => {
     ann = lone_desk()
-    for report in ["results", "overvotes"] {
+    for report in ["results", "overvotes", "overstruck"] {
       expect ann.client.get("{ann.meeting}/{report}").status() == 403
       expect inspector().get("/meetings/99/{report}").status() == 404
     }
@@ -140,6 +140,10 @@ fn full_result(desk: Desk) -> Text {
   "{result_of(desk.meeting, 1)}; {shares.join(", ")}"
 }
 
+fn Desk.listed(self, report: Str) -> Text {
+  inspector().get("{@meeting}/{report}").json_at("items")
+}
+
 // Returns the inspector's desk for a broker whose only form fits its entitlement, and is still cut
 // by a ruling on an overvote that's gone. The polls have closed.
 fn forgotten_ruling() -> Desk {
@@ -150,6 +154,7 @@ fn forgotten_ruling() -> Desk {
   _ = desk.strike(1, 1, `{"for":300}`)
   expect full_result(desk)
     == "600/400/0, 0 held, 0 unvoted: passing, settled; 0 overstruck, 0 outstanding"
+  expect desk.listed("overstruck") == "[]"
 
   _ = ann.withdraw(2)
   expect full_result(desk)
@@ -163,6 +168,11 @@ test "a result that a forgotten ruling has turned isn't settled by the closing" 
     desk = forgotten_ruling()
     expect full_result(desk)
       == "300/400/0, 0 held, 300 unvoted: failing; 300 overstruck, 300 outstanding"
+    expect desk.listed("overstruck")
+      == `[{"broker":2,"resolution":1,"entitlement":1000,"overstruck":300}]`
+    expect desk.listed("overvotes") == "[]"
+
+    // A book's own statement doesn't show them.
     expect desk.get().json_at("resolutions.0")
       == `{"resolution":1,"counted":{"for":300,"against":400,"abstain":0},"held":0,"unvoted":300}`
   })
@@ -172,6 +182,7 @@ test "withdrawing the ruling clears its overstruck shares" {
   with_server(() => {
     desk = forgotten_ruling()
     _ = desk.withdraw_ruling(1)
+    expect desk.listed("overstruck") == "[]"
     expect full_result(desk)
       == "600/400/0, 0 held, 0 unvoted: passing, settled; 0 overstruck, 0 outstanding"
   })
@@ -181,6 +192,7 @@ test "correcting the entitlement to what's still claimed clears the overstruck s
   with_server(() => {
     desk = forgotten_ruling()
     _ = desk.set_entitlement(700)
+    expect desk.listed("overstruck") == "[]"
     expect full_result(desk)
       == "300/400/0, 0 held, 0 unvoted: failing, settled; 0 overstruck, 0 outstanding"
   })
@@ -250,5 +262,28 @@ test "an attendee's unvoted shares are still claimed, so they leave no room for 
     _ = desk.withdraw(2)
     expect full_result(desk)
       == "300/400/0, 0 held, 300 unvoted: failing; 300 overstruck, 300 outstanding"
+  })
+}
+
+test "a meeting's overstruck shares are added up, and paged by broker and then resolution" {
+  with_server(() => {
+    (ann, bo) = (add_broker("ann"), add_broker("bo"))
+    (meeting, other) = (open_meeting([bo, ann]), open_meeting([ann]))
+    for own_desk in [bo.desk(meeting), ann.desk(meeting), ann.desk(other)] {
+      desk = own_desk.used_by(inspector())
+      _ = desk.add("A", `{"resolution":1,"for":1001},{"resolution":2,"for":1002}`)
+      _ = desk.strike(1, 2, `{"for":2}`)
+      _ = desk.strike(1, 1, `{"for":1}`)
+      _ = desk.set_entitlement(2000)
+    }
+
+    expect inspector().get("{meeting}/results").int_at("resolutions.1.overstruck") == 4
+    first = inspector().get("{meeting}/overstruck?limit=3")
+    expect List.filled_by(
+      3,
+      at => (first.int_at("items.{at}.broker"), first.int_at("items.{at}.resolution")),
+    ) == [(2, 1), (2, 2), (3, 1)]
+    expect inspector().get("{meeting}/overstruck?after={first.text_at("next")}").json_at("items")
+      == `[{"broker":3,"resolution":2,"entitlement":2000,"overstruck":2}]`
   })
 }

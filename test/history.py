@@ -106,3 +106,4 @@ book = f"{meeting}/brokers/{brokers[0]}"
 check("PUT", f"{book}/entitlement", {"shares": 5})
 check("POST", f"{book}/proxies", {"kind": "additional", "reference": "A", "lines": [{"resolution": 1, "for": 7}]})
 assert [each["held"] for each in check("GET", f"{meeting}/overvotes")["items"]] == [2]
+assert check("GET", f"{meeting}/overstruck")["items"] == []

@@ -102,6 +102,16 @@ def check_limits():
     assert len(timed("GET", f"{meeting}/overvotes")["items"]) == LINES
     timed("POST", f"{meeting}/close", status=204)
 
+    # Another broker's whole form is struck, and the register then makes room for it.
+    book = f"{meeting}/brokers/{voters[-1]}"
+    call("PUT", f"{book}/entitlement", {"shares": 0})
+    in_parallel(RESOLUTIONS, lambda n: call("POST", f"{book}/rulings", {**ruling, "resolution": n + 1}, 201, n))
+    timed("PUT", f"{book}/entitlement", {"shares": MOST_SHARES})
+    listed = timed("GET", f"{meeting}/overstruck")["items"]
+    assert [each["overstruck"] for each in listed] == [MOST_SHARES] * RESOLUTIONS
+    last = timed("GET", f"{meeting}/results")["resolutions"][-1]
+    assert last["overstruck"] == last["outstanding"] - last["held"] == MOST_SHARES
+
 
 def check_closing():
     """Brokers file without a pause, and the results just after the closing have to be final."""
