@@ -1,6 +1,7 @@
+import json
 import keys
 import tasks
-import server/scenarios { wait }
+import server/scenarios { Reply, TestClient, wait }
 import ./scenes { add_broker, inspector, lone_desk, open_meeting, with_server }
 
 with scenarios, keys.Keys, keys.KeyChecks = scenes.server_keys()
@@ -93,5 +94,33 @@ test "the admin's token is a setting, so no request can replace it" {
     reply = inspector().post("/accounts/1/token", "")
     expect reply.status() == 409 and reply.text_at("code") == "admin_token"
     expect inspector().post("/accounts/99/token", "").status() == 404
+  })
+}
+
+fn new_account(caller: TestClient, role: Str) -> Reply {
+  caller.post("/accounts", json.object().put("name", "Eve").put("role", role).finish())
+}
+
+fn take_token(caller: TestClient, account: Int) -> Reply {
+  caller.post("/accounts/{account}/token", "")
+}
+
+// Returns the client of a new inspector, whose token the admin has taken.
+fn add_deputy(name: Str) -> TestClient {
+  scenes.with_new_token(name, new_account(inspector(), "inspector").int_at("id"))
+}
+
+test "only the admin adds an inspector, or takes a token for another" {
+  with_server(() => {
+    (x, y) = (add_deputy("x"), add_deputy("y"))
+    expect take_token(x, 3).status() == 403
+    expect new_account(x, "inspector").status() == 403
+    expect y.get("/accounts").int_at("items.size") == 3
+
+    expect scenes.refusal(take_token(x, 1)) == "409 admin_token"
+    expect take_token(x, 99).status() == 404
+    expect new_account(x, "broker").status() == 201
+    expect take_token(x, 4).status() == 201
+    expect take_token(x, 2).status() == 201
   })
 }
