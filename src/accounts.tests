@@ -124,3 +124,54 @@ test "only the admin adds an inspector, or takes a token for another" {
     expect take_token(x, 2).status() == 201
   })
 }
+
+// `client` has the account's latest token.
+data Person { id: Int, client: TestClient }
+
+fn everyone() -> List<Person> {
+  [
+    Person { id: 1, client: inspector() },
+    Person { id: 2, client: add_deputy("x") },
+    Person { id: 3, client: add_deputy("y") },
+    Person { id: 4, client: add_broker("ann").client },
+    Person { id: 5, client: add_broker("bo").client },
+  ]
+}
+
+// There's a row for each caller above, and a column for each account.
+const token_statuses = [
+  [409, 201, 201, 201, 201],
+  [409, 201, 403, 201, 201],
+  [409, 403, 201, 201, 201],
+  [403, 403, 403, 403, 403],
+  [403, 403, 403, 403, 403],
+]
+
+test "each caller gets just the tokens that it may, and a refusal changes nothing" {
+  with_server(() => {
+    var people = everyone()
+    for caller in 0..people.size {
+      for owner in 0..people.size {
+        reply = take_token(people[caller].client, people[owner].id)
+        expect (caller, owner, reply.status()) == (caller, owner, token_statuses[caller][owner])
+
+        is_issued = reply.status() == 201
+        expect people[owner].client.get("/meetings").status() == if is_issued { 401 } else { 200 }
+        if is_issued {
+          people[owner].client = scenes.with_token("holder", reply.text_at("token"))
+        }
+      }
+    }
+  })
+}
+
+test "each caller adds just the accounts that it may" {
+  with_server(() => {
+    statuses = everyone().map(person => {
+      Role.all.map(role => new_account(person.client, role.name).status())
+    })
+
+    expect statuses == [[201, 201], [201, 403], [201, 403], [403, 403], [403, 403]]
+    expect inspector().get("/accounts").int_at("items.size") == 5 + 4
+  })
+}

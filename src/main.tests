@@ -54,9 +54,12 @@ fn set_up_broker(name: Str) -> Customer {
   _ = open_meeting([broker])
   _ = broker.client.get("/meetings?after={broker.client.get("/meetings?limit=1").text_at("next")}")
 
+  deputy_id = inspector().post("/accounts", `{"name":"Di","role":"inspector"}`).int_at("id")
+  deputy = scenes.with_new_token("{name} deputy", deputy_id)
+
   Customer {
     people: [broker.client],
-    staff: [inspector()],
+    staff: [inspector(), deputy],
     staff_only: [
       "/accounts/*",
       "POST /meetings",
@@ -74,6 +77,7 @@ fn set_up_broker(name: Str) -> Customer {
       ([broker.client], "select * from holding"),
       ([broker.client], "select * from ballot"),
       ([broker.client], "select * from ruling"),
+      ([deputy], "select * from account where role = 'inspector' and id <> {deputy_id}"),
     ],
   }
 }
