@@ -1,10 +1,9 @@
-// Inspectors add accounts, and hand out their tokens.
+// Inspectors add brokers' accounts and hand out their tokens. The admin does that for inspectors.
 import json { Json }
 import sql { Row }
 import server/auth
 import server/db { Page, Tx }
 import server/http { Created, Staff }
-import server/row
 import server/verbs { Verbs }
 import ./access { Inspector, Role, User }
 import ./meetings { Paging }
@@ -20,13 +19,10 @@ pub fn add_routes(edit router: http.Router<User>) {
 type Name = Text where 1 <= it.char_count() <= 100
 
 data NewAccount is Json { name: Name, role: Role }
-data Added is Json, Row { id: Int }
+data Added is Json { id: Int }
 
 fn add_account(inspector: Inspector, edit tx: Tx, new: NewAccount) -> Created<Added> {
-  Created(row.required(tx.execute_one<Added>("""
-    insert into {inspector.accounts()} (name, role) values ({new.name}, {new.role})
-    returning *
-    """)))
+  Created(Added { id: inspector.add_account(edit tx, new.name, new.role) })
 }
 
 data Account is Json, Row { id: Int, name: Text, role: Role }

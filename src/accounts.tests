@@ -27,7 +27,7 @@ test "a form that's still arriving when its token is replaced isn't counted" {
 
 // One request for each route that saves. Ann is account 2, Bo is 3, and the deputy inspector is 4.
 const writes: List<(Text, Text, Text)> = [
-  ("POST", "/accounts", `{"name":"Eve","role":"inspector"}`),
+  ("POST", "/accounts", `{"name":"Eve","role":"broker"}`),
   ("POST", "/meetings", scenes.meeting_body([(2, 5)])),
   ("POST", "/meetings/1/brokers", `{"broker":3,"shares":5}`),
   ("PUT", "/meetings/1/brokers/2/entitlement", `{"shares":900}`),
