@@ -94,7 +94,8 @@ pub fn Inspector.add_account(self, edit tx: Tx, name: Str, role: Role) -> Int {
   )
 }
 
-// Waits for any change that's being made with the account's last token.
+// Waits for any change that's being made with the account's last token, and records who took the
+// new one.
 pub fn Inspector.set_token(self, edit tx: Tx, account: Int, hash: [u8; 32]) {
   if account == admin_id {
     fail error.conflict("to replace the admin's token, change ADMIN_TOKEN", code: "admin_token")
@@ -103,6 +104,10 @@ pub fn Inspector.set_token(self, edit tx: Tx, account: Int, hash: [u8; 32]) {
   if account != @id() { @check_manages(role_of(@staff, edit tx, account)) }
   tx.lock(error.found(owned.owner_by_row_in(edit tx, Accounts.whole(), "id", account)))
   tx.must_change("update {@writable_accounts()} set token_hash = {hash} where id = {account}")
+  tx.execute("""
+    insert into {IssuedTokens.rows()} (account_id, token_hash, issued_by)
+    values ({account}, {hash}, {@id()})
+    """)
 }
 
 // ## Tables
@@ -127,8 +132,15 @@ fn Inspector.writable_accounts(self) -> sql.Writable<Accounts, sql.Everyone> {
 }
 
 // An unknown account is a 404.
-fn role_of(inspector: Staff<User>, edit tx: Tx, account: Int) -> Role {
+pub fn role_of(inspector: Staff<User>, edit tx: Tx, account: Int) -> Role {
   error.found(tx.one<Role>("select role from {accounts(inspector)} where id = {account}"))
+}
+
+pub type IssuedTokens {}
+IssuedTokens is tables.Shared { name = "issued_token" }
+
+pub fn issued_tokens(_: Staff<User>, account: Int) -> sql.Rows<IssuedTokens> {
+  IssuedTokens.rows().where("account_id = {account}").read_only()
 }
 
 pub type Meetings {}

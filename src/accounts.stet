@@ -14,6 +14,7 @@ pub fn add_routes(edit router: http.Router<User>) {
 
   // A token is never stored, so a retry can't be sent the same one. It gets a new one.
   router.change("POST /accounts/:id/token", replace_token, key: :ignored)
+  router.query("GET /accounts/:id/tokens", list_tokens)
 }
 
 type Name = Text where 1 <= it.char_count() <= 100
@@ -36,4 +37,13 @@ fn replace_token(inspector: Inspector, edit tx: Tx, id: Int) -> http.Response {
   token = auth.new_token()
   inspector.set_token(edit tx, id, token.hash)
   http.json_with_token(201, "token", token)
+}
+
+// An account's records get their ids under its lock, so those are in the order of its tokens.
+data IssuedToken is Row { id: Int = 0, issued_by: Int, issued_at: Moment }
+IssuedToken is Json { skip id }
+
+fn list_tokens(inspector: Staff<User>, edit tx: Tx, id: Int, paging: Paging) -> Page<IssuedToken> {
+  _ = access.role_of(inspector, edit tx, id)
+  tx.page<IssuedToken>(access.issued_tokens(inspector, id), "id", paging.page())
 }

@@ -125,6 +125,51 @@ test "only the admin adds an inspector, or takes a token for another" {
   })
 }
 
+// Returns who took each of an account's tokens.
+fn issuers(account: Int) -> List<Int> {
+  reply = inspector().get("/accounts/{account}/tokens")
+  List.filled_by(reply.int_at("items.size"), at => reply.int_at("items.{at}.issued_by"))
+}
+
+test "inspectors can see who took each of an account's tokens, and when" {
+  with_server(() => {
+    (x, y) = (add_deputy("x"), add_deputy("y"))
+    expect take_token(x, 3).status() == 403 and take_token(x, 1).status() == 409
+    _ = new_account(x, "broker")
+    _ = take_token(x, 4)
+    _ = take_token(x, 2)
+    wait(1h)
+    broker = scenes.with_new_token("broker", 4)
+    expect [1, 2, 3, 4].map(account => issuers(account)) == [[], [1, 2], [1], [2, 1]]
+
+    first = y.get("/accounts/4/tokens?limit=1")
+    expect first.text_at("items.0.issued_at").starts_with("2027-03-01T09:")
+    second = y.get("/accounts/4/tokens?after={first.text_at("next")}")
+    issued_at = second.text_at("items.0.issued_at")
+    expect issued_at.starts_with("2027-03-01T10:")
+    expect second.json_at("items") == "[\{\"issued_by\":1,\"issued_at\":\"{issued_at}\"}]"
+
+    expect y.get("/accounts/99/tokens").status() == 404
+    for account in 1..=4 {
+      expect broker.get("/accounts/{account}/tokens").status() == 403
+    }
+  })
+}
+
+test "tokens that are taken together are each recorded, and only the last on record works" {
+  with_server(() => {
+    takers = [inspector(), add_deputy("x"), add_deputy("y")]
+    _ = new_account(inspector(), "broker")
+    tokens = tasks.map_index(3, i => take_token(takers[i], 4).text_at("token"))
+    recorded = issuers(4)
+    expect recorded.sorted() == [1, 2, 3]
+    for at, token in tokens {
+      status = scenes.with_token("broker", token).get("/meetings").status()
+      expect status == if recorded[2] == at + 1 { 200 } else { 401 }
+    }
+  })
+}
+
 // `client` has the account's latest token.
 data Person { id: Int, client: TestClient }
 
@@ -152,6 +197,7 @@ test "each caller gets just the tokens that it may, and a refusal changes nothin
     var people = everyone()
     for caller in 0..people.size {
       for owner in 0..people.size {
+        var recorded = issuers(people[owner].id)
         reply = take_token(people[caller].client, people[owner].id)
         expect (caller, owner, reply.status()) == (caller, owner, token_statuses[caller][owner])
 
@@ -159,7 +205,10 @@ test "each caller gets just the tokens that it may, and a refusal changes nothin
         expect people[owner].client.get("/meetings").status() == if is_issued { 401 } else { 200 }
         if is_issued {
           people[owner].client = scenes.with_token("holder", reply.text_at("token"))
+          recorded.push(people[caller].id)
         }
+
+        expect issuers(people[owner].id) == recorded
       }
     }
   })

@@ -285,5 +285,39 @@ pub Migrations is db.Schema {
         """,
     ).block_rollback(),
     db.step("fill_overstruck", fill_overstruck),
+    // An older build would let any inspector add another. The hash ties a record to its token.
+    db.step(
+      "create_issued_token",
+      """
+        create table issued_token (
+          id bigserial primary key,
+          account_id bigint not null references account,
+          token_hash bytea not null,
+          issued_by bigint not null references account,
+          issued_at timestamptz not null default clock_timestamp());
+        create index issued_token_by_account on issued_token (account_id, id)
+        """,
+    ).block_rollback(),
+    db_rules.on_insert("new_account_has_no_token", "account", "new.token_hash is null"),
+    db_rules.on_update(
+      "new_token_is_recorded",
+      "account",
+      """
+        new.token_hash is null
+        or new.token_hash = old.token_hash
+        or new.token_hash
+          = (select token_hash from issued_token where account_id = new.id order by id desc limit 1)
+        """,
+    ),
+    db_rules.on_insert(
+      "colleagues_token_needs_admin",
+      "issued_token",
+      """
+        new.issued_by in (1, new.account_id)
+        or exists (select 1 from account where id = new.account_id and role = 'broker')
+        """,
+    ),
+    db_rules.on_update("token_record_is_final", "issued_token", "false"),
+    db_rules.on_delete("token_record_is_kept", "issued_token", "false"),
   ]
 }

@@ -147,6 +147,41 @@ test "the admin's account can't be given a second token" {
   })
 }
 
+fn record_token(account: Int, issued_by: Int) -> sql.Statement {
+  "insert into issued_token (account_id, token_hash, issued_by) values ({account}, 'a', {issued_by})"
+}
+
+fn set_token(account: Int) -> sql.Statement {
+  "update account set token_hash = 'a' where id = {account}"
+}
+
+test "no token is saved without a record of who took it, and the record stays" {
+  with_server(() => {
+    _ = scenes.add_broker("ann")
+    expect outcome_of([set_token(2)]) == broke("new_token_is_recorded")
+    expect outcome_of([
+      "insert into account (name, role, token_hash) values ('Eve', 'inspector', 'a')",
+    ]) == broke("new_account_has_no_token")
+    expect outcome_of([set_token(2), record_token(2, issued_by: 1)]) == "committed"
+    expect outcome_of(["update issued_token set issued_by = 2"]) == broke("token_record_is_final")
+    expect outcome_of(["delete from issued_token"]) == broke("token_record_is_kept")
+  })
+}
+
+test "an inspector's token can't be recorded as taken by a colleague" {
+  with_server(() => {
+    for _ in 0..2 {
+      _ = inspector().post("/accounts", `{"name":"Di","role":"inspector"}`)
+    }
+
+    expect outcome_of([set_token(3), record_token(3, issued_by: 2)])
+      == broke("colleagues_token_needs_admin")
+  })
+}
+
+// The migrations before "add_overstruck".
+const old_steps = Migrations.steps[..25]
+
 // A meeting, as it was saved before the counts had overstruck shares. The broker has 1,000
 // shares. Its proxy 2 is a replacement, 3 is a legal proxy, and 4 is a withdrawn replacement.
 const old_meeting: Sql = """
@@ -175,7 +210,6 @@ const old_meeting: Sql = """
   """
 
 test "a meeting that an older build saved shows its overstruck shares" {
-  old_steps = Migrations.steps[..25]  // Up to "add_overstruck".
   test_db.run(
     service.main,
     old_steps,
@@ -201,5 +235,16 @@ test "an older build that's still serving can't save a count without its overstr
       on conflict (holding_id, resolution) do update set held = excluded.held
       """
     expect outcome_of([old_recount]).contains("overstruck")
+  })
+}
+
+test "a token that an older build issued still works, and has no record" {
+  account: Sql =
+    "insert into account values (2, 'Di', 'inspector', sha256('an-old-token-for-the-tests'))"
+  test_db.run(service.main, old_steps, inserts: [account], () => {
+    di = scenes.with_token("di", "an-old-token-for-the-tests")
+    expect di.get("/accounts/2/tokens").json_at("items") == "[]"
+    expect di.post("/accounts/2/token", "").status() == 201
+    expect inspector().get("/accounts/2/tokens").int_at("items.0.issued_by") == 2
   })
 }
