@@ -116,17 +116,18 @@ pub proof fn settled_is_safe(
   endings_are_bounded(positions, is_open, endings)
 }
 
+spec fn outstanding_in(positions: [Position], is_open: Bool) -> Int {
+  held = positions.sum(each => each.held)
+  if is_open { return held + positions.sum(each => each.unvoted) }
+  held + positions.sum(each => each.overstruck)
+}
+
 proof fn endings_are_bounded(positions: [Position], is_open: Bool, endings: [Ending]) {
   require could_all_end(positions, is_open, endings)
 
   spec in_favor = positions.sum(each => each.counted.in_favor)
   spec against = positions.sum(each => each.counted.against)
-  spec outstanding = positions.sum(each => each.held)
-    + (if is_open {
-      positions.sum(each => each.unvoted)
-    } else {
-      positions.sum(each => each.overstruck)
-    })
+  spec outstanding = outstanding_in(positions, is_open)
 
   claim 0
     <= in_favor - positions.sum(each => min(each.held, each.counted.in_favor))
@@ -159,12 +160,7 @@ proof fn worst_totals(positions: [Position], is_open: Bool) {
   spec if_failing = positions.map(each => worst_ending(each, is_open, false))
   spec in_favor = positions.sum(each => each.counted.in_favor)
   spec against = positions.sum(each => each.counted.against)
-  spec outstanding = positions.sum(each => each.held)
-    + (if is_open {
-      positions.sum(each => each.unvoted)
-    } else {
-      positions.sum(each => each.overstruck)
-    })
+  spec outstanding = outstanding_in(positions, is_open)
 
   claim if_passing.sum(each => each.against) == against + outstanding
   claim if_passing.sum(each => each.in_favor)
