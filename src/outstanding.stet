@@ -12,6 +12,7 @@ import ./votes { Votes }
 // What can be done with a broker's outstanding shares. `at` is a proxy's place in its book.
 type Use =
   | ruling(at: Int, strike: Strike)
+  | withdrawn_ruling(at: Int, strike: Strike)
   | ballot(at: Int, votes: Votes)
   | recall(at: Int)
   | further_proxy
@@ -26,6 +27,14 @@ spec fn is_use(use: Use, before: Ledger, after: Ledger, resolution: Int, is_open
       and before.proxies[at].entry_on(resolution) is some(was)
       and after.proxies[at].entry_on(resolution) is some(now)
       and strike.applied_to(was.instruction) == some(now.instruction)
+
+    // A ruling is withdrawn, and the entitlement has room for all that it gives back.
+    :withdrawn_ruling(at, strike) => differs_only_at(before.proxies, after.proxies, at, resolution)
+      and proxy.stands(before.proxies, at, resolution)
+      and before.proxies[at].entry_on(resolution) is some(was)
+      and after.proxies[at].entry_on(resolution) is some(now)
+      and strike.applied_to(now.instruction) == some(was.instruction)
+      and claimed(standing) + strike.size() <= before.entitlement
 
     // An attendee votes for the first time, or adds to its ballot.
     :ballot(at, votes) => is_open
@@ -65,13 +74,40 @@ spec fn added_line(before: [Proxy], after: [Proxy], resolution: Int) -> Entry? {
   after[before.size].entry_on(resolution)
 }
 
-// Returns true if each of one broker's books follows from the one before by some use.
+// Returns true if each of one broker's books follows from the one before by some use. Once the
+// polls have closed, withdrawn rulings may only give back as many shares as were overstruck in the
+// first.
 spec fn is_series(books: [Ledger], resolution: Int, is_open: Bool) -> Bool {
+  is_chain(books, resolution, is_open)
+    and (is_open or newly_claimed(books, resolution) <= overstruck_in(books[0], resolution))
+}
+
+spec fn is_chain(books: [Ledger], resolution: Int, is_open: Bool) -> Bool {
   books.size > 0
     and (every book in books { proxy.is_numbered_in_order(book.proxies) })
     and every at in 1..books.size {
       any use: Use { is_use(use, books[at - 1], books[at], resolution, is_open) }
     }
+}
+
+// Adds up each rise in what the lines claim. After the closing, only a withdrawn ruling makes one.
+spec fn newly_claimed(books: [Ledger], resolution: Int) -> Int {
+  if books.size < 2 { return 0 }
+  last = books.size - 1
+  newly_claimed(books[..last], resolution) + rise(books[last - 1], books[last], resolution)
+}
+
+spec fn rise(before: Ledger, after: Ledger, resolution: Int) -> Int {
+  max(
+    claimed(standing_in(after.proxies, resolution))
+      - claimed(standing_in(before.proxies, resolution)),
+    0,
+  )
+}
+
+spec fn overstruck_in(book: Ledger, resolution: Int) -> Int {
+  standing = standing_in(book.proxies, resolution)
+  min(standing.sum(entry => entry.struck), max(book.entitlement - claimed(standing), 0))
 }
 
 spec fn ending_of(position: Position) -> Ending {

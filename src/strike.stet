@@ -40,6 +40,13 @@ pub fn Strike.applied_to(self, line: Instruction) -> Instruction? {
 
 // Moves shares from one of a proxy's lines to those that are struck from it.
 pub fn Strike.take_from(self, edit filed: Proxy, resolution: Int) {
+  claim (old filed).lines.get(resolution) is some(was)
+    and filed.lines.get(resolution) == @applied_to(was)
+  claim filed.struck.get(resolution) == some(((old filed).struck.get(resolution) else 0) + @size())
+  claim every other: Int {
+    if other != resolution { filed.entry_on(other) == (old filed).entry_on(other) }
+  }
+
   edit line = filed.lines.get(resolution) else panic("a foreign key names a line of this proxy")
   line = @applied_to(line) else panic("a ruling fits the line that it strikes")
   filed.struck.get_or_insert(resolution, 0) += @size()

@@ -1,6 +1,7 @@
 // Why uses stay within `could_end`. A count is never more than the book's votes in full, and is
 // short of them by no more than is held. A use only takes from the votes in full if it takes as
-// much from what's held.
+// much from what's held. After the closing, it only adds to them what a withdrawn ruling gives
+// back.
 part of outstanding
 
 // A book's votes in full on one resolution, and its held shares.
@@ -16,12 +17,21 @@ spec fn totals_of(book: Ledger, resolution: Int) -> Totals {
   }
 }
 
-spec fn narrows(before: Totals, after: Totals, is_open: Bool) -> Bool {
+spec fn narrows(before: Totals, after: Totals, is_open: Bool, given_back: Int) -> Bool {
+  gained = max(after.in_favor - before.in_favor, 0) + max(after.against - before.against, 0)
   lost = max(before.in_favor - after.in_favor, 0)
     + max(before.against - after.against, 0)
     + max(before.abstain - after.abstain, 0)
-  lost + after.held <= before.held
-    and (is_open or (after.in_favor <= before.in_favor and after.against <= before.against))
+  lost + after.held <= before.held and (is_open or gained <= given_back)
+}
+
+spec fn step_narrows(before: Ledger, after: Ledger, resolution: Int, is_open: Bool) -> Bool {
+  narrows(
+    totals_of(before, resolution),
+    totals_of(after, resolution),
+    is_open,
+    rise(before, after, resolution),
+  )
 }
 
 proof fn full_total(standing: [Entry]) {
@@ -32,19 +42,24 @@ proof fn full_total(standing: [Entry]) {
 }
 
 proof fn series_narrows(books: [Ledger], resolution: Int, is_open: Bool) {
-  require is_series(books, resolution, is_open)
+  require is_chain(books, resolution, is_open)
 
   spec last = books[books.size - 1]
 
   claim last.entitlement == books[0].entitlement
-  claim narrows(totals_of(books[0], resolution), totals_of(last, resolution), is_open)
+  claim narrows(
+    totals_of(books[0], resolution),
+    totals_of(last, resolution),
+    is_open,
+    newly_claimed(books, resolution),
+  )
 
   if books.size > 1 {
     previous = books[books.size - 2]
     series_narrows(books[..books.size - 1], resolution, is_open)
     prove every use: Use {
       if is_use(use, previous, last, resolution, is_open) {
-        narrows(totals_of(previous, resolution), totals_of(last, resolution), is_open)
+        step_narrows(previous, last, resolution, is_open)
       }
     } by {
       use_narrows(use, previous, last, resolution, is_open)
@@ -56,7 +71,7 @@ proof fn use_narrows(use: Use, before: Ledger, after: Ledger, resolution: Int, i
   require proxy.is_numbered_in_order(before.proxies)
     and is_use(use, before, after, resolution, is_open)
 
-  claim narrows(totals_of(before, resolution), totals_of(after, resolution), is_open)
+  claim step_narrows(before, after, resolution, is_open)
 
   match use {
     :ruling(at, strike) => {
@@ -65,6 +80,13 @@ proof fn use_narrows(use: Use, before: Ledger, after: Ledger, resolution: Int, i
       if before.proxies[at].entry_on(resolution) is some(was)
           and after.proxies[at].entry_on(resolution) is some(now) {
         struck_in_full(strike, was, now)
+      }
+    }
+    :withdrawn_ruling(at, strike) => {
+      one_line_changes(before.proxies, after.proxies, at, resolution)
+      if before.proxies[at].entry_on(resolution) is some(was)
+          and after.proxies[at].entry_on(resolution) is some(now) {
+        struck_in_full(strike, now, was)
       }
     }
     :ballot(at, _) | :recall(at) => one_line_changes(before.proxies, after.proxies, at, resolution)
