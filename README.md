@@ -1,6 +1,6 @@
 # Proxy Vote Reconciliation
 
-An HTTP service on Postgres for vote inspectors. Brokers file proxies a piece at a time. The service resolves their replacements and withdrawals, matches what stands against each broker's entitlement, and holds any excess for the inspectors to rule on. It reports the counted, held and unvoted shares on each resolution, and whether those outstanding could change its result. NOTES.md has the decisions that SPEC.md left open.
+An HTTP service on Postgres for vote inspectors. Brokers file proxies a piece at a time. The service resolves their replacements and withdrawals, matches what stands against each broker's entitlement, and holds any excess for the inspectors to rule on. It reports the counted, held and unvoted shares on each resolution, and whether those outstanding could change its result. NOTES.md has the rules that SPEC.md left open.
 
 ## Running it
 Postgres 14 or later has to be installed. Build with `stet build`, and start the program:
@@ -8,7 +8,9 @@ Postgres 14 or later has to be installed. Build with `stet build`, and start the
     export ADMIN_TOKEN=$(openssl rand -hex 16)
     kit/bin/with-database tmp/main &
 
-That uses a development database. For a real one, set DATABASE_URL. The service listens on HOST and PORT, which default to 127.0.0.1:8080, and several copies can share a database. ADMIN_TOKEN signs in the first inspector.
+That uses a development database. For a real one, set DATABASE_URL. The service listens on HOST and PORT, which default to 127.0.0.1:8080, and several copies can share a database. ADMIN_TOKEN signs in the admin, which is account 1 and the first inspector.
+
+To upgrade from a build that has no overstruck shares, stop its copies first. One that's still serving ignores those shares, lets any inspector add another, and gets 500 for a change to a book or a new token. It can't be started again. The first start works out the overstruck shares of saved meetings, which took under a minute for 600,000 rulings. Earlier tokens still work and have no record, so the admin should take a new one for each inspector.
 
 Here a broker with 1,000 shares votes 1,200, and an inspector strikes the excess:
 
@@ -29,12 +31,13 @@ Here a broker with 1,000 shares votes 1,200, and an inspector strikes the excess
     api $ADMIN_TOKEN /meetings/1/results    # None held: settled
 
 ## Routes
-BOOK stands for `/meetings/:meeting/brokers/:broker`, which is one broker's business in one meeting. A broker may use the routes marked *, for its own meetings and books. Inspectors may use them all.
+BOOK stands for `/meetings/:meeting/brokers/:broker`, which is one broker's business in one meeting. A broker may use the routes marked *, for its own meetings and books. Inspectors may use them all, but get 403 for what's left to the admin.
 
 | Route | What it takes or gives |
 |-|-|
-| `POST /accounts`, `GET /accounts` | A `name`, and a `role` of `broker` or `inspector` |
-| `POST /accounts/:id/token` | A new bearer token, which ends the last one. It's refused for account 1, whose only token is ADMIN_TOKEN |
+| `POST /accounts`, `GET /accounts` | A `name`, and a `role` of `broker` or `inspector`. Only the admin may add an inspector |
+| `POST /accounts/:id/token` | A new bearer token, which ends the last one. Only the admin may take another inspector's. It's 409 for account 1, whose only token is ADMIN_TOKEN |
+| `GET /accounts/:id/tokens` | The `issued_by` and `issued_at` of each token that was taken for the account, oldest first |
 | `POST /meetings` | A `name`, `resolutions` and `entitlements`. A resolution has a `title`, and a `threshold` of `majority` (the default), `two_thirds` or `three_quarters` |
 | `GET /meetings` *, `GET /meetings/:meeting` * | The meetings, and one meeting's numbered resolutions |
 | `POST /meetings/:meeting/brokers`, and `GET` | The register: a `broker` and its `shares` |
@@ -48,10 +51,13 @@ BOOK stands for `/meetings/:meeting/brokers/:broker`, which is one broker's busi
 | `POST BOOK/rulings`, `GET BOOK/rulings` * | A `proxy`, a `resolution`, a `reason`, and what to `strike`: `for`, `against` or `abstain`, or a legal proxy's `shares` |
 | `POST BOOK/rulings/:number/withdraw` | Gives back what a ruling struck |
 | `GET /meetings/:meeting/overvotes` | Each broker and resolution that has shares held |
-| `GET /meetings/:meeting/results` | For each resolution: `counted`, `held`, `unvoted`, `outstanding`, `is_passing` and `is_settled` |
+| `GET /meetings/:meeting/overstruck` | Each `broker` and `resolution` that has shares `overstruck`, with its `entitlement` |
+| `GET /meetings/:meeting/results` | For each resolution: `counted`, `held`, `unvoted`, `overstruck`, `outstanding`, `is_passing` and `is_settled` |
 | `POST /meetings/:meeting/close` | Closes the polls |
 
-Counted and unvoted shares add up to the entitlement, and held shares are the excess beyond it. Outstanding shares are the held ones, and the unvoted ones too while the polls are open.
+Counted and unvoted shares add up to the entitlement, and held shares are the excess beyond it. Outstanding shares are the held ones, plus the unvoted ones while the polls are open, or the overstruck ones once they've closed.
+
+A ruling lasts until it's withdrawn, so it can go on cutting a line after the excess has gone. A broker's **overstruck** shares on a resolution are all that its rulings in force strike from lines that stand, up to the entitlement less what those lines still claim. They're some of the unvoted shares. An inspector clears them by withdrawing the ruling or correcting the entitlement.
 
 A list has `items`, and a `next` to pass as `?after=`. A refusal has an `error`, and often a `code`. A write that's repeated with the same `Idempotency-Key` header gets the first reply. `GET /healthz` needs no token.
 
@@ -61,33 +67,37 @@ These hold for any proxies and entitlements. They're about a book once it has be
 - A line stands exactly if its proxy isn't withdrawn, and it's a legal proxy's or no later replacement names its resolution. None stands twice. A proxy has no effect on a resolution that it doesn't name, and a withdrawn proxy has none at all, though a ruling that it led to still cuts another proxy's line.
 - Legal proxies draw on the entitlement first, and then the broker's own votes, each in the order received. Each line gets what those before it have left, and the rest of it is held.
 - A line that fits is counted as it was marked. One that partly fits is cut in proportion, and so is a ballot whose legal proxy was cut by a ruling.
-- A ruling takes from each choice on its line just the votes that it strikes.
+- A ruling takes from each choice on its line just the votes that it strikes, and adds as many to the shares that are struck from that line.
+- A broker's overstruck shares are those that are struck from its standing lines, as far as its entitlement has room for them. They're never more than its unvoted shares. Finding the rulings in force is only tested.
 - A broker's counted shares never exceed its entitlement, exactly the excess is held, and the lines add up to the broker's position.
 
 ### Proved of "settled"
 These are about the function that decides a result. That the report gives it the right counts, threshold and state of the polls is only tested.
 - A result is settled exactly if it would stand however each broker's outstanding shares were added to either side, while up to as many of its counted votes as it has shares held were taken away.
-- No series of the following, by any number of brokers, reverses a settled result: rulings, withdrawing a legal proxy that hasn't been voted, and while the polls are open, a first ballot or one that only adds votes, and additional or legal proxies for shares that no other proxy has claimed.
-- An additional proxy that claims too much takes no vote from the count. Rulings on the new excess that it makes aren't covered, and nor are the other changes that NOTES.md lists under "Is a settled result final?"
+- No series of the following, by any number of brokers, reverses a settled result: rulings, withdrawing a legal proxy that hasn't been voted, withdrawing a ruling whose shares the entitlement has room for, and while the polls are open, a first ballot or one that only adds votes, and additional or legal proxies for shares that no other proxy has claimed. Once the polls have closed, that covers giving back only as many of a broker's shares as were overstruck when the result was called settled.
+- An additional proxy that claims too much takes no vote from the count. Rulings on the new excess that it makes aren't covered, and nor are the other changes that NOTES.md says a settled result isn't safe from.
 
 The test is cautious, so an unsettled result may be one that nothing could really reverse. It lets held shares go on top of a full entitlement. With the polls closed, 900 counted for, and a broker with 100 shares that votes 1,000 against, the result isn't settled, although no ruling could reverse it.
 
 ### Proved of the routes
 These cover routes that are added later too. A proof knows which functions are called and with what, but not what their SQL does.
+- The function that adds an account only adds an inspector for the admin. That no route adds one in another way is only tested.
 - A book is only opened for the broker in its path, or for an inspector.
 - A route can only write a form's lines or a ballot if the polls were open when it locked the book, and a broker can only write its proxies then.
 - The route that adds a ruling saves just one, which strikes no more than is held in the book as it was read, from a line that stands and has those shares. The only other code that can write to the rulings is the route that withdraws one.
 
 ### Checked by the database, at every commit
-- A change to a book's proxies, lines, ballots, rulings or entitlement is followed by saving its count, and each saved count adds up to its entitlement. That the count is the right one is only tested.
+- A change to a book's proxies, lines, ballots, rulings or entitlement is followed by saving its count, and each saved count adds up to its entitlement and has no more shares overstruck than unvoted. That the count is the right one is only tested.
 - Once the polls have closed, no proxy or ballot is added, no ballot is changed, only an inspector withdraws a proxy, and the polls stay closed.
 - A reference is used once in a book.
 - A saved ruling's strike is never changed, and a withdrawn one never comes back.
 - The admin has no token but ADMIN_TOKEN.
+- A new token has a record, which is never changed or deleted. An inspector's names the admin or that inspector as its taker. That it names the real caller is only tested.
 
 ### Only tested
 - Reading and saving books, adding up the right saved counts for the reports, the locks, signing in, and which routes are for inspectors.
-- The server agrees with a plain model after each of a generated series of actions, before and after the closing: on what's refused, each line's part, the statements, the results and the overvotes.
+- The server agrees with a plain model after each of a generated series of actions, before and after the closing: on what's refused, each line's part, the statements, the results, the overvotes and the overstruck shares. So does the migration that works those out for saved meetings.
+- Each kind of caller gets just the accounts and tokens that it may, and no route lets an inspector who isn't the admin change another inspector's account.
 - What a broker is told doesn't depend on another's votes. One test plays the same meetings with and without one broker's votes, and compares every reply to the other, on every route. It doesn't compare how long they take.
 - A replaced token saves nothing more, on each route that writes.
 - A report makes at most one pass over the saved counts. That test needs `psql`.

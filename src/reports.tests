@@ -25,7 +25,7 @@ test "a result is settled once the brokers who haven't voted can't reverse it" {
   })
 }
 
-// This takes back shares that were counted, as a replacement does. NOTES.md asks about it.
+// This takes back shares that were counted, as a replacement does.
 test "a legal proxy for shares that the broker has voted can reverse a settled result" {
   with_server(() => {
     ann = lone_desk()
@@ -37,7 +37,6 @@ test "a legal proxy for shares that the broker has voted can reverse a settled r
   })
 }
 
-// The next three also record today's answers to questions in NOTES.md.
 test "a ruling on a later overvote can reverse a settled result" {
   with_server(() => {
     ann = lone_desk()
