@@ -1,20 +1,23 @@
 # Notes
 
 ## Open questions
-- **Should inspectors' tokens from before the record of tokens be ended?** Today they still work, and have no record. So an inspector who had already taken a colleague's token, or added a spare inspector, can act in that name until the admin takes a new token for the account. The alternative is to end them all on upgrading, which signs out every inspector but the admin.
+None.
 
 ## Rules that must always hold
 1. The shares counted for a broker on a resolution, with those of its attendees, never exceed its entitlement.
 2. No vote is lost or made up. What fits is counted as it was marked, and exactly the excess is held.
 3. A replacement affects only the resolutions that it names.
 4. A withdrawn proxy counts for nothing.
-5. A result is called settled only if no use of the outstanding shares, overstruck ones included, could reverse it.
+5. A quorum or a result is called settled only if no use of the outstanding shares, overstruck ones included, on any resolutions, could reverse it.
 6. No form is counted twice, and none is taken once the polls have closed.
-7. A broker never sees or changes another broker's votes, and never sees the running totals.
+7. A broker never sees or changes another broker's votes, and never sees the running totals or the attendance.
 8. A ruling strikes only excess: at most as many shares as are held for that broker on that resolution when it's made.
-9. The reports always reflect every change to every book, including whatever brings overstruck shares about or clears them.
+9. The reports, attendance among them, always reflect every change to every book and to the register, including whatever brings overstruck shares about or clears them.
 10. Once a token's replacement has been answered, nothing more is saved under the old one, even by a request that was already under way.
 11. No inspector but the admin can add an inspector or get a token for another, and no token is issued without a record of who took it.
+12. No share is present twice. On every resolution, the counted shares and the non-votes add up to those present.
+13. Nothing passes without its quorum.
+14. A meeting's quorum and a resolution's basis never change.
 
 ## Other rules
 - Proxies take effect in the order received, whatever date is on the paper. The time that's recorded for a change is when it got its turn at the book.
@@ -29,11 +32,16 @@
 - Once an attendee has voted, only an inspector can withdraw its legal proxy. The ballot then counts for nothing.
 - A ruling can strike from any line that stands. It lasts until it's withdrawn, even if its excess goes away.
 - Overstruck shares are shown in the inspectors' reports, and not in a book's statement.
-- A resolution needs more for than against, unless it asks for two thirds or three quarters of those votes. A tie fails, abstentions are on neither side, and there's no quorum.
-- "Settled" allows for held shares being cast either way, on top of the count or in place of the same broker's counted shares. So they may keep a result unsettled even beyond the broker's entitlement, since the register may be corrected. Overstruck shares could be added to either side, and take no vote's place.
-- A result may be settled while the polls are open. Settled means safe from the outstanding shares, and not final. It isn't safe from a counted vote being replaced or withdrawn, a changed ballot, a corrected register, or rulings on an overvote that comes later. Nor is it safe from withdrawing a ruling that gives back more than the overstruck shares, or from a legal proxy for shares that the broker has already claimed, which pushes its counted votes into the excess.
-- Shares that are passed to an attendee are still claimed if it doesn't vote them, so they leave no room for struck ones. Withdrawing that legal proxy can make shares overstruck, and unsettle a result, even after the closing.
+- A broker's present shares are the most that it has counted on any one resolution, abstentions and its attendees' ballots included. Held shares, and those that an attendee hasn't voted, make nobody present.
+- A quorum is measured against the register as it now stands, even after the closing. `one_third` needs at least a third of it and `majority` more than half, and both need at least one share.
+- A resolution passes if the quorum is met, it has a vote for, and the votes for reach its threshold of its basis. A majority is more than half, so a tie fails, and the other thresholds are at least that fraction. Abstentions are on neither side on `cast`, and are against on `counted`. Non-votes only matter on `register`.
+- A quorum that's met is settled if it would still be met with each broker's counted shares, on every resolution, lowered by its held shares there, down to zero. One that's missed is settled if it would still be missed with them raised by its outstanding shares there, even beyond its entitlement.
+- A passing result is settled if its vote is safe and the quorum is settled. A failing one is settled if its vote falls short and is safe, or if the quorum is missed and settled.
+- A "safe" vote allows for held shares being cast either way, on top of the count or in place of the same broker's counted shares. So they may keep a result unsettled even beyond the broker's entitlement, since the register may be corrected. Overstruck shares could be added to either side, and take no vote's place.
+- A quorum or a result may be settled while the polls are open. Settled means safe from the outstanding shares, and not final. It isn't safe from a counted vote being replaced or withdrawn, a changed ballot, a corrected register, or rulings on an overvote that comes later. Nor is it safe from withdrawing a ruling that gives back more than the overstruck shares, or from a legal proxy for shares that the broker has already claimed, which pushes its counted votes into the excess.
+- Shares that are passed to an attendee are still claimed if it doesn't vote them, so they leave no room for struck ones. Withdrawing that legal proxy can make shares overstruck, and unsettle a quorum or a result, even after the closing.
 - Closed polls can't be reopened. After that, no proxy or ballot is taken, and brokers can't withdraw. Inspectors can still withdraw a proxy, rule, and correct the register.
 - Results go by the register alone, so every holder who may vote has to be on it, as a broker. To take one off, set its entitlement to zero.
 - Every inspector can see and manage every meeting.
+- A token from before the record of tokens keeps working, with no record, until a new one is taken for its account.
 - A meeting has up to 100 resolutions and 5,000 brokers. A broker can file 1,000 proxies in it, counting withdrawn ones. An entitlement or a line has up to a trillion shares.
