@@ -52,6 +52,7 @@ BOOK stands for `/meetings/:meeting/brokers/:broker`, which is one broker's busi
 | `POST BOOK/rulings/:number/withdraw` | Gives back what a ruling struck |
 | `GET /meetings/:meeting/overvotes` | Each broker and resolution that has shares held |
 | `GET /meetings/:meeting/overstruck` | Each `broker` and `resolution` that has shares `overstruck`, with its `entitlement` |
+| `GET /meetings/:meeting/attendance` | Each `broker` on the register, by number, with its `entitlement` and the shares that are `present` |
 | `GET /meetings/:meeting/results` | For each resolution: `counted`, `held`, `unvoted`, `overstruck`, `outstanding`, `is_passing` and `is_settled` |
 | `POST /meetings/:meeting/close` | Closes the polls |
 

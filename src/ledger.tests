@@ -81,6 +81,13 @@ fn compare_lists(ids: [Int], books: [ModelBook]) {
     books,
     (book, resolution) => book.overstruck(resolution),
   )
+
+  attending = List.filled_by(books.size, at => {
+    item = json.object().put("broker", ids[at]).put("entitlement", books[at].entitlement)
+    item.put("present", books[at].present()).finish()
+  })
+
+  expect inspector().get("/meetings/1/attendance").json_at("items") == "[{attending.join(",")}]"
 }
 
 // Forgets the overstruck shares, and has the migration work them out as it does for old meetings.

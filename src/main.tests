@@ -67,6 +67,7 @@ fn set_up_broker(name: Str) -> Customer {
       "/meetings/:meeting/results",
       "/meetings/:meeting/overvotes",
       "/meetings/:meeting/overstruck",
+      "/meetings/:meeting/attendance",
       "/meetings/:meeting/brokers",
       "/meetings/:meeting/brokers/:broker/entitlement",
       "/meetings/:meeting/brokers/:broker/proxies/:number/ballot",

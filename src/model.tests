@@ -96,6 +96,8 @@ pub fn ModelBook.count(self, resolution: Int) -> List<Int> {
   List.filled_by(4, at => parts.sum(part => part.amounts[at]))
 }
 
+pub fn ModelBook.present(self) -> Int { max(@count(1)[..3].sum(), @count(2)[..3].sum()) }
+
 pub fn totals_of(books: [ModelBook], resolution: Int) -> List<Int> {
   List.filled_by(4, at => books.sum(book => book.count(resolution)[at]))
 }

@@ -16,6 +16,7 @@ pub fn add_routes(edit router: http.Router<User>) {
   router.query("GET /meetings/:meeting/results", show_results)
   router.query("GET /meetings/:meeting/overvotes", list_overvotes)
   router.query("GET /meetings/:meeting/overstruck", list_overstruck)
+  router.query("GET /meetings/:meeting/attendance", list_attendance)
 }
 
 data ResolutionResult is Json { resolution: Flat<Resolution>, outcome: Flat<Outcome> }
@@ -98,4 +99,23 @@ fn list_overstruck(
     where meeting_id = {meeting} and overstruck > 0
     """
   tx.page<Overstruck>(overstruck, "broker, resolution", paging.page())
+}
+
+data Presence is Json, Row { broker: Int, entitlement: Shares, present: Shares }
+
+fn list_attendance(
+  inspector: Staff<User>,
+  edit tx: Tx,
+  meeting: Int,
+  paging: Paging,
+) -> Page<Presence> {
+  _ = meetings.find(inspector, edit tx, meeting)
+  brokers: sql.Rows<Presence> = """
+    select broker_id as broker, entitlement, (
+      select coalesce(max(in_favor + against + abstain), 0) from {access.all_positions(inspector)}
+      where holding_id = holding.id
+    ) as present
+    from {access.all_holdings(inspector)} where meeting_id = {meeting}
+    """
+  tx.page<Presence>(brokers, "broker", paging.page())
 }

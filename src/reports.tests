@@ -105,7 +105,7 @@ test "an overvote is listed for the inspectors until it's put right" {
 test "only inspectors see the reports" {
   with_server(() => {
     ann = lone_desk()
-    for report in ["results", "overvotes", "overstruck"] {
+    for report in ["results", "overvotes", "overstruck", "attendance"] {
       expect ann.client.get("{ann.meeting}/{report}").status() == 403
       expect inspector().get("/meetings/99/{report}").status() == 404
     }
@@ -284,5 +284,24 @@ test "a meeting's overstruck shares are added up, and paged by broker and then r
     ) == [(2, 1), (2, 2), (3, 1)]
     expect inspector().get("{meeting}/overstruck?after={first.text_at("next")}").json_at("items")
       == `[{"broker":3,"resolution":2,"entitlement":2000,"overstruck":2}]`
+  })
+}
+
+// ## Attendance
+
+test "every broker on the register is listed by number, with the most that it has counted" {
+  with_server(() => {
+    (ann, bo, cy) = (add_broker("ann"), add_broker("bo"), add_broker("cy"))
+    (meeting, other) = (open_meeting([cy, ann]), open_meeting([cy]))
+    _ = inspector().post("{meeting}/brokers", "\{\"broker\":{bo.id},\"shares\":0}")
+    _ = ann.desk(meeting).add("A", `{"resolution":1,"for":300},{"resolution":2,"abstain":400}`)
+    _ = bo.desk(meeting).add("A", `{"resolution":1,"for":50}`)
+    _ = cy.desk(other).add("A", `{"resolution":1,"for":1000}`)
+
+    first = inspector().get("{meeting}/attendance?limit=2")
+    expect first.json_at("items.0") == `{"broker":2,"entitlement":1000,"present":400}`
+    expect first.json_at("items.1") == `{"broker":3,"entitlement":0,"present":0}`
+    expect inspector().get("{meeting}/attendance?after={first.text_at("next")}").json_at("items")
+      == `[{"broker":4,"entitlement":1000,"present":0}]`
   })
 }

@@ -107,3 +107,4 @@ check("PUT", f"{book}/entitlement", {"shares": 5})
 check("POST", f"{book}/proxies", {"kind": "additional", "reference": "A", "lines": [{"resolution": 1, "for": 7}]})
 assert [each["held"] for each in check("GET", f"{meeting}/overvotes")["items"]] == [2]
 assert check("GET", f"{meeting}/overstruck")["items"] == []
+assert [each["present"] for each in check("GET", f"{meeting}/attendance")["items"][:2]] == [5, 10]
