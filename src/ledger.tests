@@ -39,11 +39,15 @@ fn compare_book(desk: Desk, book: ModelBook) {
 fn compare_results(books: [ModelBook], special: Needed) {
   results = inspector().get("/meetings/1/results")
   expect results.json_at("is_open") == "{books[0].is_open}"
+  present = books.sum(book => book.present())
+  expect results.int_at("attendance.register") == books.sum(book => book.entitlement)
+  expect results.int_at("attendance.present") == present
   for at, needed in [Needed.majority, special] {
     (path, resolution) = ("resolutions.{at}", at + 1)
     expect figures(results, path) == describe(books, resolution)
     expect results.int_at("{path}.overstruck") == overstruck_in(books, resolution)
     expect results.int_at("{path}.outstanding") == outstanding_in(books, resolution)
+    expect results.int_at("{path}.non_votes") == present - totals_of(books, resolution)[..3].sum()
     expect results.json_at("{path}.is_passing")
       == "{is_carried(needed, totals_of(books, resolution))}"
     expect results.json_at("{path}.is_settled")

@@ -1,6 +1,7 @@
 // The result of a resolution, and whether the outstanding shares could reverse it.
 import json { Json }
 import sql { Row }
+import ./attendance { Attendance }
 import ./count { Position }
 
 // How much of the vote a resolution needs. Abstentions are on neither side.
@@ -17,12 +18,18 @@ pub data Outcome is Json {
   unvoted: Int,
   overstruck: Int,
   outstanding: Int,
+  non_votes: Int,
   is_passing: Bool,
   is_settled: Bool,
 }
 
 // `positions` has one for each broker in the meeting.
-pub fn decide(threshold: Threshold, positions: [Position], is_open: Bool) -> Outcome {
+pub fn decide(
+  threshold: Threshold,
+  positions: [Position],
+  is_open: Bool,
+  roll: Attendance,
+) -> Outcome {
   claim result.counted.in_favor == positions.sum(each => each.counted.in_favor)
   claim result.counted.against == positions.sum(each => each.counted.against)
   claim result.counted.abstain == positions.sum(each => each.counted.abstain)
@@ -31,6 +38,8 @@ pub fn decide(threshold: Threshold, positions: [Position], is_open: Bool) -> Out
   claim result.overstruck == positions.sum(each => each.overstruck)
   claim result.outstanding
     == result.held + (if is_open { result.unvoted } else { result.overstruck })
+  claim result.counted.in_favor + result.counted.against + result.counted.abstain + result.non_votes
+    == roll.present
   claim result.is_passing == is_carried(threshold, result.counted.in_favor, result.counted.against)
 
   in_favor = positions.sum(each => Int(each.counted.in_favor))
@@ -40,6 +49,7 @@ pub fn decide(threshold: Threshold, positions: [Position], is_open: Bool) -> Out
   unvoted = positions.sum(each => Int(each.unvoted))
   overstruck = positions.sum(each => Int(each.overstruck))
   outstanding = if is_open { held + unvoted } else { held + overstruck }
+  non_votes = roll.present - (in_favor + against + abstain)
   is_passing = passes(threshold, in_favor, against)
 
   // At worst, every outstanding share goes to the losing side, and each held one also takes the
@@ -53,7 +63,7 @@ pub fn decide(threshold: Threshold, positions: [Position], is_open: Bool) -> Out
   }
 
   counted = Tally { in_favor, against, abstain }
-  Outcome { counted, held, unvoted, overstruck, outstanding, is_passing, is_settled }
+  Outcome { counted, held, unvoted, overstruck, outstanding, non_votes, is_passing, is_settled }
 }
 
 fn passes(threshold: Threshold, in_favor: Int, against: Int) -> Bool {
@@ -105,12 +115,13 @@ pub proof fn settled_is_safe(
   threshold: Threshold,
   positions: [Position],
   is_open: Bool,
+  roll: Attendance,
   endings: [Ending],
 ) {
   require could_all_end(positions, is_open, endings)
 
-  claim if decide(threshold, positions, is_open).is_settled {
-    ends_carried(threshold, endings) == decide(threshold, positions, is_open).is_passing
+  claim if decide(threshold, positions, is_open, roll).is_settled {
+    ends_carried(threshold, endings) == decide(threshold, positions, is_open, roll).is_passing
   }
 
   endings_are_bounded(positions, is_open, endings)
@@ -145,8 +156,13 @@ proof fn endings_are_bounded(positions: [Position], is_open: Bool, endings: [End
 }
 
 // If a result isn't settled, then some use of the outstanding shares does reverse it.
-pub proof fn unsettled_can_be_reversed(threshold: Threshold, positions: [Position], is_open: Bool) {
-  spec outcome = decide(threshold, positions, is_open)
+pub proof fn unsettled_can_be_reversed(
+  threshold: Threshold,
+  positions: [Position],
+  is_open: Bool,
+  roll: Attendance,
+) {
+  spec outcome = decide(threshold, positions, is_open, roll)
   spec endings = positions.map(each => worst_ending(each, is_open, outcome.is_passing))
 
   claim could_all_end(positions, is_open, endings)

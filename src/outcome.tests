@@ -1,3 +1,4 @@
+import ./attendance { Holder }
 import ./votes { Shares, Votes }
 
 fn broker(
@@ -11,7 +12,11 @@ fn broker(
 }
 
 fn verdict(positions: [Position], threshold: Threshold = :majority, is_open: Bool = true) -> Text {
-  outcome = decide(threshold, positions, is_open)
+  holders = positions.map(position => {
+    Holder { entitlement: position.counted.total() + position.unvoted, positions: [position] }
+  })
+
+  outcome = decide(threshold, positions, is_open, attendance.call_roll(holders))
   side = if outcome.is_passing { "passing" } else { "failing" }
   if outcome.is_settled { "{side}, settled" } else { side }
 }

@@ -2,6 +2,7 @@
 // allows for, in outcome.stet. Nothing here runs.
 part proofs/outstanding
 
+import ./attendance { Attendance }
 import ./count { Count, Position }
 import ./ledger { Ledger }
 import ./outcome { Ending, Threshold }
@@ -139,6 +140,7 @@ pub proof fn no_uses_reverse_a_settled_result(
   threshold: Threshold,
   resolution: Int,
   is_open: Bool,
+  roll: Attendance,
   series: [List<Ledger>],
   first: [Position],
   last: [Position],
@@ -152,9 +154,9 @@ pub proof fn no_uses_reverse_a_settled_result(
       and series[at][series[at].size - 1].count_on(resolution).position == last[at]
   }
 
-  claim if outcome.decide(threshold, first, is_open).is_settled {
-    outcome.decide(threshold, last, is_open).is_passing
-      == outcome.decide(threshold, first, is_open).is_passing
+  claim if outcome.decide(threshold, first, is_open, roll).is_settled {
+    outcome.decide(threshold, last, is_open, roll).is_passing
+      == outcome.decide(threshold, first, is_open, roll).is_passing
   }
 
   prove every at in 0..series.size {
@@ -164,7 +166,13 @@ pub proof fn no_uses_reverse_a_settled_result(
   }
 
   endings_add_up(last)
-  outcome.settled_is_safe(threshold, first, is_open, last.map(position => ending_of(position)))
+  outcome.settled_is_safe(
+    threshold,
+    first,
+    is_open,
+    roll,
+    last.map(position => ending_of(position)),
+  )
 }
 
 // An additional proxy that claims too much isn't such a use, but it takes no vote from the count.

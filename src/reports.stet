@@ -7,6 +7,7 @@ import server/db { Page, Tx }
 import server/http { Staff }
 import server/verbs { Verbs }
 import ./access { User }
+import ./attendance { Attendance, Holder }
 import ./count { Position }
 import ./meetings { Paging, Resolution }
 import ./outcome { Outcome }
@@ -20,7 +21,7 @@ pub fn add_routes(edit router: http.Router<User>) {
 }
 
 data ResolutionResult is Json { resolution: Flat<Resolution>, outcome: Flat<Outcome> }
-data Results is Json { is_open: Bool, resolutions: List<ResolutionResult> }
+data Results is Json { is_open: Bool, attendance: Attendance, resolutions: List<ResolutionResult> }
 
 fn show_results(inspector: Staff<User>, edit tx: Tx, meeting: Int) -> Results {
   is_open = meetings.find(inspector, edit tx, meeting).closed_at is none
@@ -28,17 +29,43 @@ fn show_results(inspector: Staff<User>, edit tx: Tx, meeting: Int) -> Results {
     "select * from {access.all_resolutions(inspector)} where meeting_id = {meeting} order by number"
   )
 
+  holders = load_holders(inspector, edit tx, meeting, agenda)
+  roll = attendance.call_roll(holders)
+
   var resolutions = List<ResolutionResult>()
-  for resolution in agenda {
-    positions = positions_on(inspector, edit tx, meeting, resolution.number)
-    decided = outcome.decide(resolution.threshold, positions, is_open)
+  for at, resolution in agenda {
+    positions = holders.map(holder => holder.positions[at])
+    decided = outcome.decide(resolution.threshold, positions, is_open, roll)
     resolutions.push(ResolutionResult { resolution: Flat(resolution), outcome: Flat(decided) })
   }
 
-  Results { is_open, resolutions }
+  Results { is_open, attendance: roll, resolutions }
 }
 
-// Returns a position for every broker. One that has filed nothing has all of its shares unvoted.
+// The statements read one snapshot, so each lists the same brokers in the same order.
+fn load_holders(
+  inspector: Staff<User>,
+  edit tx: Tx,
+  meeting: Int,
+  agenda: [Resolution],
+) -> List<Holder> {
+  entitlements = tx.all<Shares>("""
+    select entitlement from {access.all_holdings(inspector)}
+    where meeting_id = {meeting} order by broker_id
+    """)
+
+  var holders = entitlements.map(entitlement => Holder { entitlement, positions: [] })
+  for resolution in agenda {
+    for at, position in positions_on(inspector, edit tx, meeting, resolution.number) {
+      holders[at].positions.push(position)
+    }
+  }
+
+  holders
+}
+
+// Returns a position for every broker, by number. One that has filed nothing has all of its shares
+// unvoted.
 fn positions_on(
   inspector: Staff<User>,
   edit tx: Tx,
@@ -56,7 +83,7 @@ fn positions_on(
       select * from {access.all_positions(inspector)}
       where holding_id = holding.id and resolution = {resolution} limit 1
     ) saved on true
-    where meeting_id = {meeting}
+    where meeting_id = {meeting} order by broker_id
     """)
 }
 

@@ -305,3 +305,18 @@ test "every broker on the register is listed by number, with the most that it ha
       == `[{"broker":4,"entitlement":1000,"present":0}]`
   })
 }
+
+test "brokers who vote on different resolutions are each present once, for both" {
+  with_server(() => {
+    (ann, bo) = (add_broker("ann"), add_broker("bo"))
+    _ = inspector().post("/meetings", meeting_body([(bo.id, 400), (ann.id, 600)]))
+    _ = bo.desk("/meetings/1").add("A", `{"resolution":1,"for":10},{"resolution":2,"abstain":400}`)
+    _ = ann.desk("/meetings/1").add("A", `{"resolution":1,"for":500},{"resolution":2,"for":20}`)
+
+    results = inspector().get("/meetings/1/results")
+    expect results.int_at("attendance.register") == 1000
+    expect results.int_at("attendance.present") == 900
+    expect results.int_at("resolutions.0.non_votes") == 390
+    expect results.int_at("resolutions.1.non_votes") == 480
+  })
+}

@@ -1,4 +1,5 @@
-import ./outcome { Threshold }
+import ./attendance { Holder }
+import ./outcome { Outcome, Threshold }
 
 const overvote: List<Entry> = [
   Entry { proxy: 3, instruction: :pass(Transfer { shares: 100 }) },
@@ -33,6 +34,15 @@ const single_shares = [
   Strike { passed: 1 },
 ]
 
+// Decides a meeting's only resolution.
+fn decide(threshold: Threshold, positions: [count.Position], is_open: Bool) -> Outcome {
+  holders = positions.map(position => {
+    Holder { entitlement: position.counted.total() + position.unvoted, positions: [position] }
+  })
+
+  outcome.decide(threshold, positions, is_open, attendance.call_roll(holders))
+}
+
 // Tries every series of rulings on one broker's lines, beside another broker's fixed votes.
 fn try_all_rulings(
   lines: SmallLines,
@@ -49,17 +59,14 @@ fn try_all_rulings(
 
   start =
     List.filled_by(lines.size, at => Entry { proxy: at, instruction: lines[at].instruction() })
-  before = outcome.decide(
-    threshold,
-    [count.match_entitlement(entitlement, start).position, others],
-    is_open,
-  )
+  before =
+    decide(threshold, [count.match_entitlement(entitlement, start).position, others], is_open)
   if not before.is_settled { return }
 
   var waiting: List<List<Entry>> = [start], seen = Set<Text>()
   while waiting.pop() is some(entries) {
     position = count.match_entitlement(entitlement, entries).position
-    expect outcome.decide(threshold, [position, others], is_open).is_passing == before.is_passing
+    expect decide(threshold, [position, others], is_open).is_passing == before.is_passing
 
     for at, entry in entries {
       for strike in single_shares {
