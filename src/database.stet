@@ -319,5 +319,9 @@ pub Migrations is db.Schema {
     ),
     db_rules.on_update("token_record_is_final", "issued_token", "false"),
     db_rules.on_delete("token_record_is_kept", "issued_token", "false"),
+    // An older build would pass a resolution without its quorum.
+    db.step("add_quorum", "alter table meeting add column quorum text not null default 'none'")
+      .block_rollback(),
+    db_rules.on_update("quorum_is_final", "meeting", "new.quorum = old.quorum"),
   ]
 }

@@ -116,6 +116,13 @@ test "no form is taken once the polls have closed, and they stay closed" {
   })
 }
 
+test "a meeting's quorum can't be changed" {
+  with_server(() => {
+    _ = lone_desk()
+    expect outcome_of(["update meeting set quorum = 'majority'"]) == broke("quorum_is_final")
+  })
+}
+
 test "closing one meeting leaves the others open" {
   with_server(() => {
     _ = full_book()
@@ -225,6 +232,13 @@ test "a meeting that an older build saved shows its overstruck shares" {
       expect inspector().get("/meetings/1/results").body == results.body
     },
   )
+}
+
+test "a meeting that an older build saved has the defaults" {
+  test_db.run(service.main, old_steps, inserts: [old_meeting], () => {
+    expect inspector().get("/meetings/1").text_at("quorum") == "none"
+    expect scenes.quorum_of("/meetings/1") == "1000 of 1000 present, 0 needed: met, settled"
+  })
 }
 
 test "an older build that's still serving can't save a count without its overstruck shares" {

@@ -5,8 +5,8 @@ import server/scenarios
 import server/test_db
 import ./database
 import ./model {
-  Action, ModelBook, Needed, as_figures, could_be_reversed, describe, is_carried, outstanding_in,
-  overstruck_in, totals_of,
+  Action, ModelBook, ModelQuorum, Needed, Terms, as_figures, could_be_reversed, describe,
+  is_carried, outstanding_in, overstruck_in, totals_of,
 }
 import ./scenes { Desk, add_broker, figures, inspector, meeting_body, result_of, with_server }
 
@@ -35,23 +35,33 @@ fn compare_book(desk: Desk, book: ModelBook) {
   }
 }
 
-// The first resolution needs a majority, and the second needs `special`.
-fn compare_results(books: [ModelBook], special: Needed) {
+fn compare_results(books: [ModelBook], terms: Terms) {
   results = inspector().get("/meetings/1/results")
   expect results.json_at("is_open") == "{books[0].is_open}"
   present = books.sum(book => book.present())
   expect results.int_at("attendance.register") == books.sum(book => book.entitlement)
   expect results.int_at("attendance.present") == present
-  for at, needed in [Needed.majority, special] {
+  expect results.int_at("attendance.needed") == model.needed_for(terms.quorum, books)
+  is_met = model.is_quorate(terms.quorum, books)
+  is_quorum_settled = model.is_quorum_settled(terms.quorum, books)
+  expect results.json_at("attendance.is_met") == "{is_met}"
+  expect results.json_at("attendance.is_settled") == "{is_quorum_settled}"
+
+  for at, needed in [Needed.majority, terms.special] {
     (path, resolution) = ("resolutions.{at}", at + 1)
     expect figures(results, path) == describe(books, resolution)
     expect results.int_at("{path}.overstruck") == overstruck_in(books, resolution)
     expect results.int_at("{path}.outstanding") == outstanding_in(books, resolution)
     expect results.int_at("{path}.non_votes") == present - totals_of(books, resolution)[..3].sum()
-    expect results.json_at("{path}.is_passing")
-      == "{is_carried(needed, totals_of(books, resolution))}"
+
+    // It's settled if it comes out the same whichever of the vote and the quorum are reversed.
+    carried = is_carried(needed, totals_of(books, resolution))
+    votes = [carried, carried != could_be_reversed(books, resolution, needed)]
+    quorums = [is_met, is_met == is_quorum_settled]
+    is_passing = carried and is_met
+    expect results.json_at("{path}.is_passing") == "{is_passing}"
     expect results.json_at("{path}.is_settled")
-      == "{not could_be_reversed(books, resolution, needed)}"
+      == "{votes.all(vote => quorums.all(quorum => (vote and quorum) == is_passing))}"
   }
 }
 
@@ -102,29 +112,36 @@ fn remigrate_counts() {
   }
 }
 
-// Withdraws each ruling whose shares the entitlement has room for. That mustn't reverse a result
-// that's settled, whatever the model takes to be outstanding.
+fn verdicts(meeting: Str) -> [Text; 3] {
+  [scenes.quorum_of(meeting), result_of(meeting, 1), result_of(meeting, 2)]
+}
+
+// Withdraws each ruling whose shares the entitlement has room for. That mustn't reverse a quorum or
+// a result that's settled, whatever the model takes to be outstanding.
 fn give_back_what_fits(desk: Desk, edit book: ModelBook) {
   for at, ruling in copy book.rulings {
     var without = copy book
     without.rulings[at].is_withdrawn = true
     if without.count(ruling.resolution)[3] > 0 { continue }
 
-    before = result_of(desk.meeting, ruling.resolution)
+    before = verdicts(desk.meeting)
     expect desk.used_by(inspector()).withdraw_ruling(at + 1).status() == 200
-    after = result_of(desk.meeting, ruling.resolution)
-    expect not before.ends_with("settled") or before.cut(':').1 == after.cut(':').1
+    for which, after in verdicts(desk.meeting) {
+      expect not before[which].ends_with("settled") or before[which].cut(':').1 == after.cut(':').1
+    }
+
     book = without
   }
 }
 
 // The polls close after `steps`, and `late_steps` follow.
-fn play(steps: [Step], late_steps: [Step], special: Needed, bos_shares: Int) {
+fn play(steps: [Step], late_steps: [Step], terms: Terms, bos_shares: Int) {
   with_server(() => {
     brokers = [add_broker("ann"), add_broker("bo")]
     body = meeting_body([(brokers[0].id, 10), (brokers[1].id, bos_shares)])
-    _ = inspector()
-      .post("/meetings", body.replace(`"Item 2"`, "\"Item 2\",\"threshold\":\"{special.name}\""))
+      .replace(`"Item 2"`, "\"Item 2\",\"threshold\":\"{terms.special.name}\"")
+    quorum = if terms.quorum is :nobody { "none" } else { terms.quorum.name }
+    _ = inspector().post("/meetings", scenes.with_quorum(body, quorum))
     desks = brokers.map(broker => broker.desk("/meetings/1"))
 
     var books = [ModelBook {}, ModelBook { entitlement: bos_shares }]
@@ -133,21 +150,21 @@ fn play(steps: [Step], late_steps: [Step], special: Needed, bos_shares: Int) {
         who = if step.is_ann { 0 } else { 1 }
         books[who].act(desks[who], step.action)
         compare_book(desks[who], books[who])
-        compare_results(books, special)
+        compare_results(books, terms)
         compare_lists(brokers.map(broker => broker.id), books)
       }
 
       // The second time, this changes nothing.
       scenes.close_polls("/meetings/1")
       for edit book in books { book.is_open = false }
-      compare_results(books, special)
+      compare_results(books, terms)
     }
 
     remigrate_counts()
-    compare_results(books, special)
+    compare_results(books, terms)
 
     for at, desk in desks { give_back_what_fits(desk, edit books[at]) }
-    compare_results(books, special)
+    compare_results(books, terms)
   })
 }
 
@@ -157,11 +174,11 @@ type Holding = Int where 0 <= it <= 30
 test "statements and reports agree with a plain model after every step" (
   steps: Steps,
   late_steps: LateSteps,
-  special: Needed,
+  terms: Terms,
   bos_shares: Holding,
 ) {
   set_time_limit(120s)
-  play(opening + steps, late_steps, special, bos_shares)
+  play(opening + steps, late_steps, terms, bos_shares)
 }
 
 fn ann(action: Action) -> Step { Step { is_ann: true, action } }
@@ -188,11 +205,11 @@ type Actions = List<Action> where it.size <= 5
 test "they agree whatever becomes of the excess that rulings have struck" (
   actions: Actions,
   late_actions: Actions,
-  special: Needed,
+  terms: Terms,
 ) {
   set_time_limit(120s)
   steps = ruled_opening() + actions.map(action => ann(action))
-  play(steps, late_actions.map(action => ann(action)), special, bos_shares: 0)
+  play(steps, late_actions.map(action => ann(action)), terms, bos_shares: 0)
 }
 
 // Generated steps may miss a result that turns or settles, or an action after the closing.
@@ -220,5 +237,6 @@ test "they agree through a close vote that's decided after the closing" {
     bo(:correct(6)),
   ]
 
-  play(opening + steps, late_steps, each(Needed.all), bos_shares: 4)
+  terms = Terms { quorum: each(ModelQuorum.all), special: each(Needed.all) }
+  play(opening + steps, late_steps, terms, bos_shares: 4)
 }

@@ -9,6 +9,7 @@ import server/owned
 import server/row
 import server/verbs { Verbs }
 import ./access { Inspector, User }
+import ./attendance { Quorum }
 import ./outcome { Threshold }
 import ./register { Entitlement, max_brokers }
 
@@ -35,7 +36,12 @@ type Agenda = List<NewResolution> where 1 <= it.size <= max_resolutions
 type Register = List<Entitlement> where 1 <= it.size <= max_brokers
 
 // The register comes with the meeting, or a result could look settled while it was half loaded.
-data NewMeeting is Json { name: Title, resolutions: Agenda, entitlements: Register }
+data NewMeeting is Json {
+  name: Title,
+  quorum: Quorum = :no_quorum,
+  resolutions: Agenda,
+  entitlements: Register,
+}
 
 data Added is Json { id: Int }
 pub data Resolution is Json, Row { number: Int, title: Text, threshold: Threshold }
@@ -44,7 +50,7 @@ data ResolutionRow is Row { meeting_id: Int, resolution: Resolution }
 fn add_meeting(inspector: Inspector, edit tx: Tx, new: NewMeeting) -> Created<Added> {
   meeting_id = row.required(
     tx.execute_one<Int>(
-      "insert into {inspector.meetings()} (name) values ({new.name}) returning id"
+      "insert into {inspector.meetings()} (name, quorum) values ({new.name}, {new.quorum}) returning id"
     )
   )
 
@@ -60,7 +66,8 @@ fn add_meeting(inspector: Inspector, edit tx: Tx, new: NewMeeting) -> Created<Ad
   Created(Added { id: meeting_id })
 }
 
-pub data Meeting is Json, Row { id: Int, name: Text, closed_at: Moment? }
+pub data Meeting is Row { id: Int, name: Text, closed_at: Moment?, quorum: Quorum = :no_quorum }
+pub Meeting is Json { skip quorum }  // It's shown with the resolutions, and not in the list.
 
 pub fn find(inspector: Staff<User>, edit tx: Tx, id: Int) -> Meeting {
   error.found(tx.find<Meeting>(access.all_meetings(inspector), id))
@@ -75,7 +82,7 @@ fn list_meetings(user: MaybeStaff<User>, paging: Paging) -> Page<Meeting> {
   db.page<Meeting>(access.visible_meetings(user), "id", paging.page())
 }
 
-data MeetingView is Json { meeting: Flat<Meeting>, resolutions: List<Resolution> }
+data MeetingView is Json { meeting: Flat<Meeting>, quorum: Quorum, resolutions: List<Resolution> }
 
 fn show_meeting(user: MaybeStaff<User>, edit tx: Tx, meeting: Int) -> MeetingView {
   found = error.found(tx.find<Meeting>(access.visible_meetings(user), meeting))
@@ -83,7 +90,7 @@ fn show_meeting(user: MaybeStaff<User>, edit tx: Tx, meeting: Int) -> MeetingVie
     "select * from {access.visible_resolutions(user)} where meeting_id = {meeting} order by number"
   )
 
-  MeetingView { meeting: Flat(found), resolutions }
+  MeetingView { meeting: Flat(found), quorum: found.quorum, resolutions }
 }
 
 // Locking every book waits for the forms that are being filed, so none is saved after this replies.

@@ -21,6 +21,29 @@ test "an inspector sets up a meeting, and its resolutions are numbered in order"
   })
 }
 
+test "a meeting's quorum is shown to its brokers, and is none unless it's given" {
+  with_server(() => {
+    ann = add_broker("ann")
+    expect ann.client.get(open_meeting([ann])).text_at("quorum") == "none"
+    for quorum in ["none", "one_third", "majority"] {
+      body = scenes.with_quorum(meeting_body([(ann.id, 5)]), quorum)
+      id = inspector().post("/meetings", body).int_at("id")
+      expect ann.client.get("/meetings/{id}").text_at("quorum") == quorum
+    }
+  })
+}
+
+test "a meeting with an unknown quorum isn't added" {
+  with_server(() => {
+    body = meeting_body([(add_broker("ann").id, 5)])
+    for quorum in ["half", "no_quorum", "two_thirds", ""] {
+      expect inspector().post("/meetings", scenes.with_quorum(body, quorum)).status() == 400
+    }
+
+    expect inspector().get("/meetings").int_at("items.size") == 0
+  })
+}
+
 test "a meeting needs resolutions, and one entitlement for each of its brokers" {
   with_server(() => {
     ann = add_broker("ann").id

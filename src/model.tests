@@ -8,6 +8,10 @@ pub type Item = Int where 1 <= it <= 2
 pub type Named = first | second | both
 pub type FormKind = additional | replacement | legal
 pub type Needed = majority | two_thirds | three_quarters
+pub type ModelQuorum = nobody | one_third | majority
+
+// The first resolution needs a majority, and the second needs `special`.
+pub data Terms { quorum: ModelQuorum, special: Needed }
 
 // An action picks a proxy or a ruling by counting back from the latest.
 pub type Action =
@@ -164,6 +168,40 @@ pub fn could_be_reversed(books: [ModelBook], resolution: Int, needed: Needed) ->
   }
 
   false
+}
+
+// Counts up to the first number of shares that's enough.
+pub fn needed_for(quorum: ModelQuorum, books: [ModelBook]) -> Int {
+  if quorum is :nobody { return 0 }
+  register = books.sum(book => book.entitlement)
+  var shares = 1
+  while if quorum is :one_third { shares * 3 < register } else { shares * 2 <= register } {
+    shares += 1
+  }
+
+  shares
+}
+
+pub fn is_quorate(quorum: ModelQuorum, books: [ModelBook]) -> Bool {
+  books.sum(book => book.present()) >= needed_for(quorum, books)
+}
+
+// Takes all of the held shares away, or else adds all of the outstanding ones.
+pub fn is_quorum_settled(quorum: ModelQuorum, books: [ModelBook]) -> Bool {
+  is_met = is_quorate(quorum, books)
+  var present = 0
+  for at, book in books {
+    var most = 0
+    for resolution in 1..=2 {
+      own = book.count(resolution)
+      change = if is_met { -own[3] } else { outstanding_in(books[at..=at], resolution) }
+      most = max(most, own[..3].sum() + change)
+    }
+
+    present += most
+  }
+
+  (present >= needed_for(quorum, books)) == is_met
 }
 
 fn vote_line(resolution: Int, marks: [Few; 3]) -> Text {

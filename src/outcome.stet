@@ -40,7 +40,8 @@ pub fn decide(
     == result.held + (if is_open { result.unvoted } else { result.overstruck })
   claim result.counted.in_favor + result.counted.against + result.counted.abstain + result.non_votes
     == roll.present
-  claim result.is_passing == is_carried(threshold, result.counted.in_favor, result.counted.against)
+  claim result.is_passing
+    == (roll.is_met and is_carried(threshold, result.counted.in_favor, result.counted.against))
 
   in_favor = positions.sum(each => Int(each.counted.in_favor))
   against = positions.sum(each => Int(each.counted.against))
@@ -50,16 +51,24 @@ pub fn decide(
   overstruck = positions.sum(each => Int(each.overstruck))
   outstanding = if is_open { held + unvoted } else { held + overstruck }
   non_votes = roll.present - (in_favor + against + abstain)
-  is_passing = passes(threshold, in_favor, against)
+  is_reached = passes(threshold, in_favor, against)
 
   // At worst, every outstanding share goes to the losing side, and each held one also takes the
   // place of a winning vote from the same broker.
-  is_settled = if is_passing {
+  is_safe = if is_reached {
     displaced = positions.sum(each => Int(min(each.held, each.counted.in_favor)))
     passes(threshold, in_favor - displaced, against + outstanding)
   } else {
     displaced = positions.sum(each => Int(min(each.held, each.counted.against)))
     not passes(threshold, in_favor + outstanding, against - displaced)
+  }
+
+  // A pass needs both the vote and the quorum to hold, and a failure needs only one to stay short.
+  is_passing = is_reached and roll.is_met
+  is_settled = if is_passing {
+    is_safe and roll.is_settled
+  } else {
+    (not is_reached and is_safe) or (not roll.is_met and roll.is_settled)
   }
 
   counted = Tally { in_favor, against, abstain }

@@ -16,7 +16,8 @@ fn verdict(positions: [Position], threshold: Threshold = :majority, is_open: Boo
     Holder { entitlement: position.counted.total() + position.unvoted, positions: [position] }
   })
 
-  outcome = decide(threshold, positions, is_open, attendance.call_roll(holders))
+  outcome =
+    decide(threshold, positions, is_open, attendance.call_roll(:no_quorum, holders, is_open))
   side = if outcome.is_passing { "passing" } else { "failing" }
   if outcome.is_settled { "{side}, settled" } else { side }
 }

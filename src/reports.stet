@@ -24,13 +24,14 @@ data ResolutionResult is Json { resolution: Flat<Resolution>, outcome: Flat<Outc
 data Results is Json { is_open: Bool, attendance: Attendance, resolutions: List<ResolutionResult> }
 
 fn show_results(inspector: Staff<User>, edit tx: Tx, meeting: Int) -> Results {
-  is_open = meetings.find(inspector, edit tx, meeting).closed_at is none
+  found = meetings.find(inspector, edit tx, meeting)
+  is_open = found.closed_at is none
   agenda = tx.all<Resolution>(
     "select * from {access.all_resolutions(inspector)} where meeting_id = {meeting} order by number"
   )
 
   holders = load_holders(inspector, edit tx, meeting, agenda)
-  roll = attendance.call_roll(holders)
+  roll = attendance.call_roll(found.quorum, holders, is_open)
 
   var resolutions = List<ResolutionResult>()
   for at, resolution in agenda {

@@ -1,4 +1,5 @@
 // Helpers for the tests that run the real server, beside an empty database.
+import arrays
 import json
 import keys { FakeKeys }
 import server/db { Schema }
@@ -38,6 +39,10 @@ pub fn meeting_body(entitlements: [(Int, Int)], resolutions: Int = 2) -> Text {
   agenda = List.filled_by(resolutions, at => "\{\"title\":\"Item {at + 1}\"}").join(",")
   register = entitlements.map(((id, shares)) => "\{\"broker\":{id},\"shares\":{shares}}").join(",")
   "\{\"name\":\"AGM\",\"resolutions\":[{agenda}],\"entitlements\":[{register}]}"
+}
+
+pub fn with_quorum(body: Str, quorum: Str) -> Text {
+  body.replace(`"AGM"`, "\"AGM\",\"quorum\":\"{quorum}\"")
 }
 
 // Returns the path of a new meeting with two resolutions, where each broker has 1,000 shares.
@@ -119,6 +124,16 @@ pub fn result_of(meeting: Str, resolution: Int) -> Text {
   side = if reply.json_at("{path}.is_passing") == "true" { "passing" } else { "failing" }
   settled = if reply.json_at("{path}.is_settled") == "true" { ", settled" } else { "" }
   "{figures(reply, path)}: {side}{settled}"
+}
+
+// Describes a meeting's attendance, as in "600 of 1000 present, 501 needed: met, settled".
+pub fn quorum_of(meeting: Str) -> Text {
+  reply = inspector().get("{meeting}/results")
+  [present, register, needed] =
+    arrays.map(["present", "register", "needed"], name => reply.int_at("attendance.{name}"))
+  side = if reply.json_at("attendance.is_met") == "true" { "met" } else { "missed" }
+  settled = if reply.json_at("attendance.is_settled") == "true" { ", settled" } else { "" }
+  "{present} of {register} present, {needed} needed: {side}{settled}"
 }
 
 pub fn close_polls(meeting: Str) {

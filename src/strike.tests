@@ -40,7 +40,7 @@ fn decide(threshold: Threshold, positions: [count.Position], is_open: Bool) -> O
     Holder { entitlement: position.counted.total() + position.unvoted, positions: [position] }
   })
 
-  outcome.decide(threshold, positions, is_open, attendance.call_roll(holders))
+  outcome.decide(threshold, positions, is_open, attendance.call_roll(:no_quorum, holders, is_open))
 }
 
 // Tries every series of rulings on one broker's lines, beside another broker's fixed votes.
