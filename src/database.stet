@@ -323,5 +323,9 @@ pub Migrations is db.Schema {
     db.step("add_quorum", "alter table meeting add column quorum text not null default 'none'")
       .block_rollback(),
     db_rules.on_update("quorum_is_final", "meeting", "new.quorum = old.quorum"),
+    // An older build would decide every resolution by the votes cast.
+    db.step("add_basis", "alter table resolution add column basis text not null default 'cast'")
+      .block_rollback(),
+    db_rules.on_update("basis_is_final", "resolution", "new.basis = old.basis"),
   ]
 }

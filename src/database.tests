@@ -116,10 +116,11 @@ test "no form is taken once the polls have closed, and they stay closed" {
   })
 }
 
-test "a meeting's quorum can't be changed" {
+test "a meeting's quorum and a resolution's basis can't be changed" {
   with_server(() => {
     _ = lone_desk()
     expect outcome_of(["update meeting set quorum = 'majority'"]) == broke("quorum_is_final")
+    expect outcome_of(["update resolution set basis = 'counted'"]) == broke("basis_is_final")
   })
 }
 
@@ -237,6 +238,7 @@ test "a meeting that an older build saved shows its overstruck shares" {
 test "a meeting that an older build saved has the defaults" {
   test_db.run(service.main, old_steps, inserts: [old_meeting], () => {
     expect inspector().get("/meetings/1").text_at("quorum") == "none"
+    expect inspector().get("/meetings/1").text_at("resolutions.0.basis") == "cast"
     expect scenes.quorum_of("/meetings/1") == "1000 of 1000 present, 0 needed: met, settled"
   })
 }

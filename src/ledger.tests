@@ -5,8 +5,8 @@ import server/scenarios
 import server/test_db
 import ./database
 import ./model {
-  Action, ModelBook, ModelQuorum, Needed, Terms, as_figures, could_be_reversed, describe,
-  is_carried, outstanding_in, overstruck_in, totals_of,
+  Action, ModelBasis, ModelBook, ModelQuorum, Needed, Terms, as_figures, could_be_reversed,
+  describe, is_carried, outstanding_in, overstruck_in, totals_of,
 }
 import ./scenes { Desk, add_broker, figures, inspector, meeting_body, result_of, with_server }
 
@@ -55,8 +55,8 @@ fn compare_results(books: [ModelBook], terms: Terms) {
     expect results.int_at("{path}.non_votes") == present - totals_of(books, resolution)[..3].sum()
 
     // It's settled if it comes out the same whichever of the vote and the quorum are reversed.
-    carried = is_carried(needed, totals_of(books, resolution))
-    votes = [carried, carried != could_be_reversed(books, resolution, needed)]
+    carried = is_carried(books, needed, terms.basis, totals_of(books, resolution))
+    votes = [carried, carried != could_be_reversed(books, resolution, needed, terms.basis)]
     quorums = [is_met, is_met == is_quorum_settled]
     is_passing = carried and is_met
     expect results.json_at("{path}.is_passing") == "{is_passing}"
@@ -140,6 +140,7 @@ fn play(steps: [Step], late_steps: [Step], terms: Terms, bos_shares: Int) {
     brokers = [add_broker("ann"), add_broker("bo")]
     body = meeting_body([(brokers[0].id, 10), (brokers[1].id, bos_shares)])
       .replace(`"Item 2"`, "\"Item 2\",\"threshold\":\"{terms.special.name}\"")
+      .replace(`"title"`, "\"basis\":\"{terms.basis.name}\",\"title\"")
     quorum = if terms.quorum is :nobody { "none" } else { terms.quorum.name }
     _ = inspector().post("/meetings", scenes.with_quorum(body, quorum))
     desks = brokers.map(broker => broker.desk("/meetings/1"))
@@ -214,6 +215,7 @@ test "they agree whatever becomes of the excess that rulings have struck" (
 
 // Generated steps may miss a result that turns or settles, or an action after the closing.
 test "they agree through a close vote that's decided after the closing" {
+  set_time_limit(120s)
   steps = [
     ann(:ballot(0, 1, [6, 2, 0])),
     ann(:ballot(0, 2, [6, 3, 0])),
@@ -237,6 +239,11 @@ test "they agree through a close vote that's decided after the closing" {
     bo(:correct(6)),
   ]
 
-  terms = Terms { quorum: each(ModelQuorum.all), special: each(Needed.all) }
+  terms = Terms {
+    quorum: each(ModelQuorum.all),
+    basis: each(ModelBasis.all),
+    special: each(Needed.all),
+  }
+
   play(opening + steps, late_steps, terms, bos_shares: 4)
 }

@@ -10,7 +10,7 @@ import server/row
 import server/verbs { Verbs }
 import ./access { Inspector, User }
 import ./attendance { Quorum }
-import ./outcome { Threshold }
+import ./outcome { Basis, Threshold }
 import ./register { Entitlement, max_brokers }
 
 pub fn add_routes(edit router: http.Router<User>) {
@@ -30,7 +30,7 @@ pub type Paging = owned.Wanted<100>
 
 type Title = Text where 1 <= it.char_count() <= 300
 
-data NewResolution is Json { title: Title, threshold: Threshold = :majority }
+data NewResolution is Json { title: Title, threshold: Threshold = :majority, basis: Basis = :cast }
 
 type Agenda = List<NewResolution> where 1 <= it.size <= max_resolutions
 type Register = List<Entitlement> where 1 <= it.size <= max_brokers
@@ -44,7 +44,7 @@ data NewMeeting is Json {
 }
 
 data Added is Json { id: Int }
-pub data Resolution is Json, Row { number: Int, title: Text, threshold: Threshold }
+pub data Resolution is Json, Row { number: Int, title: Text, threshold: Threshold, basis: Basis }
 data ResolutionRow is Row { meeting_id: Int, resolution: Resolution }
 
 fn add_meeting(inspector: Inspector, edit tx: Tx, new: NewMeeting) -> Created<Added> {
@@ -57,8 +57,9 @@ fn add_meeting(inspector: Inspector, edit tx: Tx, new: NewMeeting) -> Created<Ad
   _ = tx.insert_all(
     inspector.resolutions(),
     List.filled_by(new.resolutions.size, at => {
-      NewResolution { title, threshold } = new.resolutions[at]
-      ResolutionRow { meeting_id, resolution: Resolution { number: at + 1, title, threshold } }
+      NewResolution { title, threshold, basis } = new.resolutions[at]
+      resolution = Resolution { number: at + 1, title, threshold, basis }
+      ResolutionRow { meeting_id, resolution }
     }),
   )
 

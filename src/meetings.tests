@@ -10,14 +10,16 @@ with scenarios, Keys, keys.KeyChecks = scenes.server_keys()
 test "an inspector sets up a meeting, and its resolutions are numbered in order" {
   with_server(() => {
     ann = add_broker("ann")
-    body = meeting_body([(ann.id, 1000)]).replace(`"Item 2"`, `"Merger","threshold":"two_thirds"`)
+    body = meeting_body([(ann.id, 1000)])
+      .replace(`"Item 2"`, `"Merger","threshold":"two_thirds","basis":"register"`)
     expect ann.client.post("/meetings", body).status() == 403
     expect inspector().post("/meetings", body).status() == 201
 
     shown = ann.client.get("/meetings/1")
-    expect shown.json_at("resolutions.0") == `{"number":1,"title":"Item 1","threshold":"majority"}`
+    expect shown.json_at("resolutions.0")
+      == `{"number":1,"title":"Item 1","threshold":"majority","basis":"cast"}`
     expect shown.json_at("resolutions.1")
-      == `{"number":2,"title":"Merger","threshold":"two_thirds"}`
+      == `{"number":2,"title":"Merger","threshold":"two_thirds","basis":"register"}`
   })
 }
 
@@ -33,13 +35,15 @@ test "a meeting's quorum is shown to its brokers, and is none unless it's given"
   })
 }
 
-test "a meeting with an unknown quorum isn't added" {
+test "a meeting with an unknown quorum or basis isn't added" {
   with_server(() => {
     body = meeting_body([(add_broker("ann").id, 5)])
     for quorum in ["half", "no_quorum", "two_thirds", ""] {
       expect inspector().post("/meetings", scenes.with_quorum(body, quorum)).status() == 400
     }
 
+    unknown_basis = body.replace(`"Item 2"`, `"Item 2","basis":"all"`)
+    expect inspector().post("/meetings", unknown_basis).status() == 400
     expect inspector().get("/meetings").int_at("items.size") == 0
   })
 }

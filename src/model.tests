@@ -9,9 +9,10 @@ pub type Named = first | second | both
 pub type FormKind = additional | replacement | legal
 pub type Needed = majority | two_thirds | three_quarters
 pub type ModelQuorum = nobody | one_third | majority
+pub type ModelBasis = cast | counted | register
 
-// The first resolution needs a majority, and the second needs `special`.
-pub data Terms { quorum: ModelQuorum, special: Needed }
+// The first resolution needs a majority of the basis, and the second needs `special`.
+pub data Terms { quorum: ModelQuorum, basis: ModelBasis, special: Needed }
 
 // An action picks a proxy or a ruling by counting back from the latest.
 pub type Action =
@@ -142,19 +143,31 @@ pub fn describe(books: [ModelBook], resolution: Int) -> Text {
   as_figures(totals_of(books, resolution), unvoted_in(books, resolution))
 }
 
-pub fn is_carried(needed: Needed, totals: [Int]) -> Bool {
-  (in_favor, cast) = (totals[0], totals[0] + totals[1])
-  cast > 0 and match needed {
-    :majority => in_favor * 2 > cast
-    :two_thirds => in_favor * 3 >= cast * 2
-    :three_quarters => in_favor * 4 >= cast * 3
+pub fn is_carried(books: [ModelBook], needed: Needed, basis: ModelBasis, totals: [Int]) -> Bool {
+  in_favor = totals[0]
+  whole = match basis {
+    :cast => totals[..2].sum()
+    :counted => totals[..3].sum()
+    :register => books.sum(book => book.entitlement)
+  }
+
+  in_favor > 0 and match needed {
+    :majority => in_favor * 2 > whole
+    :two_thirds => in_favor * 3 >= whole * 2
+    :three_quarters => in_favor * 4 >= whole * 3
   }
 }
 
 // Gives the outstanding shares to each side in turn, one at a time. A held share also pushes out
-// one of the same broker's votes for the other side, while there are any.
-pub fn could_be_reversed(books: [ModelBook], resolution: Int, needed: Needed) -> Bool {
-  is_passing = is_carried(needed, totals_of(books, resolution))
+// one of the same broker's votes for the other side, while there are any, and a vote for then
+// pushes out its abstentions.
+pub fn could_be_reversed(
+  books: [ModelBook],
+  resolution: Int,
+  needed: Needed,
+  basis: ModelBasis,
+) -> Bool {
+  is_passing = is_carried(books, needed, basis, totals_of(books, resolution))
   for side in 0..2 {
     var totals = totals_of(books, resolution)
     for at, book in books {
@@ -162,7 +175,8 @@ pub fn could_be_reversed(books: [ModelBook], resolution: Int, needed: Needed) ->
       for share in 0..outstanding_in(books[at..=at], resolution) {
         totals[side] += 1
         if share < own[3] and share < own[1 - side] { totals[1 - side] -= 1 }
-        if is_carried(needed, totals) != is_passing { return true }
+        if share < own[3] and side == 0 and own[1] <= share < own[1] + own[2] { totals[2] -= 1 }
+        if is_carried(books, needed, basis, totals) != is_passing { return true }
       }
     }
   }

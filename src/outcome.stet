@@ -3,11 +3,23 @@ import json { Json }
 import sql { Row }
 import ./attendance { Attendance }
 import ./count { Position }
+import ./votes { Shares, Votes }
 
-// How much of the vote a resolution needs. Abstentions are on neither side.
+// How much of its basis a resolution needs.
 pub type Threshold = majority | two_thirds | three_quarters
 pub Threshold is Json
 pub Threshold is Row
+
+// The votes for and against, those and the abstentions, or the whole register.
+pub type Basis = cast | counted | register
+pub Basis is Json
+pub Basis is Row
+
+fn Basis.side_against(self, votes: Votes) -> Shares {
+  if self is :counted { votes.against + votes.abstain } else { votes.against }
+}
+
+pub data Rule { threshold: Threshold, basis: Basis }
 
 pub data Tally { in_favor: Int, against: Int, abstain: Int }
 pub Tally is Json { in_favor as "for" }
@@ -24,12 +36,7 @@ pub data Outcome is Json {
 }
 
 // `positions` has one for each broker in the meeting.
-pub fn decide(
-  threshold: Threshold,
-  positions: [Position],
-  is_open: Bool,
-  roll: Attendance,
-) -> Outcome {
+pub fn decide(rule: Rule, positions: [Position], is_open: Bool, roll: Attendance) -> Outcome {
   claim result.counted.in_favor == positions.sum(each => each.counted.in_favor)
   claim result.counted.against == positions.sum(each => each.counted.against)
   claim result.counted.abstain == positions.sum(each => each.counted.abstain)
@@ -40,8 +47,7 @@ pub fn decide(
     == result.held + (if is_open { result.unvoted } else { result.overstruck })
   claim result.counted.in_favor + result.counted.against + result.counted.abstain + result.non_votes
     == roll.present
-  claim result.is_passing
-    == (roll.is_met and is_carried(threshold, result.counted.in_favor, result.counted.against))
+  claim result.is_passing == (roll.is_met and is_carried(rule, roll.register, total_of(positions)))
 
   in_favor = positions.sum(each => Int(each.counted.in_favor))
   against = positions.sum(each => Int(each.counted.against))
@@ -51,16 +57,17 @@ pub fn decide(
   overstruck = positions.sum(each => Int(each.overstruck))
   outstanding = if is_open { held + unvoted } else { held + overstruck }
   non_votes = roll.present - (in_favor + against + abstain)
-  is_reached = passes(threshold, in_favor, against)
+  opposed = positions.sum(each => Int(rule.basis.side_against(each.counted)))
+  is_reached = rule.is_reached(in_favor, opposed, roll.register)
 
   // At worst, every outstanding share goes to the losing side, and each held one also takes the
   // place of a winning vote from the same broker.
   is_safe = if is_reached {
     displaced = positions.sum(each => Int(min(each.held, each.counted.in_favor)))
-    passes(threshold, in_favor - displaced, against + outstanding)
+    rule.is_reached(in_favor - displaced, opposed + outstanding, roll.register)
   } else {
-    displaced = positions.sum(each => Int(min(each.held, each.counted.against)))
-    not passes(threshold, in_favor + outstanding, against - displaced)
+    displaced = positions.sum(each => Int(min(each.held, rule.basis.side_against(each.counted))))
+    not rule.is_reached(in_favor + outstanding, opposed - displaced, roll.register)
   }
 
   // A pass needs both the vote and the quorum to hold, and a failure needs only one to stay short.
@@ -75,8 +82,10 @@ pub fn decide(
   Outcome { counted, held, unvoted, overstruck, outstanding, non_votes, is_passing, is_settled }
 }
 
-fn passes(threshold: Threshold, in_favor: Int, against: Int) -> Bool {
-  match threshold {
+// This divides, since a multiple of the outstanding shares may not fit in an Int.
+fn Rule.is_reached(self, in_favor: Int, opposed: Int, register: Size) -> Bool {
+  against = if @basis is :register { register - in_favor } else { opposed }
+  match @threshold {
     :majority => in_favor > against
     :two_thirds => in_favor > 0 and in_favor / 2 >= against
     :three_quarters => in_favor > 0 and in_favor / 3 >= against
@@ -85,27 +94,42 @@ fn passes(threshold: Threshold, in_favor: Int, against: Int) -> Bool {
 
 // ## What "settled" promises
 
-spec fn is_carried(threshold: Threshold, in_favor: Int, against: Int) -> Bool {
-  cast = in_favor + against
-  cast > 0 and match threshold {
-    :majority => 2 * in_favor > cast
-    :two_thirds => 3 * in_favor >= 2 * cast
-    :three_quarters => 4 * in_favor >= 3 * cast
+spec fn is_carried(rule: Rule, register: Int, total: Ending) -> Bool {
+  whole = match rule.basis {
+    :cast => total.in_favor + total.against
+    :counted => total.in_favor + total.against + total.abstain
+    :register => register
+  }
+
+  total.in_favor > 0 and match rule.threshold {
+    :majority => 2 * total.in_favor > whole
+    :two_thirds => 3 * total.in_favor >= 2 * whole
+    :three_quarters => 4 * total.in_favor >= 3 * whole
   }
 }
 
-// How one broker's shares might be counted in the end.
-pub spec data Ending { in_favor: Int, against: Int }
+// How one broker's shares might be counted in the end, or those of all brokers.
+pub spec data Ending { in_favor: Int, against: Int, abstain: Int }
+
+spec fn total_of(positions: [Position]) -> Ending {
+  Ending {
+    in_favor: positions.sum(each => each.counted.in_favor),
+    against: positions.sum(each => each.counted.against),
+    abstain: positions.sum(each => each.counted.abstain),
+  }
+}
 
 // Held shares can be cast any way. So can unvoted ones while the polls are open, and after that
 // just those that are overstruck. A counted vote is only lost by giving its place to a held share.
 pub spec fn could_end(position: Position, is_open: Bool, ending: Ending) -> Bool {
   more_for = ending.in_favor - position.counted.in_favor
   more_against = ending.against - position.counted.against
-  gained = max(more_for, 0) + max(more_against, 0)
-  lost = max(-more_for, 0) + max(-more_against, 0)
+  more_abstain = ending.abstain - position.counted.abstain
+  gained = max(more_for, 0) + max(more_against, 0) + max(more_abstain, 0)
+  lost = max(-more_for, 0) + max(-more_against, 0) + max(-more_abstain, 0)
   ending.in_favor >= 0
     and ending.against >= 0
+    and ending.abstain >= 0
     and gained <= position.held + (if is_open { position.unvoted } else { position.overstruck })
     and lost <= position.held
 }
@@ -115,13 +139,19 @@ pub spec fn could_all_end(positions: [Position], is_open: Bool, endings: [Ending
     and every at in 0..positions.size { could_end(positions[at], is_open, endings[at]) }
 }
 
-spec fn ends_carried(threshold: Threshold, endings: [Ending]) -> Bool {
-  is_carried(threshold, endings.sum(each => each.in_favor), endings.sum(each => each.against))
+spec fn ends_carried(rule: Rule, register: Int, endings: [Ending]) -> Bool {
+  total = Ending {
+    in_favor: endings.sum(each => each.in_favor),
+    against: endings.sum(each => each.against),
+    abstain: endings.sum(each => each.abstain),
+  }
+
+  is_carried(rule, register, total)
 }
 
 // No use of the outstanding shares reverses a settled result.
 pub proof fn settled_is_safe(
-  threshold: Threshold,
+  rule: Rule,
   positions: [Position],
   is_open: Bool,
   roll: Attendance,
@@ -129,8 +159,8 @@ pub proof fn settled_is_safe(
 ) {
   require could_all_end(positions, is_open, endings)
 
-  claim if decide(threshold, positions, is_open, roll).is_settled {
-    ends_carried(threshold, endings) == decide(threshold, positions, is_open, roll).is_passing
+  claim if decide(rule, positions, is_open, roll).is_settled {
+    ends_carried(rule, roll.register, endings) == decide(rule, positions, is_open, roll).is_passing
   }
 
   endings_are_bounded(positions, is_open, endings)
@@ -166,16 +196,16 @@ proof fn endings_are_bounded(positions: [Position], is_open: Bool, endings: [End
 
 // If a result isn't settled, then some use of the outstanding shares does reverse it.
 pub proof fn unsettled_can_be_reversed(
-  threshold: Threshold,
+  rule: Rule,
   positions: [Position],
   is_open: Bool,
   roll: Attendance,
 ) {
-  spec outcome = decide(threshold, positions, is_open, roll)
+  spec outcome = decide(rule, positions, is_open, roll)
   spec endings = positions.map(each => worst_ending(each, is_open, outcome.is_passing))
 
   claim could_all_end(positions, is_open, endings)
-  claim outcome.is_settled or ends_carried(threshold, endings) != outcome.is_passing
+  claim outcome.is_settled or ends_carried(rule, roll.register, endings) != outcome.is_passing
 
   worst_totals(positions, is_open)
 }
@@ -196,11 +226,15 @@ proof fn worst_totals(positions: [Position], is_open: Bool) {
 }
 
 spec fn worst_ending(position: Position, is_open: Bool, is_passing: Bool) -> Ending {
-  (in_favor, against) = (position.counted.in_favor, position.counted.against)
+  Votes { in_favor, against, abstain } = position.counted
   free = position.held + (if is_open { position.unvoted } else { position.overstruck })
   if is_passing {
-    return Ending { in_favor: max(in_favor - position.held, 0), against: against + free }
+    return Ending { in_favor: max(in_favor - position.held, 0), against: against + free, abstain }
   }
 
-  Ending { in_favor: in_favor + free, against: max(against - position.held, 0) }
+  Ending {
+    in_favor: in_favor + free,
+    against: max(against - position.held, 0),
+    abstain: max(abstain - max(position.held - against, 0), 0),
+  }
 }

@@ -5,7 +5,7 @@ part proofs/outstanding
 import ./attendance { Attendance }
 import ./count { Count, Position }
 import ./ledger { Ledger }
-import ./outcome { Ending, Threshold }
+import ./outcome { Ending, Rule }
 import ./proxy { Entry, Instruction, Proxy, Transfer, standing_in }
 import ./strike { Strike }
 import ./votes { Votes }
@@ -112,7 +112,11 @@ spec fn overstruck_in(book: Ledger, resolution: Int) -> Int {
 }
 
 spec fn ending_of(position: Position) -> Ending {
-  Ending { in_favor: position.counted.in_favor, against: position.counted.against }
+  Ending {
+    in_favor: position.counted.in_favor,
+    against: position.counted.against,
+    abstain: position.counted.abstain,
+  }
 }
 
 // However many uses there are, and in whatever order, a broker's count ends where it could.
@@ -137,7 +141,7 @@ pub proof fn uses_stay_within(
 // So no such uses, by any number of brokers, reverse a settled result. `series` has one for each
 // broker, and `first` and `last` have its counts at the two ends.
 pub proof fn no_uses_reverse_a_settled_result(
-  threshold: Threshold,
+  rule: Rule,
   resolution: Int,
   is_open: Bool,
   roll: Attendance,
@@ -154,9 +158,9 @@ pub proof fn no_uses_reverse_a_settled_result(
       and series[at][series[at].size - 1].count_on(resolution).position == last[at]
   }
 
-  claim if outcome.decide(threshold, first, is_open, roll).is_settled {
-    outcome.decide(threshold, last, is_open, roll).is_passing
-      == outcome.decide(threshold, first, is_open, roll).is_passing
+  claim if outcome.decide(rule, first, is_open, roll).is_settled {
+    outcome.decide(rule, last, is_open, roll).is_passing
+      == outcome.decide(rule, first, is_open, roll).is_passing
   }
 
   prove every at in 0..series.size {
@@ -166,13 +170,7 @@ pub proof fn no_uses_reverse_a_settled_result(
   }
 
   endings_add_up(last)
-  outcome.settled_is_safe(
-    threshold,
-    first,
-    is_open,
-    roll,
-    last.map(position => ending_of(position)),
-  )
+  outcome.settled_is_safe(rule, first, is_open, roll, last.map(position => ending_of(position)))
 }
 
 // An additional proxy that claims too much isn't such a use, but it takes no vote from the count.

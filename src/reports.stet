@@ -10,7 +10,7 @@ import ./access { User }
 import ./attendance { Attendance, Holder }
 import ./count { Position }
 import ./meetings { Paging, Resolution }
-import ./outcome { Outcome }
+import ./outcome { Outcome, Rule }
 import ./votes { Shares }
 
 pub fn add_routes(edit router: http.Router<User>) {
@@ -36,7 +36,8 @@ fn show_results(inspector: Staff<User>, edit tx: Tx, meeting: Int) -> Results {
   var resolutions = List<ResolutionResult>()
   for at, resolution in agenda {
     positions = holders.map(holder => holder.positions[at])
-    decided = outcome.decide(resolution.threshold, positions, is_open, roll)
+    rule = Rule { threshold: resolution.threshold, basis: resolution.basis }
+    decided = outcome.decide(rule, positions, is_open, roll)
     resolutions.push(ResolutionResult { resolution: Flat(resolution), outcome: Flat(decided) })
   }
 

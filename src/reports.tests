@@ -86,6 +86,64 @@ test "a result goes by its own resolution's threshold" {
   })
 }
 
+test "a result goes by its own resolution's basis" {
+  with_server(() => {
+    (ann, bo) = (add_broker("ann"), add_broker("bo"))
+    bases = ["cast", "counted", "counted", "register", "register", "register"]
+    var body = meeting_body([(ann.id, 600), (bo.id, 400)], resolutions: 6)
+      .replace(`"Item 6"`, `"Item 6","threshold":"two_thirds"`)
+    for at, basis in bases {
+      body = body.replace("\"Item {at + 1}\"", "\"Item {at + 1}\",\"basis\":\"{basis}\"")
+    }
+
+    _ = inspector().post("/meetings", body)
+    _ = ann.desk("/meetings/1").add(
+      "A",
+      """
+        \{"resolution":1,"for":300,"against":200,"abstain":100},
+        \{"resolution":2,"for":300,"against":200,"abstain":100},
+        \{"resolution":3,"for":300,"against":200,"abstain":99},
+        \{"resolution":4,"for":500},\{"resolution":5,"for":501},\{"resolution":6,"for":600}
+        """,
+    )
+    _ = bo.desk("/meetings/1").add("A", `{"resolution":6,"for":66}`)
+    expect scenes.quorum_of("/meetings/1") == "666 of 1000 present, 0 needed: met, settled"
+
+    results = inspector().get("/meetings/1/results")
+    sides = ["passing", "failing", "passing", "failing", "passing", "failing"]
+    for at, non_votes in [66, 66, 67, 166, 165, 0] {
+      expect results.text_at("resolutions.{at}.basis") == bases[at]
+      expect results.int_at("resolutions.{at}.non_votes") == non_votes
+      expect result_of("/meetings/1", at + 1)
+        .ends_with(if at == 4 { "passing, settled" } else { sides[at] })
+    }
+
+    scenes.close_polls("/meetings/1")
+    for at, side in sides {
+      expect result_of("/meetings/1", at + 1).ends_with("{side}, settled")
+    }
+  })
+}
+
+test "on the counted basis, held shares could take the place of their broker's abstentions" {
+  with_server(() => {
+    (ann, bo) = (add_broker("ann"), add_broker("bo"))
+    body = meeting_body([(ann.id, 600), (bo.id, 400)], resolutions: 1)
+      .replace(`"Item 1"`, `"Item 1","basis":"counted"`)
+    _ = inspector().post("/meetings", scenes.with_quorum(body, "majority"))
+    _ = ann.desk("/meetings/1").add("A", `{"resolution":1,"for":340,"abstain":260}`)
+    desk = bo.desk("/meetings/1").used_by(inspector())
+    _ = desk.add("A", `{"resolution":1,"abstain":400}`)
+    _ = desk.add("B", `{"resolution":1,"for":161}`)
+    scenes.close_polls(desk.meeting)
+    expect scenes.quorum_of(desk.meeting) == "1000 of 1000 present, 501 needed: met, settled"
+    expect result_of(desk.meeting, 1) == "340/0/660, 161 held, 0 unvoted: failing"
+
+    _ = desk.strike(2, 1, `{"for":1}`)
+    expect result_of(desk.meeting, 1) == "340/0/660, 160 held, 0 unvoted: failing, settled"
+  })
+}
+
 test "an overvote is listed for the inspectors until it's put right" {
   with_server(() => {
     ann = lone_desk()

@@ -1,5 +1,5 @@
 import ./attendance { Holder }
-import ./outcome { Outcome, Threshold }
+import ./outcome { Basis, Outcome, Rule, Threshold }
 
 const overvote: List<Entry> = [
   Entry { proxy: 3, instruction: :pass(Transfer { shares: 100 }) },
@@ -35,12 +35,12 @@ const single_shares = [
 ]
 
 // Decides a meeting's only resolution.
-fn decide(threshold: Threshold, positions: [count.Position], is_open: Bool) -> Outcome {
+fn decide(rule: Rule, positions: [count.Position], is_open: Bool) -> Outcome {
   holders = positions.map(position => {
     Holder { entitlement: position.counted.total() + position.unvoted, positions: [position] }
   })
 
-  outcome.decide(threshold, positions, is_open, attendance.call_roll(:no_quorum, holders, is_open))
+  outcome.decide(rule, positions, is_open, attendance.call_roll(:no_quorum, holders, is_open))
 }
 
 // Tries every series of rulings on one broker's lines, beside another broker's fixed votes.
@@ -48,7 +48,7 @@ fn try_all_rulings(
   lines: SmallLines,
   entitlement: Few,
   other: SmallLine,
-  threshold: Threshold,
+  rule: Rule,
   is_open: Bool,
 ) {
   others = count.Position {
@@ -59,14 +59,13 @@ fn try_all_rulings(
 
   start =
     List.filled_by(lines.size, at => Entry { proxy: at, instruction: lines[at].instruction() })
-  before =
-    decide(threshold, [count.match_entitlement(entitlement, start).position, others], is_open)
+  before = decide(rule, [count.match_entitlement(entitlement, start).position, others], is_open)
   if not before.is_settled { return }
 
   var waiting: List<List<Entry>> = [start], seen = Set<Text>()
   while waiting.pop() is some(entries) {
     position = count.match_entitlement(entitlement, entries).position
-    expect decide(threshold, [position, others], is_open).is_passing == before.is_passing
+    expect decide(rule, [position, others], is_open).is_passing == before.is_passing
 
     for at, entry in entries {
       for strike in single_shares {
@@ -86,10 +85,10 @@ test "no rulings reverse a settled result" (
   lines: SmallLines,
   entitlement: Few,
   other: SmallLine,
-  threshold: Threshold,
+  rule: Rule,
   is_open: Bool,
 ) {
-  try_all_rulings(lines, entitlement, other, threshold, is_open)
+  try_all_rulings(lines, entitlement, other, rule, is_open)
 }
 
 fn voting(in_favor: Few, against: Few) -> SmallLine {
@@ -99,10 +98,12 @@ fn voting(in_favor: Few, against: Few) -> SmallLine {
 // Generated cases are seldom close enough for a displaced vote to matter.
 test "no rulings reverse a settled result in a close vote" {
   (first, second, entitlement, other) = (each(0..=4), each(0..=4), each(0..=4), each(0..=4))
+  basis = each(Basis.all)
   for threshold in Threshold.all {
+    rule = Rule { threshold, basis }
     for_first = [voting(first, 0), voting(0, second)]
-    try_all_rulings(for_first, entitlement, voting(other, 0), threshold, is_open: true)
+    try_all_rulings(for_first, entitlement, voting(other, 0), rule, is_open: true)
     against_first = [voting(0, first), voting(second, 0)]
-    try_all_rulings(against_first, entitlement, voting(0, other), threshold, is_open: true)
+    try_all_rulings(against_first, entitlement, voting(0, other), rule, is_open: true)
   }
 }
