@@ -3,7 +3,6 @@
 import json { Json }
 import sql { Row }
 import ./count { Position }
-import ./votes { Shares }
 
 // How much of the register has to be present.
 pub type Quorum = no_quorum | one_third | majority
@@ -18,27 +17,20 @@ fn Quorum.needed(self, register: Size) -> Size {
   }
 }
 
-// A broker on the register, with its position on each resolution in turn.
-pub data Holder { entitlement: Shares, positions: List<Position> }
+// How many of one broker's shares are present, and the fewest and most that could be in the end.
+pub data Presence { now: Size = 0, fewest: Size = 0, most: Size = 0 }
 
-// A share that's present for one resolution is present for the whole meeting, so a broker has as
-// many present as `shares` finds on its best resolution, and never fewer than zero.
-fn Holder.most(self, shares: fn(Position) -> Int) -> Int {
-  var most = 0
-  for position in @positions { most = max(most, shares(position)) }
-  most
-}
-
-fn Holder.present(self) -> Int { @most(each => each.counted.total()) }
-
-// Each held share could take a counted one away.
-fn Holder.fewest_present(self) -> Int { @most(each => each.counted.total() - each.held) }
-
-// Every outstanding share could be counted, even on top of a full entitlement.
-fn Holder.most_present(self, is_open: Bool) -> Int {
-  @most(each => {
-    Int(each.counted.total()) + each.held + (if is_open { each.unvoted } else { each.overstruck })
-  })
+// Takes in the broker's position on one more resolution. A share that's present for one resolution
+// is present for the whole meeting. Each held share could take a counted one away, and every
+// outstanding one could be counted, even on top of a full entitlement.
+pub fn Presence.including(self, position: Position, is_open: Bool) -> Presence {
+  counted = Int(position.counted.total())
+  outstanding = position.held + (if is_open { position.unvoted } else { position.overstruck })
+  Presence {
+    now: max(@now, counted),
+    fewest: max(@fewest, counted - position.held),
+    most: max(@most, counted + outstanding),
+  }
 }
 
 pub data Attendance is Json {
@@ -49,16 +41,15 @@ pub data Attendance is Json {
   is_settled: Bool,
 }
 
-// `holders` has every broker on the register.
-pub fn call_roll(quorum: Quorum, holders: [Holder], is_open: Bool) -> Attendance {
-  register = holders.sum(each => Int(each.entitlement))
+// `brokers` has one for each broker on the register.
+pub fn call_roll(quorum: Quorum, register: Size, brokers: [Presence]) -> Attendance {
   needed = quorum.needed(register)
-  present = holders.sum(each => each.present())
+  present = brokers.sum(each => Int(each.now))
   is_met = present >= needed
   is_settled = if is_met {
-    holders.sum(each => each.fewest_present()) >= needed
+    brokers.sum(each => Int(each.fewest)) >= needed
   } else {
-    holders.sum(each => each.most_present(is_open)) < needed
+    brokers.sum(each => Int(each.most)) < needed
   }
 
   Attendance { register, needed, present, is_met, is_settled }

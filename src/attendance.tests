@@ -1,7 +1,7 @@
 import keys
 import server/scenarios
 import ./scenes { Desk, add_broker, inspector, meeting_body, quorum_of, result_of, with_server }
-import ./votes { Votes }
+import ./votes { Shares, Votes }
 
 with scenarios, keys.Keys, keys.KeyChecks = scenes.server_keys()
 
@@ -18,8 +18,13 @@ fn on(counted: Shares, held: Size = 0) -> Position {
 
 // Each broker has 10 shares, the quorum is a majority, and the polls have closed.
 fn verdict(books: List<List<Position>>) -> Text {
-  holders = books.map(positions => Holder { entitlement: 10, positions })
-  roll = call_roll(:majority, holders, is_open: false)
+  brokers = books.map(positions => {
+    var presence = Presence {}
+    for position in positions { presence = presence.including(position, is_open: false) }
+    presence
+  })
+
+  roll = call_roll(:majority, 10 * books.size, brokers)
   side = if roll.is_met { "met" } else { "missed" }
   if roll.is_settled { "{side}, settled" } else { side }
 }

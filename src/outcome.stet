@@ -1,4 +1,5 @@
 // The result of a resolution, and whether the outstanding shares could reverse it.
+import format { Flat }
 import json { Json }
 import sql { Row }
 import ./attendance { Attendance }
@@ -24,30 +25,37 @@ pub data Rule { threshold: Threshold, basis: Basis }
 pub data Tally { in_favor: Int, against: Int, abstain: Int }
 pub Tally is Json { in_favor as "for" }
 
-pub data Outcome is Json {
+pub data Totals is Json {
   counted: Tally,
   held: Int,
   unvoted: Int,
   overstruck: Int,
   outstanding: Int,
+}
+
+// A resolution's vote, apart from the quorum. It's safe if the outstanding shares can't change
+// whether it reaches its threshold.
+pub data Vote { totals: Totals, is_reached: Bool, is_safe: Bool }
+
+pub data Outcome is Json {
+  totals: Flat<Totals>,
   non_votes: Int,
   is_passing: Bool,
   is_settled: Bool,
 }
 
 // `positions` has one for each broker in the meeting.
-pub fn decide(rule: Rule, positions: [Position], is_open: Bool, roll: Attendance) -> Outcome {
-  claim result.counted.in_favor == positions.sum(each => each.counted.in_favor)
-  claim result.counted.against == positions.sum(each => each.counted.against)
-  claim result.counted.abstain == positions.sum(each => each.counted.abstain)
-  claim result.held == positions.sum(each => each.held)
-  claim result.unvoted == positions.sum(each => each.unvoted)
-  claim result.overstruck == positions.sum(each => each.overstruck)
-  claim result.outstanding
-    == result.held + (if is_open { result.unvoted } else { result.overstruck })
-  claim result.counted.in_favor + result.counted.against + result.counted.abstain + result.non_votes
-    == roll.present
-  claim result.is_passing == (roll.is_met and is_carried(rule, roll.register, total_of(positions)))
+pub fn count_vote(rule: Rule, register: Size, positions: [Position], is_open: Bool) -> Vote {
+  spec found = result.totals
+
+  claim found.counted.in_favor == positions.sum(each => each.counted.in_favor)
+  claim found.counted.against == positions.sum(each => each.counted.against)
+  claim found.counted.abstain == positions.sum(each => each.counted.abstain)
+  claim found.held == positions.sum(each => each.held)
+  claim found.unvoted == positions.sum(each => each.unvoted)
+  claim found.overstruck == positions.sum(each => each.overstruck)
+  claim found.outstanding == found.held + (if is_open { found.unvoted } else { found.overstruck })
+  claim result.is_reached == is_carried(rule, register, total_of(positions))
 
   in_favor = positions.sum(each => Int(each.counted.in_favor))
   against = positions.sum(each => Int(each.counted.against))
@@ -56,30 +64,42 @@ pub fn decide(rule: Rule, positions: [Position], is_open: Bool, roll: Attendance
   unvoted = positions.sum(each => Int(each.unvoted))
   overstruck = positions.sum(each => Int(each.overstruck))
   outstanding = if is_open { held + unvoted } else { held + overstruck }
-  non_votes = roll.present - (in_favor + against + abstain)
   opposed = positions.sum(each => Int(rule.basis.side_against(each.counted)))
-  is_reached = rule.is_reached(in_favor, opposed, roll.register)
+  is_reached = rule.is_reached(in_favor, opposed, register)
 
   // At worst, every outstanding share goes to the losing side, and each held one also takes the
   // place of a winning vote from the same broker.
   is_safe = if is_reached {
     displaced = positions.sum(each => Int(min(each.held, each.counted.in_favor)))
-    rule.is_reached(in_favor - displaced, opposed + outstanding, roll.register)
+    rule.is_reached(in_favor - displaced, opposed + outstanding, register)
   } else {
     displaced = positions.sum(each => Int(min(each.held, rule.basis.side_against(each.counted))))
-    not rule.is_reached(in_favor + outstanding, opposed - displaced, roll.register)
-  }
-
-  // A pass needs both the vote and the quorum to hold, and a failure needs only one to stay short.
-  is_passing = is_reached and roll.is_met
-  is_settled = if is_passing {
-    is_safe and roll.is_settled
-  } else {
-    (not is_reached and is_safe) or (not roll.is_met and roll.is_settled)
+    not rule.is_reached(in_favor + outstanding, opposed - displaced, register)
   }
 
   counted = Tally { in_favor, against, abstain }
-  Outcome { counted, held, unvoted, overstruck, outstanding, non_votes, is_passing, is_settled }
+  Vote { totals: Totals { counted, held, unvoted, overstruck, outstanding }, is_reached, is_safe }
+}
+
+pub fn Vote.decide(self, roll: Attendance) -> Outcome {
+  spec found = result.totals.value.counted
+
+  claim result.totals.value == @totals
+  claim found.in_favor + found.against + found.abstain + result.non_votes == roll.present
+  claim result.is_passing == (roll.is_met and @is_reached)
+
+  counted = @totals.counted
+  non_votes = roll.present - (counted.in_favor + counted.against + counted.abstain)
+  is_passing = @is_reached and roll.is_met
+
+  // A pass needs both the vote and the quorum to hold, and a failure needs only one to stay short.
+  is_settled = if is_passing {
+    @is_safe and roll.is_settled
+  } else {
+    (not @is_reached and @is_safe) or (not roll.is_met and roll.is_settled)
+  }
+
+  Outcome { totals: Flat(@totals), non_votes, is_passing, is_settled }
 }
 
 // This divides, since a multiple of the outstanding shares may not fit in an Int.
@@ -149,18 +169,19 @@ spec fn ends_carried(rule: Rule, register: Int, endings: [Ending]) -> Bool {
   is_carried(rule, register, total)
 }
 
-// No use of the outstanding shares reverses a settled result.
-pub proof fn settled_is_safe(
+// No use of the outstanding shares reverses a safe vote.
+pub proof fn safe_vote_stands(
   rule: Rule,
+  register: Size,
   positions: [Position],
   is_open: Bool,
-  roll: Attendance,
   endings: [Ending],
 ) {
   require could_all_end(positions, is_open, endings)
 
-  claim if decide(rule, positions, is_open, roll).is_settled {
-    ends_carried(rule, roll.register, endings) == decide(rule, positions, is_open, roll).is_passing
+  claim if count_vote(rule, register, positions, is_open).is_safe {
+    ends_carried(rule, register, endings)
+      == count_vote(rule, register, positions, is_open).is_reached
   }
 
   endings_are_bounded(positions, is_open, endings)
@@ -194,18 +215,18 @@ proof fn endings_are_bounded(positions: [Position], is_open: Bool, endings: [End
   }
 }
 
-// If a result isn't settled, then some use of the outstanding shares does reverse it.
-pub proof fn unsettled_can_be_reversed(
+// If a vote isn't safe, then some use of the outstanding shares does reverse it.
+pub proof fn unsafe_vote_can_be_reversed(
   rule: Rule,
+  register: Size,
   positions: [Position],
   is_open: Bool,
-  roll: Attendance,
 ) {
-  spec outcome = decide(rule, positions, is_open, roll)
-  spec endings = positions.map(each => worst_ending(each, is_open, outcome.is_passing))
+  spec vote = count_vote(rule, register, positions, is_open)
+  spec endings = positions.map(each => worst_ending(each, is_open, vote.is_reached))
 
   claim could_all_end(positions, is_open, endings)
-  claim outcome.is_settled or ends_carried(rule, roll.register, endings) != outcome.is_passing
+  claim vote.is_safe or ends_carried(rule, register, endings) != vote.is_reached
 
   worst_totals(positions, is_open)
 }

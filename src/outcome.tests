@@ -1,4 +1,4 @@
-import ./attendance { Holder }
+import ./attendance { Presence }
 
 fn broker(
   in_favor: Shares,
@@ -17,16 +17,10 @@ fn verdict(
   is_open: Bool = true,
   basis: Basis = :cast,
 ) -> Text {
-  holders = positions.map(position => {
-    Holder { entitlement: position.counted.total() + position.unvoted, positions: [position] }
-  })
-
-  outcome = decide(
-    Rule { threshold, basis },
-    positions,
-    is_open,
-    attendance.call_roll(:no_quorum, holders, is_open),
-  )
+  register = positions.sum(each => Int(each.counted.total()) + each.unvoted)
+  brokers = positions.map(each => Presence {}.including(each, is_open))
+  outcome = count_vote(Rule { threshold, basis }, register, positions, is_open)
+    .decide(attendance.call_roll(:no_quorum, register, brokers))
   side = if outcome.is_passing { "passing" } else { "failing" }
   if outcome.is_settled { "{side}, settled" } else { side }
 }

@@ -2,7 +2,6 @@
 // allows for, in outcome.stet. Nothing here runs.
 part proofs/outstanding
 
-import ./attendance { Attendance }
 import ./count { Count, Position }
 import ./ledger { Ledger }
 import ./outcome { Ending, Rule }
@@ -138,13 +137,13 @@ pub proof fn uses_stay_within(
   full_total(standing_in(books[books.size - 1].proxies, resolution))
 }
 
-// So no such uses, by any number of brokers, reverse a settled result. `series` has one for each
+// So no such uses, by any number of brokers, reverse a safe vote. `series` has one for each
 // broker, and `first` and `last` have its counts at the two ends.
-pub proof fn no_uses_reverse_a_settled_result(
+pub proof fn no_uses_reverse_a_safe_vote(
   rule: Rule,
+  register: Size,
   resolution: Int,
   is_open: Bool,
-  roll: Attendance,
   series: [List<Ledger>],
   first: [Position],
   last: [Position],
@@ -158,9 +157,9 @@ pub proof fn no_uses_reverse_a_settled_result(
       and series[at][series[at].size - 1].count_on(resolution).position == last[at]
   }
 
-  claim if outcome.decide(rule, first, is_open, roll).is_settled {
-    outcome.decide(rule, last, is_open, roll).is_passing
-      == outcome.decide(rule, first, is_open, roll).is_passing
+  claim if outcome.count_vote(rule, register, first, is_open).is_safe {
+    outcome.count_vote(rule, register, last, is_open).is_reached
+      == outcome.count_vote(rule, register, first, is_open).is_reached
   }
 
   prove every at in 0..series.size {
@@ -170,7 +169,13 @@ pub proof fn no_uses_reverse_a_settled_result(
   }
 
   endings_add_up(last)
-  outcome.settled_is_safe(rule, first, is_open, roll, last.map(position => ending_of(position)))
+  outcome.safe_vote_stands(
+    rule,
+    register,
+    first,
+    is_open,
+    last.map(position => ending_of(position)),
+  )
 }
 
 // An additional proxy that claims too much isn't such a use, but it takes no vote from the count.

@@ -7,10 +7,10 @@ import server/db { Page, Tx }
 import server/http { Staff }
 import server/verbs { Verbs }
 import ./access { User }
-import ./attendance { Attendance, Holder }
+import ./attendance { Attendance, Presence }
 import ./count { Position }
 import ./meetings { Paging, Resolution }
-import ./outcome { Outcome, Rule }
+import ./outcome { Outcome, Rule, Vote }
 import ./votes { Shares }
 
 pub fn add_routes(edit router: http.Router<User>) {
@@ -30,44 +30,30 @@ fn show_results(inspector: Staff<User>, edit tx: Tx, meeting: Int) -> Results {
     "select * from {access.all_resolutions(inspector)} where meeting_id = {meeting} order by number"
   )
 
-  holders = load_holders(inspector, edit tx, meeting, agenda)
-  roll = attendance.call_roll(found.quorum, holders, is_open)
+  entitlements = tx.all<Shares>(
+    "select entitlement from {access.all_holdings(inspector)} where meeting_id = {meeting}"
+  )
+  register = entitlements.sum(shares => Int(shares))
 
-  var resolutions = List<ResolutionResult>()
-  for at, resolution in agenda {
-    positions = holders.map(holder => holder.positions[at])
+  // Only one resolution's counts are kept at a time, since a meeting may have half a million.
+  var counted = List<Vote>(), brokers = List.filled(entitlements.size, Presence {})
+  for resolution in agenda {
+    positions = positions_on(inspector, edit tx, meeting, resolution.number)
     rule = Rule { threshold: resolution.threshold, basis: resolution.basis }
-    decided = outcome.decide(rule, positions, is_open, roll)
-    resolutions.push(ResolutionResult { resolution: Flat(resolution), outcome: Flat(decided) })
+    counted.push(outcome.count_vote(rule, register, positions, is_open))
+    for at, position in positions { brokers[at] = brokers[at].including(position, is_open) }
   }
+
+  roll = attendance.call_roll(found.quorum, register, brokers)
+  resolutions = List.filled_by(agenda.size, at => {
+    ResolutionResult { resolution: Flat(agenda[at]), outcome: Flat(counted[at].decide(roll)) }
+  })
 
   Results { is_open, attendance: roll, resolutions }
 }
 
-// The statements read one snapshot, so each lists the same brokers in the same order.
-fn load_holders(
-  inspector: Staff<User>,
-  edit tx: Tx,
-  meeting: Int,
-  agenda: [Resolution],
-) -> List<Holder> {
-  entitlements = tx.all<Shares>("""
-    select entitlement from {access.all_holdings(inspector)}
-    where meeting_id = {meeting} order by broker_id
-    """)
-
-  var holders = entitlements.map(entitlement => Holder { entitlement, positions: [] })
-  for resolution in agenda {
-    for at, position in positions_on(inspector, edit tx, meeting, resolution.number) {
-      holders[at].positions.push(position)
-    }
-  }
-
-  holders
-}
-
-// Returns a position for every broker, by number. One that has filed nothing has all of its shares
-// unvoted.
+// Returns a position for every broker, in the same order for each resolution. One that has filed
+// nothing has all of its shares unvoted.
 fn positions_on(
   inspector: Staff<User>,
   edit tx: Tx,
@@ -85,7 +71,7 @@ fn positions_on(
       select * from {access.all_positions(inspector)}
       where holding_id = holding.id and resolution = {resolution} limit 1
     ) saved on true
-    where meeting_id = {meeting} order by broker_id
+    where meeting_id = {meeting} order by holding.id
     """)
 }
 
@@ -130,21 +116,21 @@ fn list_overstruck(
   tx.page<Overstruck>(overstruck, "broker, resolution", paging.page())
 }
 
-data Presence is Json, Row { broker: Int, entitlement: Shares, present: Shares }
+data Attending is Json, Row { broker: Int, entitlement: Shares, present: Shares }
 
 fn list_attendance(
   inspector: Staff<User>,
   edit tx: Tx,
   meeting: Int,
   paging: Paging,
-) -> Page<Presence> {
+) -> Page<Attending> {
   _ = meetings.find(inspector, edit tx, meeting)
-  brokers: sql.Rows<Presence> = """
+  brokers: sql.Rows<Attending> = """
     select broker_id as broker, entitlement, (
       select coalesce(max(in_favor + against + abstain), 0) from {access.all_positions(inspector)}
       where holding_id = holding.id
     ) as present
     from {access.all_holdings(inspector)} where meeting_id = {meeting}
     """
-  tx.page<Presence>(brokers, "broker", paging.page())
+  tx.page<Attending>(brokers, "broker", paging.page())
 }

@@ -1,4 +1,4 @@
-import ./attendance { Holder }
+import ./attendance { Presence }
 import ./outcome { Basis, Outcome, Rule, Threshold }
 
 const overvote: List<Entry> = [
@@ -36,11 +36,10 @@ const single_shares = [
 
 // Decides a meeting's only resolution.
 fn decide(rule: Rule, positions: [count.Position], is_open: Bool) -> Outcome {
-  holders = positions.map(position => {
-    Holder { entitlement: position.counted.total() + position.unvoted, positions: [position] }
-  })
-
-  outcome.decide(rule, positions, is_open, attendance.call_roll(:no_quorum, holders, is_open))
+  register = positions.sum(each => Int(each.counted.total()) + each.unvoted)
+  brokers = positions.map(each => Presence {}.including(each, is_open))
+  outcome.count_vote(rule, register, positions, is_open)
+    .decide(attendance.call_roll(:no_quorum, register, brokers))
 }
 
 // Tries every series of rulings on one broker's lines, beside another broker's fixed votes.
