@@ -14,6 +14,7 @@ from concurrent.futures import ThreadPoolExecutor
 
 BROKERS, RESOLUTIONS, PROXIES, MOST_SHARES = 5000, 100, 1000, 10**12
 LINES = int(sys.argv[1]) if len(sys.argv) > 1 else 2
+BASES = ["cast", "counted", "register"]
 TOKEN = "a token for this script alone"
 PORTS = [int(os.environ["PORT"]), int(os.environ["PORT"]) + 1]
 
@@ -65,7 +66,10 @@ def check_limits():
     *brokers, spare = in_parallel(BROKERS + 1, add_broker)
     new_meeting = {
         "name": "AGM",
-        "resolutions": [{"title": "\N{BALLOT BOX WITH BALLOT}" * 300}] * RESOLUTIONS,
+        "quorum": "majority",
+        "resolutions": [
+            {"title": "\N{BALLOT BOX WITH BALLOT}" * 300, "basis": BASES[n % 3]} for n in range(RESOLUTIONS)
+        ],
         "entitlements": [{"broker": id, "shares": MOST_SHARES} for id in brokers],
     }
     meeting = f"/meetings/{timed('POST', '/meetings', new_meeting, 201)['id']}"
@@ -95,7 +99,20 @@ def check_limits():
         "POST", f"{meeting}/brokers/{voters[n]}/proxies", form("all", RESOLUTIONS), 201, n
     ))
 
-    first = timed("GET", f"{meeting}/results")["resolutions"][0]
+    results = timed("GET", f"{meeting}/results")
+    first, has_quorum = results["resolutions"][0], LINES == RESOLUTIONS
+    assert results["attendance"] == {
+        "register": BROKERS * MOST_SHARES,
+        "needed": BROKERS * MOST_SHARES // 2 + 1,
+        "present": (len(voters) + 1) * MOST_SHARES,
+        "is_met": has_quorum,
+        "is_settled": has_quorum,
+    }
+    assert all(each["is_passing"] == has_quorum and each["non_votes"] == 0 for each in results["resolutions"])
+    attending = timed("GET", f"{meeting}/attendance")["items"]
+    assert [(each["broker"], each["present"]) for each in attending] == [
+        (id, MOST_SHARES if id in [brokers[0], *voters] else 0) for id in sorted(brokers)[:100]
+    ]
     assert first["counted"] == {"for": len(voters) * MOST_SHARES, "against": MOST_SHARES, "abstain": 0}
     assert first["held"] == (PROXIES - 3) * MOST_SHARES
     assert first["unvoted"] == (BROKERS - 1 - len(voters)) * MOST_SHARES
