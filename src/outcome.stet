@@ -56,6 +56,9 @@ pub fn count_vote(rule: Rule, register: Size, positions: [Position], is_open: Bo
   claim found.overstruck == positions.sum(each => each.overstruck)
   claim found.outstanding == found.held + (if is_open { found.unvoted } else { found.overstruck })
   claim result.is_reached == is_carried(rule, register, total_of(positions))
+  claim result.is_safe
+    == (is_carried(rule, register, worst_total(positions, is_open, result.is_reached))
+      == result.is_reached)
 
   in_favor = positions.sum(each => Int(each.counted.in_favor))
   against = positions.sum(each => Int(each.counted.against))
@@ -65,6 +68,7 @@ pub fn count_vote(rule: Rule, register: Size, positions: [Position], is_open: Bo
   overstruck = positions.sum(each => Int(each.overstruck))
   outstanding = if is_open { held + unvoted } else { held + overstruck }
   opposed = positions.sum(each => Int(rule.basis.side_against(each.counted)))
+  proof side_against_adds_up(rule.basis, positions)
   is_reached = rule.is_reached(in_favor, opposed, register)
 
   // At worst, every outstanding share goes to the losing side, and each held one also takes the
@@ -87,6 +91,15 @@ pub fn Vote.decide(self, roll: Attendance) -> Outcome {
   claim result.totals.value == @totals
   claim found.in_favor + found.against + found.abstain + result.non_votes == roll.present
   claim result.is_passing == (roll.is_met and @is_reached)
+
+  // It's settled exactly if it would come out the same whether an unsafe vote or an unsettled
+  // quorum were reversed, or both, or neither.
+  spec other_vote = if @is_safe { @is_reached } else { not @is_reached }
+  spec other_quorum = if roll.is_settled { roll.is_met } else { not roll.is_met }
+
+  claim result.is_settled == every vote in [@is_reached, other_vote] {
+    every quorum in [roll.is_met, other_quorum] { (vote and quorum) == result.is_passing }
+  }
 
   counted = @totals.counted
   non_votes = roll.present - (counted.in_favor + counted.against + counted.abstain)
@@ -139,6 +152,20 @@ spec fn total_of(positions: [Position]) -> Ending {
   }
 }
 
+proof fn side_against_adds_up(basis: Basis, positions: [Position]) {
+  spec total = total_of(positions)
+  spec displaced = positions.sum(each => min(each.held, basis.side_against(each.counted)))
+
+  claim positions.sum(each => basis.side_against(each.counted))
+    == total.against + (if basis is :counted { total.abstain } else { 0 })
+  claim displaced
+    == if basis is :counted {
+      positions.sum(each => min(each.held, each.counted.against + each.counted.abstain))
+    } else {
+      positions.sum(each => min(each.held, each.counted.against))
+    }
+}
+
 // Held shares can be cast any way. So can unvoted ones while the polls are open, and after that
 // just those that are overstruck. A counted vote is only lost by giving its place to a held share.
 pub spec fn could_end(position: Position, is_open: Bool, ending: Ending) -> Bool {
@@ -184,6 +211,7 @@ pub proof fn safe_vote_stands(
       == count_vote(rule, register, positions, is_open).is_reached
   }
 
+  side_against_adds_up(rule.basis, positions)
   endings_are_bounded(positions, is_open, endings)
 }
 
@@ -198,6 +226,7 @@ proof fn endings_are_bounded(positions: [Position], is_open: Bool, endings: [End
 
   spec in_favor = positions.sum(each => each.counted.in_favor)
   spec against = positions.sum(each => each.counted.against)
+  spec not_for = against + positions.sum(each => each.counted.abstain)
   spec outstanding = outstanding_in(positions, is_open)
 
   claim 0
@@ -208,6 +237,10 @@ proof fn endings_are_bounded(positions: [Position], is_open: Bool, endings: [End
     <= against - positions.sum(each => min(each.held, each.counted.against))
     <= endings.sum(each => each.against)
     <= against + outstanding
+  claim 0
+    <= not_for - positions.sum(each => min(each.held, each.counted.against + each.counted.abstain))
+    <= endings.sum(each => each.against) + endings.sum(each => each.abstain)
+    <= not_for + outstanding
 
   if positions.size > 0 {
     last = positions.size - 1
@@ -228,22 +261,33 @@ pub proof fn unsafe_vote_can_be_reversed(
   claim could_all_end(positions, is_open, endings)
   claim vote.is_safe or ends_carried(rule, register, endings) != vote.is_reached
 
-  worst_totals(positions, is_open)
+  worst_endings_add_up(positions, is_open, vote.is_reached)
 }
 
-proof fn worst_totals(positions: [Position], is_open: Bool) {
-  spec if_passing = positions.map(each => worst_ending(each, is_open, true))
-  spec if_failing = positions.map(each => worst_ending(each, is_open, false))
-  spec in_favor = positions.sum(each => each.counted.in_favor)
-  spec against = positions.sum(each => each.counted.against)
-  spec outstanding = outstanding_in(positions, is_open)
+proof fn worst_endings_add_up(positions: [Position], is_open: Bool, is_passing: Bool) {
+  spec endings = positions.map(each => worst_ending(each, is_open, is_passing))
+  spec total = worst_total(positions, is_open, is_passing)
 
-  claim if_passing.sum(each => each.against) == against + outstanding
-  claim if_passing.sum(each => each.in_favor)
-    == in_favor - positions.sum(each => min(each.held, each.counted.in_favor))
-  claim if_failing.sum(each => each.in_favor) == in_favor + outstanding
-  claim if_failing.sum(each => each.against)
-    == against - positions.sum(each => min(each.held, each.counted.against))
+  claim endings.sum(each => each.in_favor) == total.in_favor
+  claim endings.sum(each => each.against) == total.against
+  claim endings.sum(each => each.abstain) == total.abstain
+}
+
+spec fn worst_total(positions: [Position], is_open: Bool, is_passing: Bool) -> Ending {
+  Ending { in_favor, against, abstain } = total_of(positions)
+  free = outstanding_in(positions, is_open)
+  if is_passing {
+    lost = positions.sum(each => min(each.held, each.counted.in_favor))
+    return Ending { in_favor: in_favor - lost, against: against + free, abstain }
+  }
+
+  lost_against = positions.sum(each => min(each.held, each.counted.against))
+  lost_in_all = positions.sum(each => min(each.held, each.counted.against + each.counted.abstain))
+  Ending {
+    in_favor: in_favor + free,
+    against: against - lost_against,
+    abstain: abstain - (lost_in_all - lost_against),
+  }
 }
 
 spec fn worst_ending(position: Position, is_open: Bool, is_passing: Bool) -> Ending {

@@ -18,7 +18,9 @@ spec fn totals_of(book: Ledger, resolution: Int) -> Totals {
 }
 
 spec fn narrows(before: Totals, after: Totals, is_open: Bool, given_back: Int) -> Bool {
-  gained = max(after.in_favor - before.in_favor, 0) + max(after.against - before.against, 0)
+  gained = max(after.in_favor - before.in_favor, 0)
+    + max(after.against - before.against, 0)
+    + max(after.abstain - before.abstain, 0)
   lost = max(before.in_favor - after.in_favor, 0)
     + max(before.against - after.against, 0)
     + max(before.abstain - after.abstain, 0)
@@ -219,4 +221,5 @@ proof fn endings_add_up(positions: [Position]) {
 
   claim endings.sum(each => each.in_favor) == positions.sum(each => each.counted.in_favor)
   claim endings.sum(each => each.against) == positions.sum(each => each.counted.against)
+  claim endings.sum(each => each.abstain) == positions.sum(each => each.counted.abstain)
 }
