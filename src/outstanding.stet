@@ -1,10 +1,11 @@
 // Proves that the service's own ways of using the outstanding shares stay within what "settled"
-// allows for, in outcome.stet. Nothing here runs.
+// allows for, in attendance.stet and outcome.stet. Nothing here runs.
 part proofs/outstanding
 
+import ./attendance { Attendance, Presence, Quorum }
 import ./count { Count, Position }
 import ./ledger { Ledger }
-import ./outcome { Ending, Rule }
+import ./outcome { Ending, Rule, Vote }
 import ./proxy { Entry, Instruction, Proxy, Transfer, standing_in }
 import ./strike { Strike }
 import ./votes { Votes }
@@ -137,6 +138,21 @@ pub proof fn uses_stay_within(
   full_total(standing_in(books[books.size - 1].proxies, resolution))
 }
 
+// Returns true if a series of uses takes one broker's count from `first` to `last`.
+spec fn leads(
+  books: [Ledger],
+  resolution: Int,
+  is_open: Bool,
+  first: Position,
+  last: Position,
+) -> Bool {
+  is_series(books, resolution, is_open)
+    and books[0].count_on(resolution) returns _
+    and books[0].count_on(resolution).position == first
+    and books[books.size - 1].count_on(resolution) returns _
+    and books[books.size - 1].count_on(resolution).position == last
+}
+
 // So no such uses, by any number of brokers, reverse a safe vote. `series` has one for each
 // broker, and `first` and `last` have its counts at the two ends.
 pub proof fn no_uses_reverse_a_safe_vote(
@@ -149,13 +165,7 @@ pub proof fn no_uses_reverse_a_safe_vote(
   last: [Position],
 ) {
   require first.size == series.size and last.size == series.size
-  require every at in 0..series.size {
-    is_series(series[at], resolution, is_open)
-      and series[at][0].count_on(resolution) returns _
-      and series[at][0].count_on(resolution).position == first[at]
-      and series[at][series[at].size - 1].count_on(resolution) returns _
-      and series[at][series[at].size - 1].count_on(resolution).position == last[at]
-  }
+  require every at in 0..series.size { leads(series[at], resolution, is_open, first[at], last[at]) }
 
   claim if outcome.count_vote(rule, register, first, is_open).is_safe {
     outcome.count_vote(rule, register, last, is_open).is_reached
@@ -175,6 +185,79 @@ pub proof fn no_uses_reverse_a_safe_vote(
     first,
     is_open,
     last.map(position => ending_of(position)),
+  )
+}
+
+// What the results say at one time about the quorum and one resolution. `books` has each broker's
+// position on every resolution, and `positions` has those on this one.
+data Report {
+  books: List<List<Position>>,
+  brokers: List<Presence>,
+  positions: List<Position>,
+  roll: Attendance,
+  vote: Vote,
+}
+
+data Terms { quorum: Quorum, register: Size, resolution: Int, rule: Rule, is_open: Bool }
+
+spec fn Report.is_under(self, terms: Terms) -> Bool {
+  @brokers == attendance.presences_in(@books, terms.is_open)
+    and @positions.size == @books.size
+    and (every at in 0..@books.size {
+      @books[at].get(terms.resolution - 1) == some(@positions[at])
+    })
+    and attendance.call_roll(terms.quorum, terms.register, @brokers) returns _
+    and attendance.call_roll(terms.quorum, terms.register, @brokers) == @roll
+    and outcome.count_vote(terms.rule, terms.register, @positions, terms.is_open) returns _
+    and outcome.count_vote(terms.rule, terms.register, @positions, terms.is_open) == @vote
+}
+
+// `series` has one for each resolution in a broker's book.
+spec fn leads_on_all(
+  series: [List<Ledger>],
+  is_open: Bool,
+  first: [Position],
+  last: [Position],
+) -> Bool {
+  first.size == series.size
+    and last.size == series.size
+    and every at in 0..series.size { leads(series[at], at + 1, is_open, first[at], last[at]) }
+}
+
+// Nor do uses on any number of resolutions at once reverse a settled quorum, or a settled result.
+pub proof fn no_uses_reverse_what_is_settled(
+  terms: Terms,
+  series: [List<List<Ledger>>],
+  first: Report,
+  last: Report,
+) {
+  require first.is_under(terms) and last.is_under(terms)
+  require first.books.size == series.size and last.books.size == series.size
+  require every at in 0..series.size {
+    leads_on_all(series[at], terms.is_open, first.books[at], last.books[at])
+  }
+
+  claim if first.roll.is_settled { last.roll.is_met == first.roll.is_met }
+  claim if first.vote.decide(first.roll).is_settled {
+    last.vote.decide(last.roll).is_passing == first.vote.decide(first.roll).is_passing
+  }
+
+  spec ends = last.books.map(book => endings_of(book))
+  prove every at in 0..series.size {
+    outcome.could_all_end(first.books[at], terms.is_open, ends[at])
+  } by {
+    book_stays_within(series[at], terms.is_open, first.books[at], last.books[at])
+  }
+
+  ends_are_present(last.books, terms.is_open)
+  attendance.settled_quorum_stands(
+    terms.quorum, terms.register, first.books, terms.is_open, first.brokers, first.roll, ends,
+  )
+
+  spec on_one = series.map(each => each.get(terms.resolution - 1) else [])
+  no_uses_reverse_a_safe_vote(
+    terms.rule, terms.register, terms.resolution, terms.is_open, on_one, first.positions,
+    last.positions,
   )
 }
 

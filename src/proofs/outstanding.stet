@@ -223,3 +223,38 @@ proof fn endings_add_up(positions: [Position]) {
   claim endings.sum(each => each.against) == positions.sum(each => each.counted.against)
   claim endings.sum(each => each.abstain) == positions.sum(each => each.counted.abstain)
 }
+
+spec fn endings_of(book: [Position]) -> List<Ending> { book.map(position => ending_of(position)) }
+
+proof fn book_stays_within(
+  series: [List<Ledger>],
+  is_open: Bool,
+  first: [Position],
+  last: [Position],
+) {
+  require leads_on_all(series, is_open, first, last)
+
+  claim outcome.could_all_end(first, is_open, endings_of(last))
+
+  prove every at in 0..series.size {
+    outcome.could_end(first[at], is_open, ending_of(last[at]))
+  } by {
+    uses_stay_within(series[at], at + 1, is_open, first[at], last[at])
+  }
+}
+
+proof fn ends_are_present(books: [List<Position>], is_open: Bool) {
+  claim books.map(book => endings_of(book)).sum(each => attendance.present_in(each))
+    == attendance.presences_in(books, is_open).sum(each => each.now)
+
+  if books.size > 0 {
+    ends_are_present(books[..books.size - 1], is_open)
+    endings_are_present(books[books.size - 1], is_open)
+  }
+}
+
+proof fn endings_are_present(book: [Position], is_open: Bool) {
+  claim attendance.present_in(endings_of(book)) == attendance.presence_in(book, is_open).now
+
+  if book.size > 0 { endings_are_present(book[..book.size - 1], is_open) }
+}
