@@ -211,7 +211,6 @@ pub proof fn safe_vote_stands(
       == count_vote(rule, register, positions, is_open).is_reached
   }
 
-  side_against_adds_up(rule.basis, positions)
   endings_are_bounded(positions, is_open, endings)
 }
 
