@@ -1,4 +1,5 @@
 import keys
+import tasks
 import server/scenarios
 import ./scenes { Desk, add_broker, inspector, meeting_body, quorum_of, result_of, with_server }
 import ./votes { Shares, Votes }
@@ -162,5 +163,28 @@ test "a broker that's added to the register counts at once" {
     _ = ann.add("A", `{"resolution":1,"for":600}`)
     _ = inspector().post("{meeting}/brokers", "\{\"broker\":{add_broker("cy").id},\"shares\":200}")
     expect quorum_of(meeting) == "600 of 1200 present, 601 needed: missed"
+  })
+}
+
+// Each form has the same shares on both resolutions, so a report of one moment has no non-votes.
+test "results that race with forms and a new broker show the meeting at one moment" {
+  with_server(() => {
+    (ann, bo) = two_desks("majority", resolutions: 2)
+    cy = add_broker("cy")
+    lines = `{"resolution":1,"for":100},{"resolution":2,"against":100}`
+    tasks.each_index(4, who => {
+      for turn in 0..4 {
+        match who {
+          0 => { expect ann.add("form {turn}", lines).status() == 201 }
+          1 => { expect bo.add("form {turn}", lines).status() == 201 }
+          2 => { expect non_votes() == [0, 0] }
+          else => if turn == 0 {
+            _ = inspector().post("{meeting}/brokers", "\{\"broker\":{cy.id},\"shares\":600}")
+          }
+        }
+      }
+    })
+
+    expect quorum_of(meeting) == "800 of 1600 present, 801 needed: missed"
   })
 }
