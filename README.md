@@ -1,6 +1,6 @@
 # Proxy Vote Reconciliation
 
-An HTTP service on Postgres for vote inspectors. Brokers file proxies a piece at a time. The service resolves their replacements and withdrawals, matches what stands against each broker's entitlement, and holds any excess for the inspectors to rule on. It reports the counted, held and unvoted shares on each resolution, and whether those outstanding could change its result. NOTES.md has the rules that SPEC.md left open.
+An HTTP service on Postgres for vote inspectors. Brokers file proxies a piece at a time. The service resolves their replacements and withdrawals, matches what stands against each broker's entitlement, and holds any excess for the inspectors to rule on. It reports the shares that are present, the counted, held and unvoted ones on each resolution, and whether those outstanding could change the quorum or a result. NOTES.md has the rules that SPEC.md left open.
 
 ## Running it
 Postgres 14 or later has to be installed. Build with `stet build`, and start the program:
@@ -10,7 +10,9 @@ Postgres 14 or later has to be installed. Build with `stet build`, and start the
 
 That uses a development database. For a real one, set DATABASE_URL. The service listens on HOST and PORT, which default to 127.0.0.1:8080, and several copies can share a database. ADMIN_TOKEN signs in the admin, which is account 1 and the first inspector.
 
-To upgrade from a build that has no overstruck shares, stop its copies first. One that's still serving ignores those shares, lets any inspector add another, and gets 500 for a change to a book or a new token. It can't be started again. The first start works out the overstruck shares of saved meetings, which took under a minute for 600,000 rulings. Earlier tokens still work and have no record, so the admin should take a new one for each inspector.
+To upgrade from a build that has no quorum, stop its copies first. One that's still serving ignores a meeting's quorum and each resolution's basis, so it may pass what shouldn't pass. It can't be started again. Saved meetings have no quorum, and go by the votes cast.
+
+A build that has no overstruck shares also ignores those, lets any inspector add another, and gets 500 for a change to a book or a new token. The first start works out the overstruck shares of saved meetings, which took under a minute for 600,000 rulings. Earlier tokens still work and have no record, so the admin should take a new one for each inspector.
 
 Here a broker with 1,000 shares votes 1,200, and an inspector strikes the excess:
 
@@ -38,8 +40,8 @@ BOOK stands for `/meetings/:meeting/brokers/:broker`, which is one broker's busi
 | `POST /accounts`, `GET /accounts` | A `name`, and a `role` of `broker` or `inspector`. Only the admin may add an inspector |
 | `POST /accounts/:id/token` | A new bearer token, which ends the last one. Only the admin may take another inspector's. It's 409 for account 1, whose only token is ADMIN_TOKEN |
 | `GET /accounts/:id/tokens` | The `issued_by` and `issued_at` of each token that was taken for the account, oldest first |
-| `POST /meetings` | A `name`, `resolutions` and `entitlements`. A resolution has a `title`, and a `threshold` of `majority` (the default), `two_thirds` or `three_quarters` |
-| `GET /meetings` *, `GET /meetings/:meeting` * | The meetings, and one meeting's numbered resolutions |
+| `POST /meetings` | A `name`, `resolutions`, `entitlements`, and a `quorum` of `none` (the default), `one_third` or `majority`. A resolution has a `title`, a `threshold` of `majority` (the default), `two_thirds` or `three_quarters`, and a `basis` of `cast` (the default), `counted` or `register` |
+| `GET /meetings` *, `GET /meetings/:meeting` * | The meetings, and one meeting's `quorum` and numbered resolutions |
 | `POST /meetings/:meeting/brokers`, and `GET` | The register: a `broker` and its `shares` |
 | `PUT BOOK/entitlement` | The corrected `shares` |
 | `POST BOOK/proxies` * | A `kind`, a `reference` and `lines`. For `additional` and `replacement`, a line has a `resolution`, and any of `for`, `against` and `abstain`. A `legal` proxy names an `attendee`, and its lines have a `resolution` and `shares` |
@@ -53,12 +55,14 @@ BOOK stands for `/meetings/:meeting/brokers/:broker`, which is one broker's busi
 | `GET /meetings/:meeting/overvotes` | Each broker and resolution that has shares held |
 | `GET /meetings/:meeting/overstruck` | Each `broker` and `resolution` that has shares `overstruck`, with its `entitlement` |
 | `GET /meetings/:meeting/attendance` | Each `broker` on the register, by number, with its `entitlement` and the shares that are `present` |
-| `GET /meetings/:meeting/results` | For each resolution: `counted`, `held`, `unvoted`, `overstruck`, `outstanding`, `is_passing` and `is_settled` |
+| `GET /meetings/:meeting/results` | The `attendance`, with `register`, `needed`, `present`, `is_met` and `is_settled`. For each resolution: its `threshold` and `basis`, `counted`, `held`, `unvoted`, `overstruck`, `outstanding`, `non_votes`, `is_passing` and `is_settled` |
 | `POST /meetings/:meeting/close` | Closes the polls |
 
 Counted and unvoted shares add up to the entitlement, and held shares are the excess beyond it. Outstanding shares are the held ones, plus the unvoted ones while the polls are open, or the overstruck ones once they've closed.
 
 A ruling lasts until it's withdrawn, so it can go on cutting a line after the excess has gone. A broker's **overstruck** shares on a resolution are all that its rulings in force strike from lines that stand, up to the entitlement less what those lines still claim. They're some of the unvoted shares. An inspector clears them by withdrawing the ruling or correcting the entitlement.
+
+The **register** is the sum of the entitlements. A broker's **present** shares are the most that it has counted on any one resolution, and a resolution's **non-votes** are the shares present that aren't counted on it. A resolution passes if the quorum is met and its votes for reach its threshold of its **basis**: the votes for and against (`cast`), those and the abstentions (`counted`), or the whole `register`.
 
 A list has `items`, and a `next` to pass as `?after=`. A refusal has an `error`, and often a `code`. A write that's repeated with the same `Idempotency-Key` header gets the first reply. `GET /healthz` needs no token.
 
@@ -72,13 +76,17 @@ These hold for any proxies and entitlements. They're about a book once it has be
 - A broker's overstruck shares are those that are struck from its standing lines, as far as its entitlement has room for them. They're never more than its unvoted shares. Finding the rulings in force is only tested.
 - A broker's counted shares never exceed its entitlement, exactly the excess is held, and the lines add up to the broker's position.
 
-### Proved of "settled"
-These are about the function that decides a result. That the report gives it the right counts, threshold and state of the polls is only tested.
-- A result is settled exactly if it would stand however each broker's outstanding shares were added to either side, while up to as many of its counted votes as it has shares held were taken away.
-- No series of the following, by any number of brokers, reverses a settled result: rulings, withdrawing a legal proxy that hasn't been voted, withdrawing a ruling whose shares the entitlement has room for, and while the polls are open, a first ballot or one that only adds votes, and additional or legal proxies for shares that no other proxy has claimed. Once the polls have closed, that covers giving back only as many of a broker's shares as were overstruck when the result was called settled.
+### Proved of the quorum, the results and "settled"
+These are about the functions that take attendance and decide a result. That the report gives them the right counts, register, quorum, threshold, basis and state of the polls is only tested, and so is the attendance list, which is worked out in SQL.
+- A broker's present shares are the most that it has counted on one resolution. Those present are never more than the register, or fewer than are counted on any resolution. The counted shares and the non-votes add up to them.
+- The quorum is met exactly if its fraction of the register is present, and `needed` is the fewest shares that would do.
+- A resolution passes exactly if the quorum is met, it has a vote for, and those reach its threshold of its basis.
+- The quorum is settled, and a vote is safe, exactly if it would stand however each broker's outstanding shares on each resolution were added to any choice, while up to as many of its counted shares as it has held there were taken away.
+- A result is settled exactly if it would stand whether an unsafe vote or an unsettled quorum were reversed, or both.
+- With the register as it stands, no series of the following, by any number of brokers and on any resolutions, reverses a settled quorum or result: rulings, withdrawing a legal proxy that hasn't been voted, withdrawing a ruling whose shares the entitlement has room for, and while the polls are open, a first ballot or one that only adds votes, and additional or legal proxies for shares that no other proxy has claimed. Once the polls have closed, that covers giving back only as many of a broker's shares as were overstruck when it was called settled.
 - An additional proxy that claims too much takes no vote from the count. Rulings on the new excess that it makes aren't covered, and nor are the other changes that NOTES.md says a settled result isn't safe from.
 
-The test is cautious, so an unsettled result may be one that nothing could really reverse. It lets held shares go on top of a full entitlement. With the polls closed, 900 counted for, and a broker with 100 shares that votes 1,000 against, the result isn't settled, although no ruling could reverse it.
+The test is cautious, so an unsettled result may be one that nothing could really reverse. It lets held shares go on top of a full entitlement. With the polls closed, 900 counted for, and a broker with 100 shares that votes 1,000 against, the result isn't settled, although no ruling could reverse it. It also judges the vote and the quorum apart, so a failing result is unsettled if each could be reached, even if no one use of the shares would reach both.
 
 ### Proved of the routes
 These cover routes that are added later too. A proof knows which functions are called and with what, but not what their SQL does.
@@ -90,6 +98,7 @@ These cover routes that are added later too. A proof knows which functions are c
 ### Checked by the database, at every commit
 - A change to a book's proxies, lines, ballots, rulings or entitlement is followed by saving its count, and each saved count adds up to its entitlement and has no more shares overstruck than unvoted. That the count is the right one is only tested.
 - Once the polls have closed, no proxy or ballot is added, no ballot is changed, only an inspector withdraws a proxy, and the polls stay closed.
+- A meeting's quorum and a resolution's basis never change.
 - A reference is used once in a book.
 - A saved ruling's strike is never changed, and a withdrawn one never comes back.
 - The admin has no token but ADMIN_TOKEN.
@@ -97,7 +106,7 @@ These cover routes that are added later too. A proof knows which functions are c
 
 ### Only tested
 - Reading and saving books, adding up the right saved counts for the reports, the locks, signing in, and which routes are for inspectors.
-- The server agrees with a plain model after each of a generated series of actions, before and after the closing: on what's refused, each line's part, the statements, the results, the overvotes and the overstruck shares. So does the migration that works those out for saved meetings.
+- The server agrees with a plain model after each of a generated series of actions, before and after the closing: on what's refused, each line's part, the statements, the results on each basis and under each quorum, the attendance, the overvotes and the overstruck shares. So does the migration that works out the overstruck shares for saved meetings.
 - Each kind of caller gets just the accounts and tokens that it may, and no route lets an inspector who isn't the admin change another inspector's account.
 - What a broker is told doesn't depend on another's votes. One test plays the same meetings with and without one broker's votes, and compares every reply to the other, on every route. It doesn't compare how long they take.
 - A replaced token saves nothing more, on each route that writes.
