@@ -1,5 +1,4 @@
 // Helpers for the tests that run the real server, beside an empty database.
-import arrays
 import json
 import keys { FakeKeys }
 import server/db { Schema }
@@ -129,11 +128,10 @@ pub fn result_of(meeting: Str, resolution: Int) -> Text {
 // Describes a meeting's attendance, as in "600 of 1000 present, 501 needed: met, settled".
 pub fn quorum_of(meeting: Str) -> Text {
   reply = inspector().get("{meeting}/results")
-  [present, register, needed] =
-    arrays.map(["present", "register", "needed"], name => reply.int_at("attendance.{name}"))
+  shares = ["present", "register", "needed"].map(name => reply.int_at("attendance.{name}"))
   side = if reply.json_at("attendance.is_met") == "true" { "met" } else { "missed" }
   settled = if reply.json_at("attendance.is_settled") == "true" { ", settled" } else { "" }
-  "{present} of {register} present, {needed} needed: {side}{settled}"
+  "{shares[0]} of {shares[1]} present, {shares[2]} needed: {side}{settled}"
 }
 
 pub fn close_polls(meeting: Str) {
