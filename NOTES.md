@@ -1,12 +1,13 @@
 # Notes
 
 ## Open questions
-None.
+1. Should a correction also cancel the old form on resolutions that it doesn't name? The ticket says that it "takes the place of that form", but SPEC.md and rule 3 say that a replacement affects only the resolutions that it names. For now rule 3 wins, so the old form, or its earlier correction, goes on counting on the others. An empty line cancels it there.
+2. Can a form be corrected if a plain replacement has wiped only some of its lines? For now it can, unless the correction names a resolution where it's wiped, since that would put the old votes back on top of their replacement.
 
 ## Rules that must always hold
 1. The shares counted for a broker on a resolution, with those of its attendees, never exceed its entitlement.
 2. No vote is lost or made up. What fits is counted as it was marked, and exactly the excess is held.
-3. A replacement affects only the resolutions that it names.
+3. A replacement affects only the resolutions that it names, even if it's a correction.
 4. A withdrawn proxy counts for nothing.
 5. A quorum or a result is called settled only if no use of the outstanding shares, overstruck ones included, on any resolutions, could reverse it.
 6. No form is counted twice, and none is taken once the polls have closed.
@@ -18,19 +19,25 @@ None.
 12. No share is present twice. On every resolution, the counted shares and the non-votes add up to those present.
 13. Nothing passes without its quorum.
 14. A meeting's quorum and a resolution's basis never change.
+15. Correcting a form never takes a vote from another additional form, from another form's correction, or from an attendee.
+16. Withdrawing a correction leaves the count as it would be without that correction.
 
 ## Other rules
 - Proxies take effect in the order received, whatever date is on the paper. The time that's recorded for a change is when it got its turn at the book.
 - A broker's `reference` can be used once in a meeting, even if that form is withdrawn. It's compared exactly, so `A-1` and `a-1` are two forms.
-- Shares are whole numbers. A choice that's left out of a line is zero, so a replacement with an empty line cancels the broker's votes on that resolution.
-- A replacement replaces all of the broker's own earlier votes on the resolutions that it names, and never a legal proxy. Withdrawing it brings them back. To correct just one form, withdraw it and file another.
+- Shares are whole numbers. A choice that's left out of a line is zero, so a replacement with an empty line cancels what it replaces on that resolution.
+- A plain replacement, which has no `replaces`, wipes all of the broker's own earlier votes on the resolutions that it names, corrections included, and never a legal proxy. Withdrawing it brings them back.
+- A correction is a replacement whose `replaces` is the number of one of the broker's additional forms. On the resolutions that it names, it takes the place of just that form and its earlier corrections. It may name one that the form didn't, and adds its votes there.
+- A correction draws on the entitlement when it's received, and doesn't get the old form's turn. Withdrawing it brings back what it replaced, and withdrawing the old form leaves it standing.
+- A correction gets 409 `not_replaceable` if its form doesn't exist, isn't additional or is withdrawn, or stands wiped by a plain replacement on all of its resolutions or on any that the correction names. That comes after `closed` and `too_many`, and before `duplicate`.
+- A `replaces` that's null gets 400, so that a missing number can't wipe every form.
 - The excess of an overvote is the last shares received, except that legal proxies come before the broker's own votes. A form that only partly fits is counted in proportion to its choices.
 - When a line is cut in proportion, the votes for are rounded down first, then those against, and abstentions get what's left.
 - Shares that are passed to an attendee are unvoted until its ballot is entered. They can't be passed on again.
 - An attendee with several legal proxies casts a ballot under each. A ballot for more than its legal proxy passes is refused, and not held.
 - A later ballot replaces an earlier one on the resolutions that it names, and only the latest is kept.
 - Once an attendee has voted, only an inspector can withdraw its legal proxy. The ballot then counts for nothing.
-- A ruling can strike from any line that stands. It lasts until it's withdrawn, even if its excess goes away.
+- A ruling can strike from any line that stands. It lasts until it's withdrawn, even if its excess goes away, or the correction that brought the excess is withdrawn. It stays with its form, so it doesn't cut that form's correction, and cuts the form again if that comes back.
 - Overstruck shares are shown in the inspectors' reports, and not in a book's statement.
 - A broker's present shares are the most that it has counted on any one resolution, abstentions and its attendees' ballots included. Held shares, and those that an attendee hasn't voted, make nobody present.
 - A quorum is measured against the register as it now stands, even after the closing. `one_third` needs at least a third of it and `majority` more than half, and both need at least one share.
@@ -38,7 +45,7 @@ None.
 - A quorum that's met is settled if it would still be met with each broker's counted shares, on every resolution, lowered by its held shares there, down to zero. One that's missed is settled if it would still be missed with them raised by its outstanding shares there, even beyond its entitlement.
 - A passing result is settled if its vote is safe and the quorum is settled. A failing one is settled if its vote falls short and is safe, or if the quorum is missed and settled.
 - A "safe" vote allows for held shares being cast either way, on top of the count or in place of the same broker's counted shares. So they may keep a result unsettled even beyond the broker's entitlement, since the register may be corrected. Overstruck shares could be added to either side, and take no vote's place.
-- A quorum or a result may be settled while the polls are open. Settled means safe from the outstanding shares, and not final. It isn't safe from a counted vote being replaced or withdrawn, a changed ballot, a corrected register, or rulings on an overvote that comes later. Nor is it safe from withdrawing a ruling that gives back more than the overstruck shares, or from a legal proxy for shares that the broker has already claimed, which pushes its counted votes into the excess.
+- A quorum or a result may be settled while the polls are open. Settled means safe from the outstanding shares, and not final. It isn't safe from a counted vote being replaced, corrected or withdrawn, from votes that come back when a replacement or a correction is withdrawn, or from a changed ballot, a corrected register, or rulings on an overvote that comes later. Nor is it safe from withdrawing a ruling that gives back more than the overstruck shares, or from a legal proxy for shares that the broker has already claimed, which pushes its counted votes into the excess.
 - Shares that are passed to an attendee are still claimed if it doesn't vote them, so they leave no room for struck ones. Withdrawing that legal proxy can make shares overstruck, and unsettle a quorum or a result, even after the closing.
 - Closed polls can't be reopened. After that, no proxy or ballot is taken, and brokers can't withdraw. Inspectors can still withdraw a proxy, rule, and correct the register.
 - Results go by the register alone, so every holder who may vote has to be on it, as a broker. To take one off, set its entitlement to zero.
