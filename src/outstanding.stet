@@ -57,7 +57,7 @@ spec fn is_use(use: Use, before: Ledger, after: Ledger, resolution: Int, is_open
     // An additional or a legal proxy takes shares that no other has claimed.
     :further_proxy => is_open
       and added_line(before.proxies, after.proxies, resolution) is some(added)
-      and added.instruction is not :replace(_)
+      and added.instruction is :add(_) | :pass(_)
       and claimed(standing) + added.shares() <= before.entitlement
   }
 }

@@ -3,8 +3,12 @@ part proofs/proxy
 
 import ./votes { Shares, Votes }
 
-// What one form says about one resolution.
-pub type Instruction = add(Votes) | replace(Votes) | pass(Transfer)
+// What one form says about one resolution. A correction replaces just the form with that number.
+pub type Instruction =
+  | add(Votes)
+  | replace(Votes)
+  | correct(form: Int, votes: Votes)
+  | pass(Transfer)
 
 // Voting rights that a legal proxy passes to an attendee, and how the attendee has voted them.
 pub data Transfer { shares: Shares, ballot: Votes = Votes {} }
@@ -31,14 +35,14 @@ pub data Entry { proxy: Int, instruction: Instruction, struck: Shares = 0 }
 // them.
 pub fn Entry.shares(self) -> Shares {
   match @instruction {
-    :add(marked) | :replace(marked) => marked.total()
+    :add(marked) | :replace(marked) | :correct(_, marked) => marked.total()
     :pass(transfer) => transfer.shares
   }
 }
 
 pub fn Entry.marked(self) -> Votes {
   match @instruction {
-    :add(marked) | :replace(marked) => marked
+    :add(marked) | :replace(marked) | :correct(_, marked) => marked
     :pass(transfer) => transfer.ballot
   }
 }
@@ -46,6 +50,11 @@ pub fn Entry.marked(self) -> Votes {
 // Returns what would be counted if the entitlement had room for the whole line. That's less than
 // was marked only if a ruling has cut a legal proxy to less than its ballot.
 pub spec fn Entry.in_full(self) -> Votes { @marked().cut_to(@shares()) }
+
+// Returns the number of the form that this line is a version of.
+pub fn Entry.original(self) -> Int {
+  if @instruction is :correct(form, _) { form } else { @proxy }
+}
 
 fn Entry.is_pass(self) -> Bool { @instruction is :pass(_) }
 fn Entry.is_replacement(self) -> Bool { @instruction is :replace(_) }
@@ -99,7 +108,19 @@ pub fn standing_on(proxies: [Proxy], resolution: Int) -> List<Entry> {
   proof none_stands_twice(proxies, resolution)
   proof passed_stand(proxies, resolution)
   proof voted_stand(proxies, resolution)
-  entries.filter(entry => entry.is_pass()) + entries[start..].filter(entry => not entry.is_pass())
+  own = entries[start..].filter(entry => not entry.is_pass())
+  entries.filter(entry => entry.is_pass()) + without_corrected(own)
+}
+
+// Leaves out each line whose place a later correction has taken.
+fn without_corrected(own: [Entry]) -> List<Entry> {
+  var corrected = Set<Int>(), kept = List<Entry>()
+  for entry in reverse own {
+    if not corrected.has(entry.original()) { kept.push(entry) }
+    if entry.instruction is :correct(form, _) { corrected.add(form) }
+  }
+
+  kept.reversed()
 }
 
 // ## What "standing" means
@@ -114,9 +135,23 @@ pub spec fn stands(proxies: [Proxy], at: Int, resolution: Int) -> Bool {
 
 spec fn is_replaced_on(proxies: [Proxy], at: Int, resolution: Int) -> Bool {
   any later in 0..proxies.size {
-    later > at
+    0 <= at < later
       and not proxies[later].is_withdrawn
-      and proxies[later].lines.get(resolution) is some(:replace(_))
+      and proxies[later].lines.get(resolution) is some(instruction)
+      and takes_place_of(instruction, proxies[at], resolution)
+  }
+}
+
+// A correction takes the place of the form that it names, and of that form's earlier corrections.
+spec fn takes_place_of(later: Instruction, earlier: Proxy, resolution: Int) -> Bool {
+  match later {
+    :replace(_) => true
+    :correct(form, _) => if earlier.lines.get(resolution) is some(:correct(other, _)) {
+      other == form
+    } else {
+      earlier.number == form
+    }
+    :add(_) | :pass(_) => false
   }
 }
 
@@ -153,6 +188,7 @@ pub spec fn voted_on(proxies: [Proxy], resolution: Int) -> [Entry] {
   match entry.instruction {
     :add(_) => earlier + [entry]
     :replace(_) => [entry]
+    :correct(form, _) => earlier.filter(each => each.original() != form) + [entry]
     :pass(_) => earlier
   }
 }

@@ -31,6 +31,7 @@ pub fn Strike.applied_to(self, line: Instruction) -> Instruction? {
   match line {
     :add(marked) if @passed == 0 => :add(try marked.minus(@votes))
     :replace(marked) if @passed == 0 => :replace(try marked.minus(@votes))
+    :correct(form, marked) if @passed == 0 => :correct(form, try marked.minus(@votes))
     :pass(transfer) if @votes.total() == 0 => {
       :pass(Transfer { ..transfer, shares: try Shares.of(transfer.shares - @passed) })
     }
@@ -54,7 +55,8 @@ pub fn Strike.take_from(self, edit filed: Proxy, resolution: Int) {
 
 pub spec fn Strike.is_on(self, line: Instruction) -> Bool {
   match line {
-    :add(marked) | :replace(marked) => @passed == 0 and @votes.is_within(marked)
+    :add(marked) | :replace(marked) | :correct(_, marked) =>
+      @passed == 0 and @votes.is_within(marked)
     :pass(transfer) => @votes.total() == 0 and @passed <= transfer.shares
   }
 }

@@ -128,8 +128,10 @@ spec fn keeps_kind(before: [Proxy], after: [Proxy], at: Int, resolution: Int) ->
     and match was.instruction {
       :add(_) => after[at].entry_on(resolution) is some(now) and now.instruction is :add(_)
       :replace(_) => after[at].entry_on(resolution) is some(now) and now.instruction is :replace(_)
-      :pass(_) =>
-        after[at].entry_on(resolution) is not some(Entry { instruction: :add(_) | :replace(_), .. })
+      :correct(form, _) => after[at].entry_on(resolution) is some(now)
+        and now.instruction is :correct(same, _)
+        and same == form
+      :pass(_) => after[at].entry_on(resolution) is none | some(Entry { instruction: :pass(_), .. })
     }
 }
 

@@ -25,6 +25,7 @@ proof fn one_more_line(entries: [Entry], next: Entry) {
   claim since_replacement(entries + [next]) == match next.instruction {
     :add(_) => since_replacement(entries) + [next]
     :replace(_) => [next]
+    :correct(form, _) => since_replacement(entries).filter(each => each.original() != form) + [next]
     :pass(_) => since_replacement(entries)
   }
 }
