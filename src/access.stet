@@ -278,7 +278,7 @@ pub type Proxies {}
 
 Proxies is tables.Shared {
   name = "proxy"
-  fixed = ["holding_id", "number", "kind"]
+  fixed = ["holding_id", "number", "kind", "replaces"]
 }
 
 pub type Lines {}

@@ -327,5 +327,15 @@ pub Migrations is db.Schema {
     db.step("add_basis", "alter table resolution add column basis text not null default 'cast'")
       .block_rollback(),
     db_rules.on_update("basis_is_final", "resolution", "new.basis = old.basis"),
+    // An older build would take a correction for a replacement of every form.
+    db.step(
+      "add_replaces",
+      """
+        alter table proxy
+          add column replaces bigint
+            check (replaces is null or (kind = 'replacement' and replaces < number)),
+          add foreign key (holding_id, replaces) references proxy
+        """,
+    ).block_rollback(),
   ]
 }

@@ -11,6 +11,7 @@ import ./access { Book, LockedBook, User }
 import ./forms { Kind, Line, LineView, SentForm, VoteLine }
 import ./ledger { Ballot, Numbered, Statement }
 import ./meetings { Paging }
+import ./proxy
 
 pub fn add_routes(edit router: http.Router<User>) {
   router.change("POST /meetings/:meeting/brokers/:broker/proxies", file_proxy)
@@ -27,16 +28,27 @@ data LineRow is Row { holding_id: Int, proxy: Int, line: Line }
 fn file_proxy(locked: LockedBook, edit tx: Tx, sent: SentForm) -> Created<Numbered> {
   locked.check_open()
   (book, form) = (locked.book, sent.to_form())
-  forms.check_resolutions(form.lines.map(line => line.resolution), book.resolution_count(edit tx))
+  named = form.lines.map(line => line.resolution)
+  forms.check_resolutions(named, book.resolution_count(edit tx))
 
   number = row.required(tx.one<Int>("select count(*) + 1 from {book.proxies()}"))
   if number > max_proxies {
     fail error.conflict("a broker can file up to {max_proxies} proxies", code: "too_many")
   }
 
+  if form.replaces is some(original)
+      and not proxy.is_replaceable(ledger.load(book, edit tx).proxies, original, named) {
+    fail error.conflict(
+      "only an additional form that isn't withdrawn or wiped can be corrected",
+      code: "not_replaceable",
+    )
+  }
+
   _ = tx.execute_one<Int>("""
-    insert into {locked.proxies()} (holding_id, number, reference, kind, attendee, filed_by)
-    values ({book.id}, {number}, {form.reference}, {form.kind}, {form.attendee}, {book.account_id})
+    insert into {locked.proxies()} (holding_id, number, reference, kind, attendee, replaces, filed_by)
+    values (
+      {book.id}, {number}, {form.reference}, {form.kind}, {form.attendee}, {form.replaces},
+      {book.account_id})
     on conflict (holding_id, reference) do nothing returning number
     """)
     else fail error.conflict("that reference has been used", code: "duplicate")
@@ -51,6 +63,7 @@ data Heading is Json, Row {
   reference: Text,
   kind: Kind,
   attendee: Text?,
+  replaces: Int?,
   filed_by: Int,
   filed_at: Moment,
   withdrawn_by: Int?,

@@ -23,18 +23,38 @@ type PassLines = List<PassLine> where 1 <= it.size <= max_resolutions
 pub data VoteForm { reference: Label, lines: VoteLines }
 pub data LegalForm { reference: Label, attendee: Label, lines: PassLines }
 
-pub type SentForm = additional(VoteForm) | replacement(VoteForm) | legal(LegalForm)
+// With `replaces`, it's a correction of that form alone. A null would wipe them all, so it's
+// refused.
+pub data ReplacementForm { reference: Label, replaces: Int?, lines: VoteLines }
+pub ReplacementForm is Json { null_is_none = false }
+
+pub type SentForm = additional(VoteForm) | replacement(ReplacementForm) | legal(LegalForm)
 pub SentForm is Json { tag = :member("kind") }
 
 // A line of a legal proxy has no votes, and a line of any other passes no shares.
 pub data Line is Row { resolution: Int, votes: Votes = Votes {}, passed: Shares = 0 }
 
-pub data Form { kind: Kind, reference: Text, attendee: Text? = none, lines: List<Line> }
+pub data Form {
+  kind: Kind,
+  reference: Text,
+  attendee: Text? = none,
+  replaces: Int? = none,
+  lines: List<Line>,
+}
 
 pub fn SentForm.to_form(self) -> Form {
   match self {
-    :additional(sent) => sent.to_form(:additional)
-    :replacement(sent) => sent.to_form(:replacement)
+    :additional(sent) => Form {
+      kind: :additional,
+      reference: sent.reference,
+      lines: to_lines(sent.lines),
+    }
+    :replacement(sent) => Form {
+      kind: :replacement,
+      reference: sent.reference,
+      replaces: sent.replaces,
+      lines: to_lines(sent.lines),
+    }
     :legal(sent) => Form {
       kind: :legal,
       reference: sent.reference,
@@ -44,15 +64,14 @@ pub fn SentForm.to_form(self) -> Form {
   }
 }
 
-fn VoteForm.to_form(self, kind: Kind) -> Form {
-  lines = @lines.map(line => Line { resolution: line.resolution, votes: line.votes.value })
-  Form { kind, reference: @reference, lines }
+fn to_lines(sent: [VoteLine]) -> List<Line> {
+  sent.map(line => Line { resolution: line.resolution, votes: line.votes.value })
 }
 
-pub fn Line.instruction(self, kind: Kind) -> Instruction {
+pub fn Line.instruction(self, kind: Kind, replaces: Int?) -> Instruction {
   match kind {
     :additional => :add(@votes)
-    :replacement => :replace(@votes)
+    :replacement => if replaces is some(form) { :correct(form, @votes) } else { :replace(@votes) }
     :legal => :pass(Transfer { shares: @passed })
   }
 }

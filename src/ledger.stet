@@ -10,7 +10,7 @@ import ./proxy { Instruction, Proxy }
 import ./strike { Strike }
 import ./votes { Shares, Votes }
 
-data Heading is Row { number: Int, kind: Kind, withdrawn_at: Moment? }
+data Heading is Row { number: Int, kind: Kind, replaces: Int?, withdrawn_at: Moment? }
 data FiledLine is Row { proxy: Int, line: Line }
 pub data Ballot is Row { proxy: Int, resolution: Int, votes: Votes }
 pub data Ruling is Row { proxy: Int, resolution: Int, strike: Strike }
@@ -28,7 +28,8 @@ pub fn load(book: Book, edit tx: Tx) -> Ledger {
   var loaded = Ledger { entitlement: book.entitlement(edit tx), proxies }
   for filed in tx.all<FiledLine>("select * from {book.lines()}") {
     at = filed.proxy - 1
-    loaded.proxies[at].lines[filed.line.resolution] = filed.line.instruction(headings[at].kind)
+    instruction = filed.line.instruction(headings[at].kind, headings[at].replaces)
+    loaded.proxies[at].lines[filed.line.resolution] = instruction
   }
 
   for ballot in tx.all<Ballot>("select * from {book.ballots()}") {

@@ -48,6 +48,7 @@ fn set_up_broker(name: Str) -> Customer {
   _ = floor.ballot(2, `{"resolution":1,"against":200}`)
   _ = floor.strike(1, 1, `{"for":5,"against":5,"abstain":5}`)
   _ = floor.strike(2, 1, `{"shares":10}`)
+  _ = desk.correct(1, "{name} 3", `{"resolution":2,"for":100}`)
   _ = desk.get("/resolutions/1")
 
   // A second meeting gives the list a second page.

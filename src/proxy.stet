@@ -123,6 +123,23 @@ fn without_corrected(own: [Entry]) -> List<Entry> {
   kept.reversed()
 }
 
+// Returns true if the form with this number may be corrected on the resolutions that are `named`.
+// A plain replacement may have wiped just some of its lines, and the rest can still be corrected.
+pub fn is_replaceable(proxies: [Proxy], number: Int, named: [Int]) -> Bool {
+  at = proxies.find_where(each => each.number == number) else return false
+  form = proxies[at]
+  if form.is_withdrawn or form.lines.any((_, line) => line is not :add(_)) { return false }
+
+  form.lines.any((resolution, _) => not wipes(proxies[at + 1..], resolution))
+    and not named.any(
+      resolution => form.lines.has(resolution) and wipes(proxies[at + 1..], resolution)
+    )
+}
+
+fn wipes(later: [Proxy], resolution: Int) -> Bool {
+  later.any(each => each.entry_on(resolution) is some(entry) and entry.is_replacement())
+}
+
 // ## What "standing" means
 
 // A line stands unless its proxy is withdrawn, or it's the broker's own vote and has been replaced.

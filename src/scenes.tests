@@ -78,6 +78,11 @@ pub fn Desk.replace(self, reference: Str, lines: Str) -> Reply {
   @file("replacement", reference, lines)
 }
 
+pub fn Desk.correct(self, number: Int, reference: Str, lines: Str) -> Reply {
+  fields = "\"reference\":\"{reference}\",\"replaces\":{number},\"lines\":[{lines}]"
+  @client.post("{@path}/proxies", "\{\"kind\":\"replacement\",{fields}}")
+}
+
 pub fn Desk.pass(self, reference: Str, lines: Str) -> Reply {
   fields = "\"reference\":\"{reference}\",\"attendee\":\"Cy\",\"lines\":[{lines}]"
   @client.post("{@path}/proxies", "\{\"kind\":\"legal\",{fields}}")
