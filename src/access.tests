@@ -18,6 +18,7 @@ fn fill(desk: Desk) {
     :file(:replacement, :second, [6, 0, 0]),
     :withdraw(0, by_broker: true),
     :withdraw(1, by_broker: true),
+    :correct_form(2, :first, [5, 6, 1]),
     :file_again(0),
   ]
 
@@ -44,7 +45,7 @@ test "nothing that a broker is told depends on another's votes, before or after 
 
     // Each of these has a different answer for Ann: it's withdrawn, refused or not found.
     for meeting in meetings {
-      for number in [1, 2, 4] { _ = ann.desk(meeting).used_by(bo.client).withdraw(number) }
+      for number in [1, 2, 5] { _ = ann.desk(meeting).used_by(bo.client).withdraw(number) }
     }
   })
 }

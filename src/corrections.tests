@@ -1,6 +1,7 @@
 // A correction is a replacement that says which form it replaces.
 import json
 import keys
+import tasks
 import server/scenarios
 import ./scenes {
   Desk, add_broker, inspector, lone_desk, quorum_of, refusal, result_of, with_server,
@@ -189,5 +190,44 @@ test "a correction can't name a form in another book" {
     for other in [bo.desk(desk.meeting), ann.desk(scenes.open_meeting([ann]))] {
       expect refusal(other.correct(1, "B", line(1, 0, 0))) == "409 not_replaceable"
     }
+  })
+}
+
+test "of corrections that are sent at once, just the last to be received stands" {
+  with_server(() => {
+    ann = lone_desk()
+    _ = ann.add("A", line(600, 0, 0))
+    _ = ann.add("B", line(0, 300, 0))
+    desks = [ann, ann.used_by(inspector())]
+    numbers =
+      tasks.map_index(4, i => desks[i % 2].correct(2, "C{i}", line(0, i, 0)).int_at("number"))
+    expect numbers.sorted() == [3, 4, 5, 6] and standing(ann, 1) == [1, 6]
+    last = numbers.find(6) else panic("one of them is the last")
+    expect result_of(ann.meeting, 1)
+      == "600/{last}/0, 0 held, {400 - last} unvoted: passing, settled"
+  })
+}
+
+test "a correction that races a plain replacement is wiped or refused" {
+  with_server(() => {
+    ann = lone_desk()
+    _ = ann.add("A", line(600, 0, 0))
+    desks = [ann, ann.used_by(inspector())]
+    corrects_at = each(0, 1)
+    replies = tasks.map_index(2, i => {
+      if i == corrects_at {
+        desks[i].correct(1, "B", line(500, 0, 0))
+      } else {
+        desks[i].replace("C", line(0, 50, 0))
+      }
+    })
+
+    if replies[1 - corrects_at].int_at("number") == 2 {
+      expect refusal(replies[corrects_at]) == "409 not_replaceable"
+    } else {
+      expect replies[corrects_at].int_at("number") == 2
+    }
+
+    expect result_of(ann.meeting, 1) == "0/50/0, 0 held, 950 unvoted: failing"
   })
 }

@@ -332,7 +332,7 @@ pub Migrations is db.Schema {
       "add_replaces",
       """
         alter table proxy
-          add column replaces bigint
+          add column replaces bigint constraint replaces_an_earlier_form
             check (replaces is null or (kind = 'replacement' and replaces < number)),
           add foreign key (holding_id, replaces) references proxy
         """,

@@ -124,6 +124,28 @@ test "a meeting's quorum and a resolution's basis can't be changed" {
   })
 }
 
+fn add_correction(kind: Str, replaces: Int) -> sql.Statement {
+  """
+    insert into proxy (holding_id, number, reference, kind, replaces, filed_by)
+    values (1, 3, 'C', {kind}, {replaces}, 2)
+    """
+}
+
+test "only a replacement names a form, and that's an earlier one in its book" {
+  with_server(() => {
+    _ = full_book()
+    for change in [
+      add_correction("additional", 1),
+      add_correction("replacement", 3),
+      add_correction("replacement", 0),
+    ] {
+      expect outcome_of([change, save_count()]).contains("replaces")
+    }
+
+    expect outcome_of([add_correction("replacement", 1), save_count()]) == "committed"
+  })
+}
+
 test "closing one meeting leaves the others open" {
   with_server(() => {
     _ = full_book()
@@ -240,6 +262,17 @@ test "a meeting that an older build saved has the defaults" {
     expect inspector().get("/meetings/1").text_at("quorum") == "none"
     expect inspector().get("/meetings/1").text_at("resolutions.0.basis") == "cast"
     expect scenes.quorum_of("/meetings/1") == "1000 of 1000 present, 0 needed: met, settled"
+  })
+}
+
+test "a replacement that an older build saved is a plain one, and a saved form can be corrected" {
+  test_db.run(service.main, old_steps, inserts: [old_meeting], () => {
+    desk = Desk { client: inspector(), meeting: "/meetings/1", path: "/meetings/1/brokers/2" }
+    expect not desk.get("/proxies").contains("replaces")
+    expect desk.correct(1, "E", `{"resolution":2,"for":5}`).status() == 409
+    expect desk.correct(1, "E", `{"resolution":1,"for":5}`).status() == 201
+    expect desk.position(1) == "5/0/0, 0 held, 995 unvoted"
+    expect desk.position(2) == "100/0/0, 0 held, 900 unvoted"
   })
 }
 

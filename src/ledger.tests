@@ -146,8 +146,17 @@ fn play(steps: [Step], late_steps: [Step], terms: Terms, bos_shares: Int) {
     desks = brokers.map(broker => broker.desk("/meetings/1"))
 
     var books = [ModelBook {}, ModelBook { entitlement: bos_shares }]
+    var is_remigrated = false
     for phase in [copy steps, copy late_steps] {
       for step in phase {
+        // The migration is older than corrections, so it's tried on the books as they are before
+        // one.
+        if step.action is :correct_form(..) and books[0].is_open and not is_remigrated {
+          remigrate_counts()
+          compare_results(books, terms)
+          is_remigrated = true
+        }
+
         who = if step.is_ann { 0 } else { 1 }
         books[who].act(desks[who], step.action)
         compare_book(desks[who], books[who])
@@ -161,7 +170,7 @@ fn play(steps: [Step], late_steps: [Step], terms: Terms, bos_shares: Int) {
       compare_results(books, terms)
     }
 
-    remigrate_counts()
+    if not is_remigrated { remigrate_counts() }
     compare_results(books, terms)
 
     for at, desk in desks { give_back_what_fits(desk, edit books[at]) }
@@ -210,6 +219,34 @@ test "they agree whatever becomes of the excess that rulings have struck" (
 ) {
   set_time_limit(120s)
   steps = ruled_opening() + actions.map(action => ann(action))
+  play(steps, late_actions.map(action => ann(action)), terms, bos_shares: 0)
+}
+
+// Ann has an overvote in three additional forms, and has corrected two of them.
+fn corrected_opening() -> List<Step> {
+  [
+    ann(:file(:additional, :both, [3, 2, 1])),
+    ann(:file(:additional, :first, [0, 4, 0])),
+    ann(:file(:additional, :both, [1, 3, 2])),
+    ann(:strike(0, 1, 1, 2)),
+    ann(:correct_form(2, :first, [4, 1, 1])),
+    ann(:correct_form(1, :both, [2, 4, 0])),
+    ann(:strike(0, 1, 1, 2)),
+  ]
+}
+
+// Nor does it often get as far as a form that's corrected twice, or a ruling on a correction.
+test "they agree whatever becomes of corrections and their forms" (
+  actions: Actions,
+  form: model.Item,
+  named: model.Named,
+  more_actions: Actions,
+  late_actions: Actions,
+  terms: Terms,
+) {
+  set_time_limit(120s)
+  again: Action = :correct_form(form + 2, named, [1, 2, 3])
+  steps = corrected_opening() + (actions + [again] + more_actions).map(action => ann(action))
   play(steps, late_actions.map(action => ann(action)), terms, bos_shares: 0)
 }
 

@@ -17,6 +17,7 @@ pub data Terms { quorum: ModelQuorum, basis: ModelBasis, special: Needed }
 // An action picks a proxy or a ruling by counting back from the latest.
 pub type Action =
   | file(kind: FormKind, named: Named, marks: [Few; 3])
+  | correct_form(back: Few, named: Named, marks: [Few; 3])
   | file_again(back: Few)
   | withdraw(back: Few, by_broker: Bool)
   | ballot(back: Few, resolution: Item, marks: [Few; 3])
@@ -29,6 +30,7 @@ pub type Action =
 pub data ModelLine {
   proxy: Int,
   kind: FormKind,
+  replaces: Int?,
   resolution: Int,
   amounts: [Int; 4],
   ballot: [Int; 3],
@@ -61,7 +63,12 @@ fn ModelBook.after_rulings(self, filed: ModelLine) -> ModelLine {
 fn ModelBook.standing(self, resolution: Int) -> List<ModelLine> {
   var passes = List<ModelLine>(), own = List<ModelLine>()
   for line in @lines.filter(each => each.resolution == resolution) {
-    if line.kind is :replacement { own.clear() }
+    if line.replaces is some(form) {
+      own.retain(earlier => earlier.proxy != form and earlier.replaces != some(form))
+    } else if line.kind is :replacement {
+      own.clear()
+    }
+
     if line.kind is :legal {
       passes.push(@after_rulings(line))
     } else {
@@ -227,7 +234,29 @@ fn vote_line(resolution: Int, marks: [Few; 3]) -> Text {
     .finish()
 }
 
-fn ModelBook.file(edit self, desk: Desk, kind: FormKind, named: Named, marks: [Few; 3]) {
+fn ModelBook.is_wiped(self, line: ModelLine) -> Bool {
+  @lines.any(later => {
+    later.proxy > line.proxy
+      and later.resolution == line.resolution
+      and later.kind is :replacement
+      and later.replaces is none
+  })
+}
+
+fn ModelBook.can_correct(self, form: Int, correction: [ModelLine]) -> Bool {
+  lines = @lines.filter(line => line.proxy == form and line.kind is :additional)
+  wiped = lines.filter(line => @is_wiped(line)).map(line => line.resolution)
+  wiped.size < lines.size and not correction.any(line => wiped.has(line.resolution))
+}
+
+fn ModelBook.file(
+  edit self,
+  desk: Desk,
+  kind: FormKind,
+  named: Named,
+  marks: [Few; 3],
+  replaces: Int? = none,
+) {
   number = @filed + 1
   is_legal = kind is :legal
   amounts: [Int; 4] = if is_legal {
@@ -239,7 +268,7 @@ fn ModelBook.file(edit self, desk: Desk, kind: FormKind, named: Named, marks: [F
   var sent = List<Text>(), added = List<ModelLine>()
   for resolution in 1..=2 {
     if named == (if resolution == 1 { Named.second } else { Named.first }) { continue }
-    added.push(ModelLine { proxy: number, kind, resolution, amounts, ballot: [0; 3] })
+    added.push(ModelLine { proxy: number, kind, replaces, resolution, amounts, ballot: [0; 3] })
     pass_line = json.object().put("resolution", resolution).put("shares", amounts[3]).finish()
     sent.push(if is_legal { pass_line } else { vote_line(resolution, marks) })
   }
@@ -247,12 +276,19 @@ fn ModelBook.file(edit self, desk: Desk, kind: FormKind, named: Named, marks: [F
   (reference, lines) = ("form {number}", sent.join(","))
   reply = if is_legal {
     desk.pass(reference, lines)
+  } else if replaces is some(form) {
+    desk.correct(form, reference, lines)
   } else {
     desk.file(kind.name, reference, lines)
   }
 
   if not @is_open {
     expect refusal(reply) == "409 closed"
+    return
+  }
+
+  if replaces is some(form) and not @can_correct(form, added) {
+    expect refusal(reply) == "409 not_replaceable"
     return
   }
 
@@ -284,6 +320,13 @@ pub fn ModelBook.act(edit self, own_desk: Desk, action: Action) {
   match action {
     :file(kind, named, marks) =>
       @file(if marks[0] % 2 == 0 { own_desk } else { desk }, kind, named, marks)
+    :correct_form(back, named, marks) => @file(
+      if marks[0] % 2 == 0 { own_desk } else { desk },
+      :replacement,
+      named,
+      marks,
+      pick(@filed, back),
+    )
     :file_again(back) => if @filed > 0 {
       reply = own_desk.add("form {pick(@filed, back)}", vote_line(1, [1, 2, 3]))
       expect refusal(reply) == if @is_open { "409 duplicate" } else { "409 closed" }
