@@ -2,7 +2,7 @@
 """Runs two copies of the built program on one database, at the limits of a meeting and of a book,
 and races brokers against the closing of the polls.
 
-The one argument is how many lines each of the full book's 1,000 proxies has, from 1 to 100.
+The one argument is how many lines each of a full book's 1,000 proxies has, from 1 to 100.
 """
 import http.client
 import json
@@ -130,6 +130,31 @@ def check_limits():
     assert last["overstruck"] == last["outstanding"] - last["held"] == MOST_SHARES
 
 
+def check_corrections():
+    """Half of a full book is additional forms, and both copies correct them all at once."""
+    broker, half = add_broker(0), PROXIES // 2
+    new_meeting = {
+        "name": "AGM",
+        "resolutions": [{"title": "Item"}] * RESOLUTIONS,
+        "entitlements": [{"broker": broker, "shares": MOST_SHARES}],
+    }
+    book = f"/meetings/{call('POST', '/meetings', new_meeting, 201)['id']}/brokers/{broker}"
+
+    def correction(number):
+        return form(f"corrects {number}", LINES, "replacement", "against", replaces=number)
+
+    in_parallel(half, lambda n: call("POST", f"{book}/proxies", form(str(n), LINES), 201, n))
+    in_parallel(half - 1, lambda n: call("POST", f"{book}/proxies", correction(n + 1), 201, n))
+    last = timed("POST", f"{book}/proxies", correction(half), 201)["resolutions"][LINES - 1]
+    assert last["counted"] == {"for": 0, "against": MOST_SHARES, "abstain": 0}
+    assert last["held"] == (half - 1) * MOST_SHARES
+    assert timed("GET", f"{book}/proxies/{PROXIES}")["replaces"] == half
+
+    timed("POST", f"{book}/proxies/{PROXIES}/withdraw")
+    standing = timed("GET", f"{book}/resolutions/{LINES}")["proxies"]
+    assert [each["proxy"] for each in standing] == list(range(half, PROXIES))
+
+
 def check_closing():
     """Brokers file without a pause, and the results just after the closing have to be final."""
     brokers = in_parallel(3, add_broker)
@@ -163,6 +188,7 @@ try:
     for _ in range(10):
         check_closing()
     check_limits()
+    check_corrections()
 finally:
     for server in servers:
         server.terminate()
