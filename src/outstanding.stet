@@ -64,10 +64,14 @@ spec fn is_use(use: Use, before: Ledger, after: Ledger, resolution: Int, is_open
 
 spec fn claimed(standing: [Entry]) -> Int { standing.sum(entry => entry.shares()) }
 
+// That proxy keeps its number, which is what a correction knows it by.
 spec fn differs_only_at(before: [Proxy], after: [Proxy], at: Int, resolution: Int) -> Bool {
-  0 <= at < before.size and after.size == before.size and every other in 0..before.size {
-    other == at or after[other].entry_on(resolution) == before[other].entry_on(resolution)
-  }
+  0 <= at < before.size
+    and after.size == before.size
+    and after[at].number == before[at].number
+    and every other in 0..before.size {
+      other == at or after[other].entry_on(resolution) == before[other].entry_on(resolution)
+    }
 }
 
 spec fn added_line(before: [Proxy], after: [Proxy], resolution: Int) -> Entry? {

@@ -114,10 +114,16 @@ pub fn standing_on(proxies: [Proxy], resolution: Int) -> List<Entry> {
 
 // Leaves out each line whose place a later correction has taken.
 fn without_corrected(own: [Entry]) -> List<Entry> {
+  claim result == uncorrected(own)
+
   var corrected = Set<Int>(), kept = List<Entry>()
-  for entry in reverse own {
+  for at, entry in reverse own {
+    invariant uncorrected(own) == apart_from(uncorrected(own[..at]), corrected) + kept.reversed()
+
+    spec was = corrected
     if not corrected.has(entry.original()) { kept.push(entry) }
     if entry.instruction is :correct(form, _) { corrected.add(form) }
+    proof one_line_back(own[..at], entry, was, corrected)
   }
 
   kept.reversed()
@@ -216,4 +222,10 @@ pub proof fn has_no_effect(all: [Proxy], at: Int, others: [Proxy], resolution: I
   require all[at].is_withdrawn or not all[at].lines.has(resolution)
 
   claim standing_on(all, resolution) == standing_on(others, resolution)
+
+  prove all.filter_map(proxy => proxy.entry_on(resolution))
+    == others.filter_map(proxy => proxy.entry_on(resolution))
+
+  in_two_parts(all, resolution)
+  in_two_parts(others, resolution)
 }

@@ -176,11 +176,63 @@ proof fn sum_moves(before: [Proxy], after: [Proxy], at: Int, resolution: Int, f:
   claim proxy.voted_on(after, resolution).sum(f) - proxy.voted_on(before, resolution).sum(f)
     == if is_legal { 0 } else { change }
 
+  own_sum_moves(before, after, at, resolution, [], f)
+  sum_with_all(proxy.voted_on(before, resolution), f)
+  sum_with_all(proxy.voted_on(after, resolution), f)
+
   last = before.size - 1
   if at < last {
     sum_moves(before[..last], after[..last], at, resolution, f)
   } else {
     same_lines(before[..last], after[..last], resolution)
+  }
+}
+
+spec fn sum_without(own: [Entry], forms: [Int], f: fn(Entry) -> Int) -> Int {
+  own.sum(each => if forms.has(each.original()) { 0 } else { f(each) })
+}
+
+proof fn sum_with_all(own: [Entry], f: fn(Entry) -> Int) {
+  claim sum_without(own, [], f) == own.sum(f)
+}
+
+proof fn sum_without_one_more(own: [Entry], forms: [Int], form: Int, f: fn(Entry) -> Int) {
+  claim sum_without(own.filter(each => each.original() != form), forms, f)
+    == sum_without(own, forms + [form], f)
+}
+
+// `corrected` has the forms that later proxies correct. The line that changes isn't one of theirs,
+// since it stands.
+proof fn own_sum_moves(
+  before: [Proxy],
+  after: [Proxy],
+  at: Int,
+  resolution: Int,
+  corrected: [Int],
+  f: fn(Entry) -> Int,
+) {
+  require keeps_kind(before, after, at, resolution)
+
+  spec is_legal = before[at].lines.get(resolution) is some(:pass(_))
+  spec change = amount_at(after, at, resolution, f) - amount_at(before, at, resolution, f)
+
+  require is_legal
+    or (before[at].entry_on(resolution) is some(was) and not corrected.has(was.original()))
+
+  claim sum_without(proxy.voted_on(after, resolution), corrected, f)
+      - sum_without(proxy.voted_on(before, resolution), corrected, f)
+    == if is_legal { 0 } else { change }
+
+  last = before.size - 1
+  if at == last {
+    same_lines(before[..last], after[..last], resolution)
+  } else if before[last].entry_on(resolution) is some(entry)
+      and entry.instruction is :correct(form, _) {
+    own_sum_moves(before[..last], after[..last], at, resolution, corrected + [form], f)
+    sum_without_one_more(proxy.voted_on(before[..last], resolution), corrected, form, f)
+    sum_without_one_more(proxy.voted_on(after[..last], resolution), corrected, form, f)
+  } else {
+    own_sum_moves(before[..last], after[..last], at, resolution, corrected, f)
   }
 }
 

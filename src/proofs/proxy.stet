@@ -18,7 +18,45 @@ proof fn in_two_parts(proxies: [Proxy], resolution: Int) {
 
 spec fn since_replacement(entries: [Entry]) -> [Entry] {
   start = entries.find_last_where(entry => entry.is_replacement()) else 0
-  entries[start..].filter(entry => not entry.is_pass())
+  uncorrected(entries[start..].filter(entry => not entry.is_pass()))
+}
+
+spec fn uncorrected(own: [Entry]) -> [Entry] {
+  last = own.last() else return []
+  earlier = uncorrected(own[..own.size - 1])
+  :correct(form, _) = last.instruction else return earlier + [last]
+  earlier.filter(each => each.original() != form) + [last]
+}
+
+spec fn apart_from(own: [Entry], forms: Set<Int>) -> [Entry] {
+  own.filter(each => not forms.has(each.original()))
+}
+
+// `after` has the forms that are corrected by `last`, or by a line that comes after it.
+proof fn one_line_back(own: [Entry], last: Entry, before: Set<Int>, after: Set<Int>) {
+  require every number: Int {
+    after.has(number)
+      == (before.has(number) or (last.instruction is :correct(form, _) and form == number))
+  }
+
+  claim apart_from(uncorrected(own + [last]), before)
+    == apart_from(uncorrected(own), after) + apart_from([last], before)
+
+  if last.instruction is :correct(form, _) {
+    one_form_more(uncorrected(own), form, before, after)
+  } else {
+    filter_same(
+      uncorrected(own),
+      each => not before.has(each.original()),
+      each => not after.has(each.original()),
+    )
+  }
+}
+
+proof fn one_form_more(own: [Entry], form: Int, before: Set<Int>, after: Set<Int>) {
+  require every number: Int { after.has(number) == (before.has(number) or number == form) }
+
+  claim apart_from(own.filter(each => each.original() != form), before) == apart_from(own, after)
 }
 
 proof fn one_more_line(entries: [Entry], next: Entry) {
