@@ -26,6 +26,18 @@ const max_proxies = 1_000
 data LineRow is Row { holding_id: Int, proxy: Int, line: Line }
 
 fn file_proxy(locked: LockedBook, edit tx: Tx, sent: SentForm) -> Created<Numbered> {
+  // A correction is only filed if its form may be corrected, going by the book as it was just read.
+  claim before LockedBook.proxies(_) {
+    if sent is :replacement(replacement) and replacement.replaces is some(wanted) {
+      last ledger.load(locked.book) returned loaded
+        and proxy.is_replaceable(
+          loaded.proxies,
+          wanted,
+          replacement.lines.map(line => line.resolution),
+        )
+    }
+  }
+
   locked.check_open()
   (book, form) = (locked.book, sent.to_form())
   named = form.lines.map(line => line.resolution)

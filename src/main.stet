@@ -11,6 +11,7 @@ import server/http
 import ./access { Role, User }
 import ./accounts
 import ./ballots
+import ./corrections
 import ./database
 import ./filing
 import ./ledger

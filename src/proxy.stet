@@ -132,18 +132,26 @@ fn without_corrected(own: [Entry]) -> List<Entry> {
 // Returns true if the form with this number may be corrected on the resolutions that are `named`.
 // A plain replacement may have wiped just some of its lines, and the rest can still be corrected.
 pub fn is_replaceable(proxies: [Proxy], number: Int, named: [Int]) -> Bool {
+  claim if is_numbered_in_order(proxies) {
+    result == any at in 0..proxies.size {
+      proxies[at].number == number and may_be_corrected(proxies, at, named)
+    }
+  }
+
   at = proxies.find_where(each => each.number == number) else return false
   form = proxies[at]
   if form.is_withdrawn or form.lines.any((_, line) => line is not :add(_)) { return false }
 
-  form.lines.any((resolution, _) => not wipes(proxies[at + 1..], resolution))
+  form.lines.any((resolution, _) => not is_wiped(proxies, at, resolution))
     and not named.any(
-      resolution => form.lines.has(resolution) and wipes(proxies[at + 1..], resolution)
+      resolution => form.lines.has(resolution) and is_wiped(proxies, at, resolution)
     )
 }
 
-fn wipes(later: [Proxy], resolution: Int) -> Bool {
-  later.any(each => each.entry_on(resolution) is some(entry) and entry.is_replacement())
+fn is_wiped(proxies: [Proxy], at: Int, resolution: Int) -> Bool {
+  claim result == is_wiped_on(proxies, at, resolution)
+
+  proxies[at + 1..].any(each => each.entry_on(resolution) is some(entry) and entry.is_replacement())
 }
 
 // ## What "standing" means
@@ -176,6 +184,24 @@ spec fn takes_place_of(later: Instruction, earlier: Proxy, resolution: Int) -> B
     }
     :add(_) | :pass(_) => false
   }
+}
+
+spec fn is_wiped_on(proxies: [Proxy], at: Int, resolution: Int) -> Bool {
+  any later in 0..proxies.size {
+    later > at
+      and not proxies[later].is_withdrawn
+      and proxies[later].lines.get(resolution) is some(:replace(_))
+  }
+}
+
+spec fn may_be_corrected(proxies: [Proxy], at: Int, named: [Int]) -> Bool {
+  form = proxies.get(at) else return false
+  not form.is_withdrawn
+    and (every _, line in form.lines { line is :add(_) })
+    and (any resolution, _ in form.lines { not is_wiped_on(proxies, at, resolution) })
+    and every resolution in named {
+      not (form.lines.has(resolution) and is_wiped_on(proxies, at, resolution))
+    }
 }
 
 pub spec fn is_numbered_in_order(proxies: [Proxy]) -> Bool {
