@@ -43,9 +43,6 @@ pub proof fn takes_no_other_vote(
         last.allotments,
       )
     }
-  } else {
-    prove standing_in(after.proxies, resolution) == standing
-    prove last.allotments == first.allotments
   }
 }
 
@@ -96,14 +93,8 @@ proof fn spared_lines_stand(
   claim standing_in(proxies + [correction], resolution)
     == spared(standing_in(proxies, resolution), form) + [added]
 
-  proxy.passed_stand(proxies, resolution)
   proxy.voted_stand(proxies, resolution)
   filter_all(proxy.passed_on(proxies, resolution), entry => is_spared(entry, form))
-  filter_same(
-    proxy.voted_on(proxies, resolution),
-    entry => is_spared(entry, form),
-    entry => entry.original() != form,
-  )
 }
 
 // It moves up the queue, if it moves at all, and so has at least as much room as before.
@@ -130,7 +121,6 @@ proof fn spared_line_keeps_votes(
     moves_up(standing, form, at)
     prove (spared(standing, form) + [added])[..ahead.size] == ahead
     line = now[ahead.size]
-    prove line.proxy == was.proxy and line.held <= was.held
     votes.less_room_gains_nothing(
       entry.marked(),
       entry.shares() - was.held,
@@ -146,6 +136,4 @@ proof fn moves_up(standing: [Entry], form: Int, at: Int) {
 
   claim spared(standing, form) == ahead + [standing[at]] + spared(standing[at + 1..], form)
   claim ahead.sum(entry => entry.shares()) <= standing[..at].sum(entry => entry.shares())
-
-  prove standing == standing[..at] + [standing[at]] + standing[at + 1..]
 }

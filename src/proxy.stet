@@ -251,7 +251,4 @@ pub proof fn has_no_effect(all: [Proxy], at: Int, others: [Proxy], resolution: I
 
   prove all.filter_map(proxy => proxy.entry_on(resolution))
     == others.filter_map(proxy => proxy.entry_on(resolution))
-
-  in_two_parts(all, resolution)
-  in_two_parts(others, resolution)
 }
