@@ -92,6 +92,19 @@ test "a ruling stays with the form that it was made on" {
   })
 }
 
+test "a ruling on another form outlasts the correction that led to it, and shows as overstruck" {
+  with_server(() => {
+    ann = lone_desk()
+    _ = ann.add("A", line(700, 0, 0))
+    _ = ann.add("B", line(0, 200, 0))
+    _ = ann.correct(2, "C", line(0, 500, 0))
+    expect ann.used_by(inspector()).strike(1, 1, `{"for":200}`).status() == 201
+    _ = ann.withdraw(3)
+    expect ann.position(1) == "500/200/0, 0 held, 300 unvoted"
+    expect inspector().get("{ann.meeting}/results").int_at("resolutions.0.overstruck") == 200
+  })
+}
+
 test "a plain replacement wipes corrections too, and what it has wiped can't be corrected" {
   with_server(() => {
     ann = lone_desk()
