@@ -10,7 +10,9 @@ Postgres 14 or later has to be installed. Build with `stet build`, and start the
 
 That uses a development database. For a real one, set DATABASE_URL. The service listens on HOST and PORT, which default to 127.0.0.1:8080, and several copies can share a database. ADMIN_TOKEN signs in the admin, which is account 1 and the first inspector.
 
-To upgrade from a build that has no quorum, stop its copies first. One that's still serving ignores a meeting's quorum and each resolution's basis, so it may pass what shouldn't pass. It can't be started again. Saved meetings have no quorum, and go by the votes cast.
+To upgrade from a build that has no corrections, stop its copies first. One that's still serving takes a correction for a replacement of every form, and may save that count, which the reports then use until the book next changes. It can't be started again.
+
+A build that has no quorum also ignores a meeting's quorum and each resolution's basis, so it may pass what shouldn't pass. Its saved meetings have no quorum, and go by the votes cast.
 
 A build that has no overstruck shares also ignores those, lets any inspector add another, and gets 500 for a change to a book or a new token. The first start works out the overstruck shares of saved meetings, which took under a minute for 600,000 rulings. Earlier tokens still work and have no record, so the admin should take a new one for each inspector.
 
@@ -44,8 +46,8 @@ BOOK stands for `/meetings/:meeting/brokers/:broker`, which is one broker's busi
 | `GET /meetings` *, `GET /meetings/:meeting` * | The meetings, and one meeting's `quorum` and numbered resolutions |
 | `POST /meetings/:meeting/brokers`, and `GET` | The register: a `broker` and its `shares` |
 | `PUT BOOK/entitlement` | The corrected `shares` |
-| `POST BOOK/proxies` * | A `kind`, a `reference` and `lines`. For `additional` and `replacement`, a line has a `resolution`, and any of `for`, `against` and `abstain`. A `legal` proxy names an `attendee`, and its lines have a `resolution` and `shares` |
-| `GET BOOK/proxies` *, `GET BOOK/proxies/:number` * | The forms as they were filed |
+| `POST BOOK/proxies` * | A `kind`, a `reference` and `lines`. For `additional` and `replacement`, a line has a `resolution`, and any of `for`, `against` and `abstain`. A `replacement` may give `replaces`, the number of an additional form, to correct just that one. A `legal` proxy names an `attendee`, and its lines have a `resolution` and `shares` |
+| `GET BOOK/proxies` *, `GET BOOK/proxies/:number` * | The forms as they were filed. Only a correction has `replaces` |
 | `POST BOOK/proxies/:number/withdraw` * | Withdraws a form |
 | `POST BOOK/proxies/:number/ballot` | The `lines` that an attendee votes under that legal proxy |
 | `GET BOOK` * | The counted, held and unvoted shares on each resolution. Each change to a book replies with these too |
@@ -60,6 +62,8 @@ BOOK stands for `/meetings/:meeting/brokers/:broker`, which is one broker's busi
 
 Counted and unvoted shares add up to the entitlement, and held shares are the excess beyond it. Outstanding shares are the held ones, plus the unvoted ones while the polls are open, or the overstruck ones once they've closed.
 
+A replacement wipes the broker's earlier votes on the resolutions that it names. One with `replaces` is a **correction**, and there it takes the place of only that form and its earlier corrections. To correct a form again, name the same number. It's 409 `not_replaceable` if the form doesn't exist, isn't additional, is withdrawn or has been wiped.
+
 A ruling lasts until it's withdrawn, so it can go on cutting a line after the excess has gone. A broker's **overstruck** shares on a resolution are all that its rulings in force strike from lines that stand, up to the entitlement less what those lines still claim. They're some of the unvoted shares. An inspector clears them by withdrawing the ruling or correcting the entitlement.
 
 The **register** is the sum of the entitlements. A broker's **present** shares are the most that it has counted on any one resolution, and a resolution's **non-votes** are the shares present that aren't counted on it. A resolution passes if the quorum is met and its votes for reach its threshold of its **basis**: the votes for and against (`cast`), those and the abstentions (`counted`), or the whole `register`.
@@ -69,7 +73,9 @@ A list has `items`, and a `next` to pass as `?after=`. A refusal has an `error`,
 ## What's proved, and what's tested
 ### Proved of the counting
 These hold for any proxies and entitlements. They're about a book once it has been read from the database, and rest on the few lines that say how many shares a line claims and how it's marked.
-- A line stands exactly if its proxy isn't withdrawn, and it's a legal proxy's or no later replacement names its resolution. None stands twice. A proxy has no effect on a resolution that it doesn't name, and a withdrawn proxy has none at all, though a ruling that it led to still cuts another proxy's line.
+- A line stands exactly if its proxy isn't withdrawn, and it's a legal proxy's or nothing later has taken its place on its resolution: a plain replacement, or a correction of the same form. None stands twice. A proxy has no effect on a resolution that it doesn't name, and a withdrawn proxy has none at all, though a ruling that it led to still cuts another proxy's line.
+- Filing a correction takes no counted vote from an attendee, or from any line but those of its own form and that form's earlier corrections. Once it's withdrawn, each line is counted as it would be without it, given the same rulings.
+- A form can be corrected exactly if it's additional, isn't withdrawn, and no plain replacement has wiped all of its lines, or one on a resolution that the correction names.
 - Legal proxies draw on the entitlement first, and then the broker's own votes, each in the order received. Each line gets what those before it have left, and the rest of it is held.
 - A line that fits is counted as it was marked. One that partly fits is cut in proportion, and so is a ballot whose legal proxy was cut by a ruling.
 - A ruling takes from each choice on its line just the votes that it strikes, and adds as many to the shares that are struck from that line.
@@ -93,6 +99,7 @@ These cover routes that are added later too. A proof knows which functions are c
 - The function that adds an account only adds an inspector for the admin. That no route adds one in another way is only tested.
 - A book is only opened for the broker in its path, or for an inspector.
 - A route can only write a form's lines or a ballot if the polls were open when it locked the book, and a broker can only write its proxies then.
+- The route that files a proxy only writes a correction if its form can be corrected, in the book as it was read. That it's saved and read back with the right `replaces` is only tested.
 - The route that adds a ruling saves just one, which strikes no more than is held in the book as it was read, from a line that stands and has those shares. The only other code that can write to the rulings is the route that withdraws one.
 
 ### Checked by the database, at every commit
@@ -100,13 +107,14 @@ These cover routes that are added later too. A proof knows which functions are c
 - Once the polls have closed, no proxy or ballot is added, no ballot is changed, only an inspector withdraws a proxy, and the polls stay closed.
 - A meeting's quorum and a resolution's basis never change.
 - A reference is used once in a book.
+- Only a replacement has a `replaces`, and that's an earlier form in the same book.
 - A saved ruling's strike is never changed, and a withdrawn one never comes back.
 - The admin has no token but ADMIN_TOKEN.
 - A new token has a record, which is never changed or deleted. An inspector's names the admin or that inspector as its taker. That it names the real caller is only tested.
 
 ### Only tested
 - Reading and saving books, adding up the right saved counts for the reports, the locks, signing in, and which routes are for inspectors.
-- The server agrees with a plain model after each of a generated series of actions, before and after the closing: on what's refused, each line's part, the statements, the results on each basis and under each quorum, the attendance, the overvotes and the overstruck shares. So does the migration that works out the overstruck shares for saved meetings.
+- The server agrees with a plain model after each of a generated series of actions, before and after the closing: on what's refused, each line's part, the statements, the results on each basis and under each quorum, the attendance, the overvotes and the overstruck shares. So does the migration that works out the overstruck shares for saved meetings, which have no corrections.
 - Each kind of caller gets just the accounts and tokens that it may, and no route lets an inspector who isn't the admin change another inspector's account.
 - What a broker is told doesn't depend on another's votes. One test plays the same meetings with and without one broker's votes, and compares every reply to the other, on every route. It doesn't compare how long they take.
 - A replaced token saves nothing more, on each route that writes.
