@@ -73,11 +73,12 @@ A list has `items`, and a `next` to pass as `?after=`. A refusal has an `error`,
 ## What's proved, and what's tested
 ### Proved of the counting
 These hold for any proxies and entitlements. They're about a book once it has been read from the database, and rest on the few lines that say how many shares a line claims and how it's marked.
-- A line stands exactly if its proxy isn't withdrawn, and it's a legal proxy's or nothing later has taken its place on its resolution: a plain replacement, or a correction of the same form. None stands twice. A proxy has no effect on a resolution that it doesn't name, and a withdrawn proxy has none at all, though a ruling that it led to still cuts another proxy's line.
+- A line is what one proxy says on one resolution. It stands until its proxy is withdrawn, or a later line on that resolution takes its place: a plain replacement's, or a correction's of the same form. Nothing takes the place of a legal proxy's line, and no line stands twice.
+- A proxy has no effect on a resolution that it doesn't name. A withdrawn proxy has none at all, though a ruling that it led to still cuts another proxy's line.
 - Filing a correction takes no counted vote from an attendee, or from any line but those of its own form and that form's earlier corrections. Once it's withdrawn, each line is counted as it would be without it, given the same rulings.
 - A form can be corrected exactly if it's additional, isn't withdrawn, and no plain replacement has wiped all of its lines, or one on a resolution that the correction names.
 - Legal proxies draw on the entitlement first, and then the broker's own votes, each in the order received. Each line gets what those before it have left, and the rest of it is held.
-- A line that fits is counted as it was marked. One that partly fits is cut in proportion, and so is a ballot whose legal proxy was cut by a ruling.
+- A line that fits is counted as it was marked. One that partly fits is cut in proportion. A ballot is cut in the same way if it has more votes than the entitlement and the rulings leave its legal proxy.
 - A ruling takes from each choice on its line just the votes that it strikes, and adds as many to the shares that are struck from that line.
 - A broker's overstruck shares are those that are struck from its standing lines, as far as its entitlement has room for them. They're never more than its unvoted shares. Finding the rulings in force is only tested.
 - A broker's counted shares never exceed its entitlement, exactly the excess is held, and the lines add up to the broker's position.
@@ -85,21 +86,28 @@ These hold for any proxies and entitlements. They're about a book once it has be
 ### Proved of the quorum, the results and "settled"
 These are about the functions that take attendance and decide a result. That the report gives them the right counts, register, quorum, threshold, basis and state of the polls is only tested, and so is the attendance list, which is worked out in SQL.
 - A broker's present shares are the most that it has counted on one resolution. Those present are never more than the register, or fewer than are counted on any resolution. The counted shares and the non-votes add up to them.
-- The quorum is met exactly if its fraction of the register is present, and `needed` is the fewest shares that would do.
+- A quorum is met exactly if more than half of the register is present for `majority`, or at least a third, and at least one share, for `one_third`. `needed` is the fewest shares that would do.
 - A resolution passes exactly if the quorum is met, it has a vote for, and those reach its threshold of its basis.
-- The quorum is settled, and a vote is safe, exactly if it would stand however each broker's outstanding shares on each resolution were added to any choice, while up to as many of its counted shares as it has held there were taken away.
-- A result is settled exactly if it would stand whether an unsafe vote or an unsettled quorum were reversed, or both.
-- With the register as it stands, no series of the following, by any number of brokers and on any resolutions, reverses a settled quorum or result: rulings, withdrawing a legal proxy that hasn't been voted, withdrawing a ruling whose shares the entitlement has room for, and while the polls are open, a first ballot or one that only adds votes, and additional or legal proxies for shares that no other proxy has claimed. Once the polls have closed, that covers giving back only as many of a broker's shares as were overstruck when it was called settled.
-- An additional proxy that claims too much takes no vote from the count. Rulings on the new excess that it makes aren't covered, and nor are the other changes that NOTES.md says a settled result isn't safe from.
+- The quorum is settled exactly if the outstanding shares couldn't change whether it's met. A vote is **safe** exactly if they couldn't change whether it reaches its threshold. Both allow for each outstanding share going to any choice, and for each held share also taking away one of its broker's counted votes.
+- A passing result is settled exactly if its vote is safe and the quorum is settled. A failing one is settled exactly if its vote falls short and is safe, or the quorum is missed and settled.
+- With the register as it stands, no series of these steps reverses a settled quorum or result, by any number of brokers and on any resolutions:
+  - A ruling.
+  - Withdrawing a legal proxy that hasn't been voted.
+  - Withdrawing a ruling whose shares the entitlement has room for. After the closing, that's only up to the broker's overstruck shares at the time when it was called settled.
+  - While the polls are open, a first ballot, or one that only adds votes.
+  - While the polls are open, an additional or legal proxy for shares that no other proxy has claimed.
+- An additional proxy that claims too much takes no vote from the count.
 
-The test is cautious, so an unsettled result may be one that nothing could really reverse. It lets held shares go on top of a full entitlement. With the polls closed, 900 counted for, and a broker with 100 shares that votes 1,000 against, the result isn't settled, although no ruling could reverse it. It also judges the vote and the quorum apart, so a failing result is unsettled if each could be reached, even if no one use of the shares would reach both.
+Settled doesn't mean final, even after the closing. Other changes can reverse a settled result, such as a replacement, a correction, withdrawing a counted proxy, a legal proxy for shares that are already voted, or a ruling on a later overvote. NOTES.md lists them.
+
+The rule for "settled" is cautious, so an unsettled result may be one that nothing could really reverse. It lets held shares go on top of a full entitlement. With the polls closed, 900 counted for, and a broker with 100 shares that votes 1,000 against, the result isn't settled, although no ruling could reverse it. It also judges the vote and the quorum apart, so a failing result is unsettled if each could be reached, even if no one use of the shares would reach both.
 
 ### Proved of the routes
-These cover routes that are added later too. A proof knows which functions are called and with what, but not what their SQL does.
+A proof knows which functions are called and with what, but not what their SQL does. A rule that names one route covers only that one, and the others also cover routes that are added later.
 - The function that adds an account only adds an inspector for the admin. That no route adds one in another way is only tested.
 - A book is only opened for the broker in its path, or for an inspector.
-- A route can only write a form's lines or a ballot if the polls were open when it locked the book, and a broker can only write its proxies then.
-- The route that files a proxy only writes a correction if its form can be corrected, in the book as it was read. That it's saved and read back with the right `replaces` is only tested.
+- A route can only write a form's lines or a ballot if the polls were open when it locked the book. If they were closed, only an inspector can change a proxy.
+- The route that files a proxy only writes a correction if its form can be corrected, in the book as it was read. That it's saved and read back with the right `replaces` is only tested, and so is that a correction which is allowed gets filed.
 - The route that adds a ruling saves just one, which strikes no more than is held in the book as it was read, from a line that stands and has those shares. The only other code that can write to the rulings is the route that withdraws one.
 
 ### Checked by the database, at every commit
