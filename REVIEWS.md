@@ -30,3 +30,38 @@ These follow from rules in NOTES.md, so they aren't counted as bugs, but each co
 6. **A correction can't be corrected once its old form is withdrawn.** The correction goes on standing, but naming the old form gets 409 `not_replaceable`, as the ticket asks. That leaves the two steps that the ticket set out to remove.
 7. **A ballot that's replaced leaves no record.** After a ballot of 1,000/0 and then one of 0/1,000, nothing shows that there was a first, though forms and rulings all stay on record.
 8. **Any inspector can act under a broker's name.** It takes the broker's token and files a form, whose `filed_by` is then the broker. Only the record of tokens shows who took it.
+
+## 2027-01-07, a second review, at 4d205b8
+Two small bugs, and neither loses data or gives a wrong count. The code hasn't changed since the review above, so its bug and its questions are still open.
+
+### What was tried
+All of it over HTTP, on Postgres. Nothing here went wrong, but for what's listed below.
+- **Upgrades** from four earlier builds (31c482c, b665066, d76367d and 45a2f22), each with 60 random meetings, and with three new copies starting at once. The statements and reports matched those of a new database given the same steps, also after further forms and corrections. Earlier tokens and idempotency keys still worked, a stored admin token didn't, and the old builds refused to start again. One such database was dumped and restored, and gave the same answers.
+- **Two copies at once,** racing on one idempotency key, one reference, the same excess, the same new broker and one account's token. Also a ballot against its withdrawal, and a correction against a plain replacement.
+- Closing the polls, or replacing a token, while its broker had 100 forms under way. Closing on one copy while the other was frozen as it filed.
+- Cutting the database's connections 961 times, while 1,500 forms and rulings were sent and retried with keys. Each was saved once.
+- One broker sending 500 forms at a time. Some of those got 503, just the accepted ones were counted, and another broker never waited a second.
+- A book of 990 legal proxies, each with a ballot on 100 resolutions, read sixteen at a time. Paging through the reports of the largest meeting.
+
+Not tried: a pooler, a failover, and upgrading a large database.
+
+### Bug 1: a repeated request for a token ends the token that it first gave
+- **Input:** send `POST /accounts/3/token` twice, with the same `Idempotency-Key`.
+- **Right answer:** README.md says, with no exception, that a write which is repeated with the same key gets the first reply. So the first token should go on working, with one token on record for the two requests.
+- **What it did:** both got 201, with different tokens, and both were recorded. The first then got 401, so a late repeat locks out a broker that was given it. An inspector that repeats the request for its own token gets 401, and needs the admin if the first reply was lost.
+- A comment in the code says that this is meant, since tokens aren't stored. If the owner agrees, it's README.md that's wrong.
+
+### Bug 2: reading a long list of overvotes takes minutes
+- **Input:** a meeting with 5,000 brokers and 100 resolutions, whose register was entered too low. Each broker has 500 shares, and has voted 900 or more on every resolution. Follow `next` through `GET /meetings/:meeting/overvotes`, at the largest `limit`, which is 100.
+- **Right answer:** the 5,000 pages in about 20 s, since the first takes 4 ms, and the others are no longer. The attendance list's pages don't slow down.
+- **What it did:** it took 356 s, as later pages took up to 140 ms. With 1,000 of the brokers overvoting, it took 52 s for 1,000 pages, and no item was missed or repeated. It takes an unusually long list to notice.
+
+### For the owner to decide
+These follow from README.md and NOTES.md, or neither rules them out. They're numbered on from the review above, and have the same broker of 1,000 shares and for/against counts.
+
+9. **A change to the register leaves no record, though it can reverse a final result.** The quorum is `majority`, the broker files 600/0, and the polls close. It's passing and settled. An inspector corrects the entitlement to 1,200, and it's failing and settled. No route shows who did that, when, or the old figure, and the log's line has no meeting, broker or shares. Should those be recorded, as rulings and tokens are?
+10. **A second correction can put wiped votes back on top of their replacement,** which open question 2 means to prevent. Form 1 is 600/0 on the first resolution, and its correction is 600/0 on both. A plain replacement makes the second 0/400. Correcting form 1 again, to 550/0 on both, is accepted, and the second becomes 550/400, passing and settled. If form 1 had named the second resolution, even with an empty line, that would get 409. Should a correction's wiped lines count as its form's?
+11. **A withdrawal or a closing ignores whatever else is sent, and can't be undone.** Withdrawing a form with the body `{"resolution": 2}`, or with `?resolution=2`, gets 200 and withdraws it on every resolution. Closing with `{"resolution": 1}` closes them all. Likewise, a replacement sent with `?replaces=2` is taken as a plain one, and wipes the other forms' votes. Should those get 400, as a misspelt field in a form does?
+12. **A quorum can be missed, and settled, although every share has been voted.** A legal proxy passes 500 shares on two resolutions, and its attendee votes them only on the first. The broker votes its other 500 only on the second. Just 500 are present, so after the closing a `majority` quorum is missed, and both fail. Should an attendee's shares be present apart from the broker's own?
+13. **A broker that's been taken off the register can still unsettle a result.** The result is 1,000/0, passing and settled. Another broker, whose entitlement was set to zero, files 1,000/0 with its own token. That's all held, and the result is now unsettled, although nobody has voted against. Should such a broker be able to file?
+14. **An old copy that's left running in an upgrade can save a wrong result that's called settled,** as README.md warns. The broker files 600/0 and 0/300, and corrects form 2 to 0/250 on the new build. It then files 0/1 on the old copy. With that copy stopped and the polls closed, the results are 0/251, failing and settled, while the broker's statement has 600/251. Should the database refuse the old copy's count, as it does for builds that have no overstruck shares?
