@@ -195,6 +195,58 @@ test "a form that's partly wiped can be corrected where it isn't" {
   })
 }
 
+// Form 1 names only resolution 1, its correction names both, and form 3 is a plain replacement.
+fn wiped_after_correction(wiped_on: Int) -> Desk {
+  ann = lone_desk()
+  _ = ann.add("A", line(600, 0, 0))
+  _ = ann.correct(1, "B", on_both(600, 0))
+  expect ann.replace("C", line(0, 400, 0, on: wiped_on)).int_at("number") == 3
+  ann
+}
+
+// Describes the votes for and against on both resolutions, as in "600/0 and 0/400".
+fn counts(desk: Desk) -> Text {
+  results = inspector().get("{desk.meeting}/results")
+  [0, 1]
+    .map(at => {
+      counted = "resolutions.{at}.counted"
+      "{results.int_at("{counted}.for")}/{results.int_at("{counted}.against")}"
+    })
+    .join(" and ")
+}
+
+test "a form can't be corrected where its earlier correction has been wiped" {
+  with_server(() => {
+    ann = wiped_after_correction(wiped_on: 2)
+    expect refusal(ann.correct(1, "D", on_both(550, 0))) == "409 not_replaceable"
+    expect ann.get("/proxies").int_at("items.size") == 3 and counts(ann) == "600/0 and 0/400"
+    expect ann.correct(1, "D", line(550, 0, 0)).status() == 201
+    expect counts(ann) == "550/0 and 0/400"
+  })
+}
+
+test "a form isn't wiped by a withdrawn replacement, or through a withdrawn correction" {
+  with_server(() => {
+    (withdrawn, expected) = each((3, "550/0 and 550/0"), (2, "550/0 and 550/400"))
+    ann = wiped_after_correction(wiped_on: 2)
+    _ = ann.withdraw(withdrawn)
+    expect ann.correct(1, "D", on_both(550, 0)).status() == 201
+    expect counts(ann) == expected
+  })
+}
+
+test "a form whose own lines are wiped can be corrected while its correction's votes stand" {
+  with_server(() => {
+    ann = wiped_after_correction(wiped_on: 1)
+    expect ann.correct(1, "D", line(550, 0, 0, on: 2)).status() == 201
+    expect counts(ann) == "0/400 and 550/0"
+    _ = ann.replace("E", line(0, 100, 0, on: 2))
+    for lines in [line(1, 0, 0), line(1, 0, 0, on: 2), on_both(1, 0)] {
+      expect refusal(ann.correct(1, "F", lines)) == "409 not_replaceable"
+    }
+  })
+}
+
 test "a correction can't name a form in another book" {
   with_server(() => {
     (ann, bo) = (add_broker("ann"), add_broker("bo"))
