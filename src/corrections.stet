@@ -66,6 +66,41 @@ pub proof fn withdrawal_leaves_no_trace(
   proxy.has_no_effect(book.proxies, at, without.proxies, resolution)
 }
 
+// A correction never puts votes back. If its form, or a correction of that form that isn't
+// withdrawn, has a line on a resolution that it names, then one of their lines still stands there.
+pub proof fn puts_no_votes_back(
+  proxies: [Proxy],
+  form: Int,
+  named: [Int],
+  resolution: Int,
+  at: Int,
+) {
+  require proxy.is_numbered_in_order(proxies)
+  require proxy.is_replaceable(proxies, form, named) and named.has(resolution)
+  require 0 <= at < proxies.size
+
+  claim if proxies[at].entry_on(resolution) is some(earlier) and earlier.original() == form {
+    any entry in standing_in(proxies, resolution) { entry.original() == form }
+  }
+
+  some_version_stands(proxies, at, resolution)
+}
+
+// Only a plain replacement leaves a form with no line that stands.
+proof fn some_version_stands(proxies: [Proxy], at: Int, resolution: Int) {
+  require 0 <= at < proxies.size
+
+  claim if proxies[at].entry_on(resolution) is some(earlier)
+      and earlier.instruction is not :pass(_)
+      and not proxy.is_wiped_on(proxies, at, resolution) {
+    any entry in proxy.voted_on(proxies, resolution) { entry.original() == earlier.original() }
+  }
+
+  if at < proxies.size - 1 {
+    some_version_stands(proxies[..proxies.size - 1], at, resolution)
+  }
+}
+
 spec fn is_spared(entry: Entry, form: Int) -> Bool {
   entry.instruction is :pass(_) or entry.original() != form
 }

@@ -5,7 +5,7 @@ import server/scenarios
 import server/test_db
 import ./database
 import ./model {
-  Action, ModelBasis, ModelBook, ModelQuorum, Needed, Terms, as_figures, could_be_reversed,
+  Action, ModelBasis, ModelBook, ModelQuorum, Named, Needed, Terms, as_figures, could_be_reversed,
   describe, is_carried, outstanding_in, overstruck_in, totals_of,
 }
 import ./scenes { Desk, add_broker, figures, inspector, meeting_body, result_of, with_server }
@@ -239,7 +239,7 @@ fn corrected_opening() -> List<Step> {
 test "they agree whatever becomes of corrections and their forms" (
   actions: Actions,
   form: model.Item,
-  named: model.Named,
+  named: Named,
   more_actions: Actions,
   late_actions: Actions,
   terms: Terms,
@@ -248,6 +248,26 @@ test "they agree whatever becomes of corrections and their forms" (
   again: Action = :correct_form(form + 2, named, [1, 2, 3])
   steps = corrected_opening() + (actions + [again] + more_actions).map(action => ann(action))
   play(steps, late_actions.map(action => ann(action)), terms, bos_shares: 0)
+}
+
+// A form, its correction, a plain replacement and a second correction each name any resolutions.
+test "they agree on which corrections a plain replacement rules out" {
+  set_time_limit(120s)
+  (filed, corrected) = (each(Named.all), each(Named.all))
+  with_server(() => {
+    broker = add_broker("ann")
+    for replaced in Named.all {
+      for corrected_again in Named.all {
+        desk = broker.desk(scenes.open_meeting([broker]))
+        var book = ModelBook { entitlement: 1000 }
+        book.act(desk, :file(:additional, filed, [6, 0, 0]))
+        book.act(desk, :correct_form(0, corrected, [5, 0, 0]))
+        book.act(desk, :file(:replacement, replaced, [0, 4, 0]))
+        book.act(desk, :correct_form(2, corrected_again, [3, 0, 0]))
+        compare_book(desk, book)
+      }
+    }
+  })
 }
 
 // Generated steps may miss a result that turns or settles, or an action after the closing.

@@ -244,9 +244,11 @@ fn ModelBook.is_wiped(self, line: ModelLine) -> Bool {
 }
 
 fn ModelBook.can_correct(self, form: Int, correction: [ModelLine]) -> Bool {
-  lines = @lines.filter(line => line.proxy == form and line.kind is :additional)
+  if not @lines.any(line => line.proxy == form and line.kind is :additional) { return false }
+  lines = @lines.filter(line => line.proxy == form or line.replaces == some(form))
   wiped = lines.filter(line => @is_wiped(line)).map(line => line.resolution)
-  wiped.size < lines.size and not correction.any(line => wiped.has(line.resolution))
+  not lines.all(line => wiped.has(line.resolution))
+    and not correction.any(line => wiped.has(line.resolution))
 }
 
 fn ModelBook.file(

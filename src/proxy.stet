@@ -186,7 +186,7 @@ spec fn takes_place_of(later: Instruction, earlier: Proxy, resolution: Int) -> B
   }
 }
 
-spec fn is_wiped_on(proxies: [Proxy], at: Int, resolution: Int) -> Bool {
+pub spec fn is_wiped_on(proxies: [Proxy], at: Int, resolution: Int) -> Bool {
   any later in 0..proxies.size {
     later > at
       and not proxies[later].is_withdrawn
