@@ -1,8 +1,7 @@
 # Notes
 
 ## Open questions
-1. Should a correction also cancel the old form on resolutions that it doesn't name? The ticket says that it "takes the place of that form", but SPEC.md and rule 3 say that a replacement affects only the resolutions that it names. For now rule 3 wins, so the old form, or its earlier correction, goes on counting on the others. An empty line cancels it there.
-2. Can a form be corrected if a plain replacement has wiped only some of its lines? For now it can, unless the correction names a resolution where it's wiped, since that would put the old votes back on top of their replacement.
+None.
 
 ## Rules that must always hold
 1. The shares counted for a broker on a resolution, with those of its attendees, never exceed its entitlement.
@@ -21,15 +20,17 @@
 14. A meeting's quorum and a resolution's basis never change.
 15. Correcting a form never takes a vote from another additional form, from another form's correction, or from an attendee.
 16. Withdrawing a correction leaves the count as it would be without that correction.
+17. No correction puts votes back where its form stands wiped.
 
 ## Other rules
 - Proxies take effect in the order received, whatever date is on the paper. The time that's recorded for a change is when it got its turn at the book.
 - A broker's `reference` can be used once in a meeting, even if that form is withdrawn. It's compared exactly, so `A-1` and `a-1` are two forms.
 - Shares are whole numbers. A choice that's left out of a line is zero, so a replacement with an empty line cancels what it replaces on that resolution.
 - A plain replacement, which has no `replaces`, wipes all of the broker's own earlier votes on the resolutions that it names, corrections included, and never a legal proxy. Withdrawing it brings them back.
-- A correction is a replacement whose `replaces` is the number of one of the broker's additional forms. On the resolutions that it names, it takes the place of just that form and its earlier corrections. It may name one that the form didn't, and adds its votes there.
+- A correction is a replacement whose `replaces` is the number of one of the broker's additional forms. On the resolutions that it names, it takes the place of just that form and its earlier corrections. It may name one that the form didn't, and adds its votes there. On one that it omits, the form or its earlier correction goes on counting, and an empty line cancels it there.
 - A correction draws on the entitlement when it's received, and doesn't get the old form's turn. Withdrawing it brings back what it replaced, and withdrawing the old form leaves it standing.
-- A correction gets 409 `not_replaceable` if its form doesn't exist, isn't additional or is withdrawn, or stands wiped by a plain replacement on all of its resolutions or on any that the correction names. That comes after `closed` and `too_many`, and before `duplicate`.
+- A form is taken together with its corrections that aren't withdrawn. It stands wiped on a resolution if a plain replacement in force came after any of their lines there.
+- A correction gets 409 `not_replaceable` if its form doesn't exist, isn't additional or is withdrawn, or stands wiped on a resolution that the correction names, or on every one that the form and those corrections name. That comes after `closed` and `too_many`, and before `duplicate`.
 - A `replaces` that's null gets 400, so that a missing number can't wipe every form.
 - The excess of an overvote is the last shares received, except that legal proxies come before the broker's own votes. A form that only partly fits is counted in proportion to its choices.
 - When a line is cut in proportion, the votes for are rounded down first, then those against, and abstentions get what's left.

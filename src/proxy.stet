@@ -130,7 +130,7 @@ fn without_corrected(own: [Entry]) -> List<Entry> {
 }
 
 // Returns true if the form with this number may be corrected on the resolutions that are `named`.
-// A plain replacement may have wiped just some of its lines, and the rest can still be corrected.
+// It may stand wiped on just some resolutions, and can still be corrected on the rest.
 pub fn is_replaceable(proxies: [Proxy], number: Int, named: [Int]) -> Bool {
   claim if is_numbered_in_order(proxies) {
     result == any at in 0..proxies.size {
@@ -138,20 +138,39 @@ pub fn is_replaceable(proxies: [Proxy], number: Int, named: [Int]) -> Bool {
     }
   }
 
-  at = proxies.find_where(each => each.number == number) else return false
-  form = proxies[at]
+  form = proxies.first_where(each => each.number == number) else return false
   if form.is_withdrawn or form.lines.any((_, line) => line is not :add(_)) { return false }
 
-  form.lines.any((resolution, _) => not is_wiped(proxies, at, resolution))
-    and not named.any(
-      resolution => form.lines.has(resolution) and is_wiped(proxies, at, resolution)
-    )
+  resolutions_of(proxies, number).any(resolution => not is_wiped(proxies, number, resolution))
+    and not named.any(resolution => is_wiped(proxies, number, resolution))
 }
 
-fn is_wiped(proxies: [Proxy], at: Int, resolution: Int) -> Bool {
-  claim result == is_wiped_on(proxies, at, resolution)
+// Returns true if this is the form, or a correction of it, and has a line on the resolution.
+fn Proxy.is_version_on(self, form: Int, resolution: Int) -> Bool {
+  @entry_on(resolution) is some(entry) and entry.original() == form
+}
 
-  proxies[at + 1..].any(each => each.entry_on(resolution) is some(entry) and entry.is_replacement())
+// Returns the resolutions that a form names, with those that its corrections do.
+fn resolutions_of(proxies: [Proxy], form: Int) -> Set<Int> {
+  claim every resolution: Int {
+    result.has(resolution) == proxies.any(each => each.is_version_on(form, resolution))
+  }
+
+  var found = Set<Int>()
+  for each in proxies {
+    for resolution, _ in each.lines {
+      if each.is_version_on(form, resolution) { found.add(resolution) }
+    }
+  }
+
+  found
+}
+
+fn is_wiped(proxies: [Proxy], form: Int, resolution: Int) -> Bool {
+  claim result == stands_wiped(proxies, form, resolution)
+
+  first = proxies.find_where(each => each.is_version_on(form, resolution)) else return false
+  proxies[first + 1..].any(each => each.entry_on(resolution) is some(entry) and entry.is_replacement())
 }
 
 // ## What "standing" means
@@ -194,14 +213,29 @@ pub spec fn is_wiped_on(proxies: [Proxy], at: Int, resolution: Int) -> Bool {
   }
 }
 
+// Whether this line is the form's own, or that of one of its corrections that aren't withdrawn.
+spec fn belongs_to(each: Proxy, resolution: Int, form: Int) -> Bool {
+  not each.is_withdrawn
+    and each.lines.get(resolution) is some(line)
+    and (if line is :correct(corrected, _) { corrected == form } else { each.number == form })
+}
+
+// A plain replacement in force came after any of those lines.
+spec fn stands_wiped(proxies: [Proxy], form: Int, resolution: Int) -> Bool {
+  any at in 0..proxies.size {
+    belongs_to(proxies[at], resolution, form) and is_wiped_on(proxies, at, resolution)
+  }
+}
+
 spec fn may_be_corrected(proxies: [Proxy], at: Int, named: [Int]) -> Bool {
   form = proxies.get(at) else return false
   not form.is_withdrawn
     and (every _, line in form.lines { line is :add(_) })
-    and (any resolution, _ in form.lines { not is_wiped_on(proxies, at, resolution) })
-    and every resolution in named {
-      not (form.lines.has(resolution) and is_wiped_on(proxies, at, resolution))
-    }
+    and (any resolution: Int {
+      proxies.any(each => belongs_to(each, resolution, form.number))
+        and not stands_wiped(proxies, form.number, resolution)
+    })
+    and every resolution in named { not stands_wiped(proxies, form.number, resolution) }
 }
 
 pub spec fn is_numbered_in_order(proxies: [Proxy]) -> Bool {
