@@ -25,38 +25,10 @@ test "a form that's still arriving when its token is replaced isn't counted" {
   })
 }
 
-// One request for each route that saves. Ann is account 2, Bo is 3, and the deputy inspector is 4.
-const writes: List<(Text, Text, Text)> = [
-  ("POST", "/accounts", `{"name":"Eve","role":"broker"}`),
-  ("POST", "/meetings", scenes.meeting_body([(2, 5)])),
-  ("POST", "/meetings/1/brokers", `{"broker":3,"shares":5}`),
-  ("PUT", "/meetings/1/brokers/2/entitlement", `{"shares":900}`),
-  (
-    "POST",
-    "/meetings/1/brokers/2/proxies",
-    `{"kind":"additional","reference":"B","lines":[{"resolution":1}]}`,
-  ),
-  ("POST", "/meetings/1/brokers/2/proxies/1/ballot", `{"lines":[{"resolution":1,"for":5}]}`),
-  (
-    "POST",
-    "/meetings/1/brokers/2/rulings",
-    `{"proxy":1,"resolution":1,"strike":{"shares":5},"reason":"Sold"}`,
-  ),
-  ("POST", "/meetings/1/brokers/2/rulings/1/withdraw", `{}`),
-  ("POST", "/meetings/1/brokers/2/proxies/1/withdraw", `{}`),
-  ("POST", "/meetings/1/close", `{}`),
-  ("POST", "/accounts/4/token", `{}`),
-]
-
 test "no route saves anything for a token that's replaced while the request arrives" {
   with_server(() => {
-    ann = lone_desk()
-    _ = add_broker("bo")
-    _ = ann.pass("A", `{"resolution":1,"shares":1200}`)
-    _ = ann.used_by(inspector()).strike(1, 1, `{"shares":5}`)
-    _ = inspector().post("/accounts", `{"name":"Di","role":"inspector"}`)
-
-    for (method, path, body) in writes {
+    scenes.prepare_for_writes()
+    for (method, path, body) in scenes.writes {
       thief = scenes.with_new_token("thief", 4).with_slow_body(1s)
       (reply, deputy) = tasks.all(
         () => thief.call(method, path, body),

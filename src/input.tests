@@ -1,6 +1,7 @@
 // A write is refused unless all of its body and its query is used.
 import keys
 import server/scenarios
+import server/test_db
 import ./scenes { inspector, lone_desk, with_server }
 
 with scenarios, keys.Keys, keys.KeyChecks = scenes.server_keys()
@@ -40,5 +41,55 @@ test "nor is a ruling's withdrawal, or a request for a token" {
     // Ann reads this with her first token, which is the only one on record.
     expect ann.position(1) == "700/300/0, 0 held, 0 unvoted"
     expect inspector().get("/accounts/2/tokens").int_at("items.size") == 1
+  })
+}
+
+// Returns the body with something added that means nothing, in each way: a field in each of its
+// objects, or more JSON around it.
+fn with_extras(body: Str) -> List<Text> {
+  var bodies: List<Text> = ["{body}{body}", "[{body}]", "nonsense", "null", " "]
+  for at, byte in body.bytes {
+    if byte != '{' { continue }
+    comma = if body[at + 1] == '}' { "" } else { "," }
+    bodies.push("{body[..=at]}\"extra\":null{comma}{body[at + 1..]}")
+  }
+
+  bodies
+}
+
+// Returns every row of the service's own tables. The library's begin with st_.
+fn saved_rows() -> List<List<Text?>> {
+  test_db.rows("""
+    select query_to_xml(format('select * from %I', tablename), false, false, '')::text
+    from pg_tables where schemaname = 'public' and tablename !~ '^st_' order by tablename
+    """)
+}
+
+// A route that's added later fails this until it's among the writes.
+test "every write gets 400 and changes nothing if there's anything more in its body or its query" {
+  set_time_limit(120s)
+  with_server(() => {
+    scenes.prepare_for_writes()
+    for (method, pattern) in scenarios.served_routes() {
+      paths = scenarios.fill_in_path(pattern, ["1", "2", "4"])
+      is_listed = scenes.writes.any(write => write.0 == method and paths.has(write.1))
+      expect (pattern, is_listed) == (pattern, method != "GET")
+    }
+
+    for (method, path, body) in scenes.writes {
+      before = saved_rows()
+      for query in ["resolution=2", "limit=1", "extra", "=1"] {
+        target = "{path}?{query}"
+        expect (target, inspector().call(method, target, body).status()) == (target, 400)
+      }
+
+      for sent in with_extras(body) {
+        expect (path, sent, inspector().call(method, path, sent).status()) == (path, sent, 400)
+      }
+
+      expect saved_rows() == before
+      expect inspector().call(method, path, body).status() is 200..=204
+      expect saved_rows() != before
+    }
   })
 }

@@ -142,3 +142,46 @@ pub fn quorum_of(meeting: Str) -> Text {
 pub fn close_polls(meeting: Str) {
   expect inspector().post("{meeting}/close", "").status() == 204
 }
+
+// A request for each route that saves, and for each kind of form. An inspector can send them in
+// this order, after `prepare_for_writes`.
+pub const writes: List<(Text, Text, Text)> = [
+  ("POST", "/accounts", `{"name":"Eve","role":"broker"}`),
+  ("POST", "/meetings", meeting_body([(2, 5)])),
+  ("POST", "/meetings/1/brokers", `{"broker":3,"shares":5}`),
+  ("PUT", "/meetings/1/brokers/2/entitlement", `{"shares":900}`),
+  (
+    "POST",
+    "/meetings/1/brokers/2/proxies",
+    `{"kind":"additional","reference":"B","lines":[{"resolution":1}]}`,
+  ),
+  (
+    "POST",
+    "/meetings/1/brokers/2/proxies",
+    `{"kind":"replacement","reference":"C","replaces":2,"lines":[{"resolution":1}]}`,
+  ),
+  (
+    "POST",
+    "/meetings/1/brokers/2/proxies",
+    `{"kind":"legal","reference":"D","attendee":"Cy","lines":[{"resolution":2,"shares":5}]}`,
+  ),
+  ("POST", "/meetings/1/brokers/2/proxies/1/ballot", `{"lines":[{"resolution":1,"for":5}]}`),
+  (
+    "POST",
+    "/meetings/1/brokers/2/rulings",
+    `{"proxy":1,"resolution":1,"strike":{"shares":5},"reason":"Sold"}`,
+  ),
+  ("POST", "/meetings/1/brokers/2/rulings/1/withdraw", `{}`),
+  ("POST", "/meetings/1/brokers/2/proxies/1/withdraw", `{}`),
+  ("POST", "/meetings/1/close", `{}`),
+  ("POST", "/accounts/4/token", `{}`),
+]
+
+// Ann is account 2, Bo is 3, and the deputy inspector is 4.
+pub fn prepare_for_writes() {
+  ann = lone_desk()
+  _ = add_broker("bo")
+  _ = ann.pass("A", `{"resolution":1,"shares":1200}`)
+  _ = ann.used_by(inspector()).strike(1, 1, `{"shares":5}`)
+  _ = inspector().post("/accounts", `{"name":"Di","role":"inspector"}`)
+}
