@@ -21,6 +21,7 @@ None.
 15. Correcting a form never takes a vote from another additional form, from another form's correction, or from an attendee.
 16. Withdrawing a correction leaves the count as it would be without that correction.
 17. No correction puts votes back where its form stands wiped.
+18. No write is carried out with part of its body or query ignored.
 
 ## Other rules
 - Proxies take effect in the order received, whatever date is on the paper. The time that's recorded for a change is when it got its turn at the book.

@@ -70,6 +70,8 @@ The **register** is the sum of the entitlements. A broker's **present** shares a
 
 A list has `items`, and a `next` to pass as `?after=`. A refusal has an `error`, and often a `code`. A write that's repeated with the same `Idempotency-Key` header gets the first reply. `GET /healthz` needs no token.
 
+A write gets 400, and changes nothing, if it has a query parameter or a field that it doesn't take. A withdrawal, a closing and a request for a token take no body but an empty one or `{}`. A caller who isn't let in to the route or the book is told that first.
+
 ## What's proved, and what's tested
 ### Proved of the counting
 These hold for any proxies and entitlements. They're about a book once it has been read from the database, and rest on the few lines that say how many shares a line claims and how it's marked.
@@ -126,6 +128,6 @@ A proof knows which functions are called and with what, but not what their SQL d
 - The server agrees with a plain model after each of a generated series of actions, before and after the closing: on what's refused, each line's part, the statements, the results on each basis and under each quorum, the attendance, the overvotes and the overstruck shares. So does the migration that works out the overstruck shares for saved meetings, which have no corrections.
 - Each kind of caller gets just the accounts and tokens that it may, and no route lets an inspector who isn't the admin change another inspector's account.
 - What a broker is told doesn't depend on another's votes. One test plays the same meetings with and without one broker's votes, and compares every reply to the other, on every route. It doesn't compare how long they take.
-- A replaced token saves nothing more, on each route that writes.
+- A replaced token saves nothing more, on each route that writes. Each of those refuses anything more in its body or its query, and then changes no row.
 - A report makes at most one pass over the saved counts. That test needs `psql`.
 - Other tests race the callers, inject faults, search for 500s, and run two copies at the largest sizes.

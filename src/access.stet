@@ -12,6 +12,7 @@ import server/owned
 import server/row
 import server/tables
 import server/verbs
+import ./input
 import ./votes { Shares }
 
 // ## Callers
@@ -63,14 +64,19 @@ fn lock_token(caller: SignedIn<User>, edit tx: Tx) {
     else fail error.new(401, code: "token_replaced")
 }
 
+// Every write's caller is an Inspector, a LockedBook or an Inspection, and each refuses a query once
+// it has let the caller in.
+data WriteRequest { request: http.Request }
+
 // The caller of a change that only an inspector may make, and that isn't to one book.
 pub check Inspector { staff: Staff<User> }
 
 pub Inspector is verbs.Caller<User> {
   checks = ["an inspector"]
 
-  fn admit(take by: Staff<User>, _given: (), edit tx: Tx) -> Inspector {
+  fn admit(take by: Staff<User>, given: WriteRequest, edit tx: Tx) -> Inspector {
     lock_token(http.caller_of_staff(by), edit tx)
+    input.check_no_query(given.request)
     Inspector { staff: by }
   }
 }
@@ -204,7 +210,7 @@ pub check LockedBook {
 // A locked book, for the routes that only an inspector may use.
 pub check Inspection { pub readonly locked: LockedBook }
 
-data BookPath { meeting: Int, broker: Int }
+data BookPath { meeting: Int, broker: Int, request: http.Request }
 
 pub Book is verbs.Caller<User> {
   checks = ["the book's broker or an inspector"]
@@ -234,6 +240,7 @@ pub Inspection is verbs.Caller<User> {
 fn lock_book(user: MaybeStaff<User>, path: BookPath, edit tx: Tx) -> LockedBook {
   lock_token(user.caller, edit tx)
   id = error.found(tx.one<Int>("select id from {holding_at(user, path)} for update"))
+  input.check_no_query(path.request)
 
   // This has to be a later statement, to see a closing that the lock had to wait for.
   is_open = row.required(

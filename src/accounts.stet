@@ -6,6 +6,7 @@ import server/db { Page, Tx }
 import server/http { Created, Staff }
 import server/verbs { Verbs }
 import ./access { Inspector, Role, User }
+import ./input { NoBody }
 import ./meetings { Paging }
 
 pub fn add_routes(edit router: http.Router<User>) {
@@ -33,7 +34,7 @@ fn list_accounts(inspector: Staff<User>, paging: Paging) -> Page<Account> {
 }
 
 // The account's last token stops working.
-fn replace_token(inspector: Inspector, edit tx: Tx, id: Int) -> http.Response {
+fn replace_token(inspector: Inspector, edit tx: Tx, id: Int, _: NoBody) -> http.Response {
   token = auth.new_token()
   inspector.set_token(edit tx, id, token.hash)
   http.json_with_token(201, "token", token)

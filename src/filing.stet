@@ -9,6 +9,7 @@ import server/row
 import server/verbs { Verbs }
 import ./access { Book, LockedBook, User }
 import ./forms { Kind, Line, LineView, SentForm, VoteLine }
+import ./input { NoBody }
 import ./ledger { Ballot, Numbered, Statement }
 import ./meetings { Paging }
 import ./proxy
@@ -92,7 +93,7 @@ fn ballot_under(book: Book, edit tx: Tx, number: Int) -> List<VoteLine> {
 }
 
 // The form stays on record. Withdrawing it again changes nothing.
-fn withdraw_proxy(locked: LockedBook, edit tx: Tx, number: Int) -> Statement {
+fn withdraw_proxy(locked: LockedBook, edit tx: Tx, number: Int, _: NoBody) -> Statement {
   if not locked.is_inspector {
     locked.check_open()
     if not ballot_under(locked.book, edit tx, number).is_empty() {

@@ -93,3 +93,26 @@ test "every write gets 400 and changes nothing if there's anything more in its b
     }
   })
 }
+
+test "a caller who isn't let in is told that first, and a read still ignores what it doesn't use" {
+  with_server(() => {
+    (ann, bo) = (lone_desk(), scenes.add_broker("bo").client)
+    _ = ann.add("A", `{"resolution":1,"for":600}`)
+    (query, body) = each(("?resolution=2", ""), ("", `{"resolution":2}`))
+    withdrawal = "{ann.path}/proxies/1/withdraw{query}"
+    expect scenarios.anonymous().post(withdrawal, body).status() == 401
+    expect bo.post(withdrawal, body).status() == 404
+    expect ann.client.post("{ann.path}/rulings/1/withdraw{query}", body).status() == 403
+    expect ann.client.post("{ann.meeting}/close{query}", body).status() == 403
+
+    for path in [ann.path, "{ann.path}/proxies", "{ann.meeting}/results"] {
+      expect inspector().call("GET", "{path}{query}", body).body == inspector().get(path).body
+    }
+  })
+}
+
+test "spaces in an empty object, or a question mark with nothing after it, aren't refused" {
+  with_server(() => {
+    expect inspector().post("{lone_desk().meeting}/close?", "\{ }\n").status() == 204
+  })
+}

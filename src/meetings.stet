@@ -10,6 +10,7 @@ import server/row
 import server/verbs { Verbs }
 import ./access { Inspector, User }
 import ./attendance { Quorum }
+import ./input { NoBody }
 import ./outcome { Basis, Threshold }
 import ./register { Entitlement, max_brokers }
 
@@ -95,7 +96,7 @@ fn show_meeting(user: MaybeStaff<User>, edit tx: Tx, meeting: Int) -> MeetingVie
 }
 
 // Locking every book waits for the forms that are being filed, so none is saved after this replies.
-fn close_polls(inspector: Inspector, edit tx: Tx, meeting: Int) {
+fn close_polls(inspector: Inspector, edit tx: Tx, meeting: Int, _: NoBody) {
   if lock(inspector, edit tx, meeting).closed_at is not none { return }
   _ = tx.all<Int>("select id from {inspector.holdings()} where meeting_id = {meeting} for update")
 

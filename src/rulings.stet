@@ -9,6 +9,7 @@ import server/http { Created }
 import server/row
 import server/verbs { Verbs }
 import ./access { Book, Inspection, User }
+import ./input { NoBody }
 import ./ledger { Numbered, Ruling, Statement }
 import ./meetings { Paging }
 import ./proxy
@@ -107,7 +108,7 @@ fn list_rulings(book: Book, edit tx: Tx, paging: Paging) -> Page<RulingView> {
 
 // Gives back the struck shares. The ruling stays on record, and withdrawing it again changes
 // nothing.
-fn withdraw_ruling(inspection: Inspection, edit tx: Tx, number: Int) -> Statement {
+fn withdraw_ruling(inspection: Inspection, edit tx: Tx, number: Int, _: NoBody) -> Statement {
   tx.must_change("""
     update {inspection.rulings()}
     set withdrawn_by = coalesce(withdrawn_by, {inspection.locked.book.account_id}),
