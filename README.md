@@ -68,7 +68,7 @@ A ruling lasts until it's withdrawn, so it can go on cutting a line after the ex
 
 The **register** is the sum of the entitlements. A broker's **present** shares are the most that it has counted on any one resolution, and a resolution's **non-votes** are the shares present that aren't counted on it. A resolution passes if the quorum is met and its votes for reach its threshold of its **basis**: the votes for and against (`cast`), those and the abstentions (`counted`), or the whole `register`.
 
-A list has `items`, and a `next` to pass as `?after=`. A refusal has an `error`, and often a `code`. A write that's repeated with the same `Idempotency-Key` header gets the first reply. `GET /healthz` needs no token.
+A list has `items`, and a `next` to pass as `?after=`. A refusal has an `error`, and often a `code`. A write that's repeated with the same `Idempotency-Key` header gets the first reply. The exception is a request for a token, which isn't stored and so can't be sent again: a repeat gives a new one, and ends the first. `GET /healthz` needs no token.
 
 A write gets 400, and changes nothing, if it has a query parameter or a field that it doesn't take. A withdrawal, a closing and a request for a token take no body but an empty one or `{}`. A caller who isn't let in to the route or the book is told that first.
 

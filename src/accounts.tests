@@ -128,6 +128,17 @@ test "inspectors can see who took each of an account's tokens, and when" {
   })
 }
 
+test "a request for a token that's repeated with its key gives a new one, and ends the first" {
+  with_server(() => {
+    _ = new_account(inspector(), "broker")
+    keyed = inspector().with_header("idempotency-key", "k")
+    tokens = List.filled_by(2, _ => take_token(keyed, 2).text_at("token"))
+    expect tokens.map(token => scenes.with_token("ann", token).get("/meetings").status())
+      == [401, 200]
+    expect issuers(2) == [1, 1]
+  })
+}
+
 test "tokens that are taken together are each recorded, and only the last on record works" {
   with_server(() => {
     takers = [inspector(), add_deputy("x"), add_deputy("y")]
