@@ -1,6 +1,6 @@
 import keys
 import tasks
-import server/scenarios
+import server/scenarios { TestClient }
 import ./scenes { add_broker, inspector, lone_desk, refusal, result_of, with_server }
 
 with scenarios, keys.Keys, keys.KeyChecks = scenes.server_keys()
@@ -41,5 +41,48 @@ test "a broker that was left off the register is added once" {
 
     expect inspector().get("{meeting}/brokers").json_at("items.1") == body
     expect result_of(meeting, 1) == "0/0/0, 0 held, 1250 unvoted: failing"
+  })
+}
+
+// Describes each of a meeting's register changes, as in "2 from 1000 to 1200 by 1".
+fn changes_to(meeting: Str) -> List<Text> {
+  listed = inspector().get("{meeting}/register-changes")
+  List.filled_by(listed.int_at("items.size"), at => {
+    fields = ["broker", "old_shares", "shares", "changed_by"].map(
+      name => listed.int_at("items.{at}.{name}")
+    )
+    "{fields[0]} from {fields[1]} to {fields[2]} by {fields[3]}"
+  })
+}
+
+// Returns the client of a new inspector who isn't the admin.
+fn add_deputy() -> TestClient {
+  added = inspector().post("/accounts", `{"name":"Di","role":"inspector"}`)
+  scenes.with_new_token("di", added.int_at("id"))
+}
+
+test "a change to the register that reverses a result is on record, once" {
+  with_server(() => {
+    (broker, bo, deputy) = (add_broker("ann"), add_broker("bo"), add_deputy())
+    body = scenes.with_quorum(scenes.meeting_body([(broker.id, 1000)]), "majority")
+    _ = inspector().post("/meetings", body)
+    ann = broker.desk("/meetings/1")
+    _ = ann.add("A", `{"resolution":1,"for":600}`)
+    scenes.close_polls(ann.meeting)
+    expect result_of(ann.meeting, 1).ends_with("passing, settled")
+    expect changes_to(ann.meeting).is_empty()
+
+    keyed = ann.used_by(deputy.with_header("idempotency-key", "k"))
+    for _ in 0..2 { expect keyed.set_entitlement(1200).status() == 200 }
+    expect result_of(ann.meeting, 1).ends_with("failing, settled")
+    added = json.encode(Entitlement { broker: bo.id, shares: 50 })
+    for status in [201, 409] {
+      expect inspector().post("{ann.meeting}/brokers", added).status() == status
+    }
+
+    expect changes_to(ann.meeting) == ["2 from 1000 to 1200 by 4", "3 from 0 to 50 by 1"]
+    expect ann.client.get("{ann.meeting}/register-changes").status() == 403
+    expect changes_to(scenes.open_meeting([broker, bo])).is_empty()
+    expect inspector().get("/meetings/99/register-changes").status() == 404
   })
 }
