@@ -337,5 +337,61 @@ pub Migrations is db.Schema {
           add foreign key (holding_id, replaces) references proxy
         """,
     ).block_rollback(),
+    // An older build would change the register without a record. The foreign key is to the book,
+    // since one to the meeting would lock that after the book.
+    db.step(
+      "create_register_change",
+      """
+        create table register_change (
+          id bigserial primary key,
+          meeting_id bigint not null,
+          broker_id bigint not null,
+          old_shares bigint not null,
+          shares bigint not null,
+          changed_by bigint not null references account,
+          changed_at timestamptz not null default clock_timestamp(),
+          foreign key (meeting_id, broker_id) references holding (meeting_id, broker_id));
+        create index register_change_by_meeting on register_change (meeting_id, id);
+        create index register_change_by_broker on register_change (meeting_id, broker_id, id)
+        """,
+    ).block_rollback(),
+    // A meeting's first brokers aren't changes. They're known by being added in its transaction.
+    db.step(
+      "add_meeting_added_in",
+      """
+        alter table meeting add column added_in xid8;
+        alter table meeting alter column added_in set default pg_current_xact_id()
+        """,
+    ),
+    db.step(
+      "add_holding_added_in",
+      """
+        alter table holding add column added_in xid8;
+        alter table holding alter column added_in set default pg_current_xact_id()
+        """,
+    ),
+    db_rules.on_insert(
+      "new_broker_is_recorded",
+      "holding",
+      """
+        exists (select 1 from meeting where id = new.meeting_id and added_in = new.added_in)
+        or exists (select 1 from register_change
+          where meeting_id = new.meeting_id and broker_id = new.broker_id
+            and old_shares = 0 and shares = new.entitlement)
+        """,
+    ),
+    db_rules.on_update(
+      "new_entitlement_is_recorded",
+      "holding",
+      """
+        (new.meeting_id, new.broker_id) = (old.meeting_id, old.broker_id)
+        and (new.entitlement = old.entitlement
+          or (select old_shares = old.entitlement and shares = new.entitlement from register_change
+            where meeting_id = new.meeting_id and broker_id = new.broker_id order by id desc limit 1))
+        """,
+    ),
+    db_rules.on_delete("broker_stays_on_register", "holding", "false"),
+    db_rules.on_update("register_change_is_final", "register_change", "false"),
+    db_rules.on_delete("register_change_is_kept", "register_change", "false"),
   ]
 }

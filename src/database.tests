@@ -100,8 +100,56 @@ test "every table of a book's notes its changes" {
 test "a count that's saved has to add up to the entitlement" {
   with_server(() => {
     _ = full_book()
-    expect outcome_of(["update holding set entitlement = 999", save_count()])
+    expect outcome_of([set_entitlement(999), record_change(2, 1000, 999), save_count()])
       == broke("position_matches_entitlement")
+  })
+}
+
+fn set_entitlement(shares: Int) -> sql.Statement { "update holding set entitlement = {shares}" }
+
+fn record_change(broker: Int, old_shares: Int, shares: Int) -> sql.Statement {
+  """
+    insert into register_change (meeting_id, broker_id, old_shares, shares, changed_by)
+    values (1, {broker}, {old_shares}, {shares}, 1)
+    """
+}
+
+// Changes Ann's entitlement and saves her count, in a meeting where she has voted nothing.
+fn corrected_to(shares: Int) -> List<sql.Statement> {
+  [set_entitlement(shares), "update stored_position set unvoted = {shares}"]
+}
+
+test "an entitlement only changes with a record of both figures, and the record stays" {
+  with_server(() => {
+    _ = lone_desk().add("A", `{"resolution":1}`)
+    unrecorded = broke("new_entitlement_is_recorded")
+    expect outcome_of(corrected_to(1200)) == unrecorded
+    expect outcome_of(corrected_to(1200) + [record_change(2, 999, 1200)]) == unrecorded
+    expect outcome_of(corrected_to(1200) + [record_change(2, 1000, 1201)]) == unrecorded
+    expect outcome_of(corrected_to(1200) + [record_change(2, 1000, 1200)]) == "committed"
+
+    // An earlier record doesn't cover the same change when it's made again.
+    expect outcome_of(corrected_to(1000) + [record_change(2, 1200, 1000)]) == "committed"
+    expect outcome_of(corrected_to(1200)) == unrecorded
+
+    expect outcome_of(["update register_change set changed_by = 2"])
+      == broke("register_change_is_final")
+    expect outcome_of(["delete from register_change"]) == broke("register_change_is_kept")
+  })
+}
+
+test "once a meeting exists, a broker is only added with a record, and is never taken off" {
+  with_server(() => {
+    _ = lone_desk()
+    _ = scenes.add_broker("bo")
+    expect outcome_of(["delete from holding"]) == broke("broker_stays_on_register")
+    expect outcome_of(["update holding set broker_id = 3"]) == broke("new_entitlement_is_recorded")
+
+    add_bo: sql.Statement =
+      "insert into holding (meeting_id, broker_id, entitlement) values (1, 3, 50)"
+    expect outcome_of([add_bo]) == broke("new_broker_is_recorded")
+    expect outcome_of([add_bo, record_change(3, 0, 51)]) == broke("new_broker_is_recorded")
+    expect outcome_of([add_bo, record_change(3, 0, 50)]) == "committed"
   })
 }
 

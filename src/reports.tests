@@ -179,7 +179,12 @@ test "the database refuses a count that's over the entitlement" {
         ..,
       }
 
-      expect db.execute("update holding set entitlement = 999") fails error.Error {
+      expect db.execute("""
+        with recorded as (
+          insert into register_change (meeting_id, broker_id, old_shares, shares, changed_by)
+          values (1, 2, 1000, 999, 1))
+        update holding set entitlement = 999
+        """) fails error.Error {
         status: 500,
         ..,
       }
