@@ -22,6 +22,7 @@ None.
 16. Withdrawing a correction leaves the count as it would be without that correction.
 17. No correction puts votes back where its form stands wiped.
 18. No write is carried out with part of its body or query ignored.
+19. Once a meeting exists, its register never changes without a record of who changed it, and no record is altered or lost.
 
 ## Other rules
 - Proxies take effect in the order received, whatever date is on the paper. The time that's recorded for a change is when it got its turn at the book.
@@ -51,6 +52,7 @@ None.
 - Shares that are passed to an attendee are still claimed if it doesn't vote them, so they leave no room for struck ones. Withdrawing that legal proxy can make shares overstruck, and unsettle a quorum or a result, even after the closing.
 - Closed polls can't be reopened. After that, no proxy or ballot is taken, and brokers can't withdraw. Inspectors can still withdraw a proxy, rule, and correct the register.
 - Results go by the register alone, so every holder who may vote has to be on it, as a broker. To take one off, set its entitlement to zero.
+- A correction of an entitlement is recorded even if the figure stays the same. The brokers that a meeting begins with aren't changes, and changes from before the record was kept have none.
 - Every inspector can see and manage every meeting.
 - A token from before the record of tokens keeps working, with no record, until a new one is taken for its account.
 - A meeting has up to 100 resolutions and 5,000 brokers. A broker can file 1,000 proxies in it, counting withdrawn ones. An entitlement or a line has up to a trillion shares.

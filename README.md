@@ -10,7 +10,9 @@ Postgres 14 or later has to be installed. Build with `stet build`, and start the
 
 That uses a development database. For a real one, set DATABASE_URL. The service listens on HOST and PORT, which default to 127.0.0.1:8080, and several copies can share a database. ADMIN_TOKEN signs in the admin, which is account 1 and the first inspector.
 
-To upgrade from a build that has no corrections, stop its copies first. One that's still serving takes a correction for a replacement of every form, and may save that count, which the reports then use until the book next changes. It can't be started again.
+To upgrade from a build that has no record of register changes, stop its copies first. One that's still serving gets 500 for a change to the register, and it can't be started again. Earlier changes have no record.
+
+A build that has no corrections also takes a correction for a replacement of every form, and may save that count, which the reports then use until the book next changes.
 
 A build that has no quorum also ignores a meeting's quorum and each resolution's basis, so it may pass what shouldn't pass. Its saved meetings have no quorum, and go by the votes cast.
 
@@ -46,6 +48,7 @@ BOOK stands for `/meetings/:meeting/brokers/:broker`, which is one broker's busi
 | `GET /meetings` *, `GET /meetings/:meeting` * | The meetings, and one meeting's `quorum` and numbered resolutions |
 | `POST /meetings/:meeting/brokers`, and `GET` | The register: a `broker` and its `shares` |
 | `PUT BOOK/entitlement` | The corrected `shares` |
+| `GET /meetings/:meeting/register-changes` | Each correction, and each broker that was added later, oldest first: its `broker`, `old_shares`, `shares`, `changed_by` and `changed_at`. An added broker's `old_shares` are 0 |
 | `POST BOOK/proxies` * | A `kind`, a `reference` and `lines`. For `additional` and `replacement`, a line has a `resolution`, and any of `for`, `against` and `abstain`. A `replacement` may give `replaces`, the number of an additional form, to correct just that one. A `legal` proxy names an `attendee`, and its lines have a `resolution` and `shares` |
 | `GET BOOK/proxies` *, `GET BOOK/proxies/:number` * | The forms as they were filed. Only a correction has `replaces` |
 | `POST BOOK/proxies/:number/withdraw` * | Withdraws a form |
@@ -120,6 +123,7 @@ A proof knows which functions are called and with what, but not what their SQL d
 - A reference is used once in a book.
 - Only a replacement has a `replaces`, and that's an earlier form in the same book.
 - A saved ruling's strike is never changed, and a withdrawn one never comes back.
+- An entitlement only changes, and a broker is only added to an existing meeting, with a record of the old and new figures, which is never changed or deleted. No broker is taken off a register. That the record names the real caller is only tested.
 - The admin has no token but ADMIN_TOKEN.
 - A new token has a record, which is never changed or deleted. An inspector's names the admin or that inspector as its taker. That it names the real caller is only tested.
 

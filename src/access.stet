@@ -163,6 +163,32 @@ Holdings is tables.Shared {
   fixed = ["meeting_id", "broker_id"]
 }
 
+pub type RegisterChanges {}
+RegisterChanges is tables.Shared { name = "register_change" }
+
+pub fn register_changes(_: Staff<User>, meeting: Int) -> sql.Rows<RegisterChanges> {
+  RegisterChanges.rows().where("meeting_id = {meeting}").read_only()
+}
+
+data NewChange is Row {
+  meeting_id: Int,
+  broker_id: Int,
+  old_shares: Shares,
+  shares: Shares,
+  changed_by: Int,
+}
+
+// A meeting's records take turns, so their ids and times are in the order of their commits, and a
+// reader who is paging misses none. The meeting's own lock won't do, as it comes before a book's.
+fn record(edit tx: Tx, change: NewChange) {
+  tx.execute("select pg_advisory_xact_lock(hashtextextended('register', {change.meeting_id}))")
+  tx.insert(RegisterChanges.rows(), change)
+}
+
+pub fn Inspector.record_addition(self, edit tx: Tx, meeting_id: Int, broker_id: Int, shares: Shares) {
+  record(edit tx, NewChange { meeting_id, broker_id, old_shares: 0, shares, changed_by: @id() })
+}
+
 pub type Positions {}
 Positions is tables.Shared { name = "stored_position" }
 
@@ -197,6 +223,7 @@ pub fn visible_resolutions(user: MaybeStaff<User>) -> sql.Rows<Resolutions> {
 pub check Book {
   pub readonly id: Int,
   pub readonly meeting_id: Int,
+  pub readonly broker_id: Int,
   pub readonly account_id: Int,  // The caller's, which may be an inspector's.
 }
 
@@ -257,7 +284,7 @@ fn holding_at(user: MaybeStaff<User>, path: BookPath) -> sql.Writable<Holdings, 
 fn book_of(user: MaybeStaff<User>, path: BookPath, id: Int) -> Book {
   proved require user.staff is not none or account_id(user) == path.broker
 
-  Book { id, meeting_id: path.meeting, account_id: account_id(user) }
+  Book { id, meeting_id: path.meeting, broker_id: path.broker, account_id: account_id(user) }
 }
 
 pub fn Book.entitlement(self, edit tx: Tx) -> Shares {
@@ -278,7 +305,16 @@ pub fn Book.resolution_count(self, edit tx: Tx) -> Int {
 }
 
 pub fn Inspection.set_entitlement(self, edit tx: Tx, shares: Shares) {
-  tx.must_change("update {Holdings.rows()} set entitlement = {shares} where id = {@locked.book.id}")
+  book = @locked.book
+  record(edit tx, NewChange {
+    meeting_id: book.meeting_id,
+    broker_id: book.broker_id,
+    old_shares: book.entitlement(edit tx),
+    shares,
+    changed_by: book.account_id,
+  })
+
+  tx.must_change("update {Holdings.rows()} set entitlement = {shares} where id = {book.id}")
 }
 
 pub type Proxies {}

@@ -49,6 +49,7 @@ fn set_up_broker(name: Str) -> Customer {
   _ = floor.strike(1, 1, `{"for":5,"against":5,"abstain":5}`)
   _ = floor.strike(2, 1, `{"shares":10}`)
   _ = desk.correct(1, "{name} 3", `{"resolution":2,"for":100}`)
+  _ = floor.set_entitlement(1000)
   _ = desk.get("/resolutions/1")
 
   // A second meeting gives the list a second page.
@@ -69,6 +70,7 @@ fn set_up_broker(name: Str) -> Customer {
       "/meetings/:meeting/overvotes",
       "/meetings/:meeting/overstruck",
       "/meetings/:meeting/attendance",
+      "/meetings/:meeting/register-changes",
       "/meetings/:meeting/brokers",
       "/meetings/:meeting/brokers/:broker/entitlement",
       "/meetings/:meeting/brokers/:broker/proxies/:number/ballot",
@@ -77,6 +79,7 @@ fn set_up_broker(name: Str) -> Customer {
     never_changes: [
       ([broker.client], "select * from meeting"),
       ([broker.client], "select * from holding"),
+      ([broker.client], "select * from register_change"),
       ([broker.client], "select * from ballot"),
       ([broker.client], "select * from ruling"),
       ([deputy], "select * from account where role = 'inspector' and id <> {deputy_id}"),

@@ -15,6 +15,7 @@ pub fn add_routes(edit router: http.Router<User>) {
   router.query("GET /meetings/:meeting/brokers", list_entitlements)
   router.change("POST /meetings/:meeting/brokers", add_entitlement)
   router.change("PUT /meetings/:meeting/brokers/:broker/entitlement", correct_entitlement)
+  router.query("GET /meetings/:meeting/register-changes", list_changes)
 }
 
 pub const max_brokers = 5_000
@@ -71,6 +72,7 @@ fn add_entitlement(
 ) -> Created<Entitlement> {
   _ = meetings.lock(inspector, edit tx, meeting)
   enter(inspector, edit tx, meeting, [new])
+  inspector.record_addition(edit tx, meeting, new.broker, new.shares)
   Created(new)
 }
 
@@ -79,4 +81,23 @@ data Correction is Json { shares: Shares }
 fn correct_entitlement(inspection: Inspection, edit tx: Tx, correction: Correction) -> Statement {
   inspection.set_entitlement(edit tx, correction.shares)
   ledger.recount(inspection.locked, edit tx)
+}
+
+data Change is Row {
+  id: Int = 0,
+  broker_id: Int,
+  old_shares: Shares,
+  shares: Shares,
+  changed_by: Int,
+  changed_at: Moment,
+}
+
+Change is Json {
+  skip id
+  broker_id as "broker"
+}
+
+fn list_changes(inspector: Staff<User>, edit tx: Tx, meeting: Int, paging: Paging) -> Page<Change> {
+  _ = meetings.find(inspector, edit tx, meeting)
+  tx.page<Change>(access.register_changes(inspector, meeting), "id", paging.page())
 }

@@ -86,3 +86,62 @@ test "a change to the register that reverses a result is on record, once" {
     expect inspector().get("/meetings/99/register-changes").status() == 404
   })
 }
+
+test "changes are paged oldest first, with their times, even one that changes no figure" {
+  with_server(() => {
+    desk = lone_desk().used_by(inspector())
+    _ = desk.set_entitlement(1000)
+    expect desk.set_entitlement(-1).status() == 400
+    scenarios.wait(1h)
+    _ = desk.set_entitlement(0)
+
+    first = inspector().get("{desk.meeting}/register-changes?limit=1")
+    expect first.int_at("items.size") == 1 and first.int_at("items.0.shares") == 1000
+    expect first.text_at("items.0.changed_at").starts_with("2027-03-01T09:")
+    second = inspector().get("{desk.meeting}/register-changes?after={first.text_at("next")}")
+    changed_at = second.text_at("items.0.changed_at")
+    expect changed_at.starts_with("2027-03-01T10:")
+    fields = `"broker":2,"old_shares":1000,"shares":0,"changed_by":1`
+    expect second.json_at("items") == "[\{{fields},\"changed_at\":\"{changed_at}\"}]"
+  })
+}
+
+test "changes that race each other and the closing are each recorded, and lead to the register" {
+  with_server(() => {
+    (ann, bo, cy) = (add_broker("ann"), add_broker("bo"), add_broker("cy"))
+    (meeting, callers) = (scenes.open_meeting([ann, bo]), [inspector(), add_deputy()])
+    added = json.encode(Entitlement { broker: cy.id, shares: 50 })
+    statuses = tasks.map_index(6, i => {
+      caller = callers[i % 2]
+      match i {
+        0 => caller.post("{meeting}/close", "").status()
+        1 => caller.post("{meeting}/brokers", added).status()
+        2 => bo.desk(meeting).used_by(caller).set_entitlement(i).status()
+        else => ann.desk(meeting).used_by(caller).set_entitlement(i).status()
+      }
+    })
+
+    expect statuses == [204, 201, 200, 200, 200, 200]
+    changes = changes_to(meeting)
+    expect changes.size == 5 and changes.has("3 from 1000 to 2 by 1")
+    expect changes.has("4 from 0 to 50 by 5")
+
+    var shares = 1000
+    for change in changes.filter(each => each.starts_with("2 ")) {
+      shares = [3, 4, 5].first_where(i => change == "2 from {shares} to {i} by {[1, 5][i % 2]}")
+        else panic("each change starts from the last one's figure")
+    }
+
+    expect ann.desk(meeting).get().int_at("entitlement") == shares
+  })
+}
+
+test "whatever fails, a correction that's sent again is recorded once" {
+  set_time_limit(5m)
+  with_server(() => {
+    desk = lone_desk().used_by(inspector().with_header("idempotency-key", "k"))
+    _ = simulate(() => desk.set_entitlement(1200))
+    expect desk.set_entitlement(1200).int_at("entitlement") == 1200
+    expect changes_to(desk.meeting) == ["2 from 1000 to 1200 by 1"]
+  })
+}

@@ -184,10 +184,7 @@ test "the database refuses a count that's over the entitlement" {
           insert into register_change (meeting_id, broker_id, old_shares, shares, changed_by)
           values (1, 2, 1000, 999, 1))
         update holding set entitlement = 999
-        """) fails error.Error {
-        status: 500,
-        ..,
-      }
+        """) fails error.Error { status: 500, .. }
     }
   })
 }
