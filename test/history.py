@@ -3,65 +3,11 @@
 
 It goes by how many saved counts Postgres reads, which doesn't depend on the machine's speed.
 """
-import json
-import os
-import subprocess
-import sys
-import time
-import urllib.request
-from contextlib import contextmanager
+from harness import call, has_disconnected, server, sql, wait_until
 
 # With far fewer brokers, Postgres would use the index however a statement was written.
 MEETINGS, BROKERS, RESOLUTIONS = 3, 1000, 100
 SAVED = MEETINGS * BROKERS * RESOLUTIONS
-TOKEN = "a token for this script alone"
-
-
-def sql(statement):
-    command = ["psql", "-XqAt", "-c", statement, os.environ["DATABASE_URL"]]
-    return subprocess.check_output(command, text=True).strip()
-
-
-def call(method, path, body=None):
-    headers = {"authorization": f"Bearer {TOKEN}", "content-type": "application/json"}
-    data = body and json.dumps(body).encode()
-    request = urllib.request.Request(os.environ["URL"] + path, data, headers, method=method)
-    with urllib.request.build_opener(urllib.request.ProxyHandler({})).open(request) as reply:
-        return json.loads(reply.read() or "null")
-
-
-def wait_until(is_done):
-    for _ in range(1200):
-        if is_done():
-            return
-        time.sleep(0.05)
-    sys.exit(f"gave up waiting for {is_done.__name__}")
-
-
-def is_up():
-    try:
-        return call("GET", "/meetings")
-    except OSError:
-        return False
-
-
-def has_disconnected():
-    return "1" == sql("""
-        select count(*) from pg_stat_activity
-        where datname = current_database() and backend_type = 'client backend'""")
-
-
-@contextmanager
-def server():
-    """Postgres is only sure to report what a connection has read once that has ended."""
-    process = subprocess.Popen([os.environ["PROGRAM"]], env={**os.environ, "ADMIN_TOKEN": TOKEN})
-    try:
-        wait_until(is_up)
-        yield
-    finally:
-        process.terminate()
-        process.wait()
-    wait_until(has_disconnected)
 
 
 def counts_read():
