@@ -1,4 +1,5 @@
 import keys
+import tasks
 import server/db
 import server/scenarios
 import server/test_db
@@ -167,6 +168,30 @@ test "only inspectors see the reports" {
       expect ann.client.get("{ann.meeting}/{report}").status() == 403
       expect inspector().get("/meetings/99/{report}").status() == 404
     }
+  })
+}
+
+// There are more of these requests than the server has connections, and each takes about a minute.
+test "however slow the results are, each inspector gets them, and a broker can still file" {
+  set_time_limit(120s)
+  with_server(() => {
+    ann = add_broker("ann")
+    _ = inspector().post("/meetings", meeting_body([(ann.id, 1000)], resolutions: 100))
+    _ = inspector().post("/accounts", `{"name":"Di","role":"inspector"}`)
+    deputy = scenes.with_new_token("di", 3).with_timeout(1h)
+    scenarios.set_peer("sql", :slow(500ms))
+    (statuses, filed) = tasks.all(
+      () => tasks.map_index(18, _ => deputy.get("/meetings/1/results").status()),
+      () => {
+        scenarios.wait(10s)
+        ann.client.with_timeout(1h).post(
+          "/meetings/1/brokers/2/proxies",
+          `{"kind":"additional","reference":"A","lines":[{"resolution":1,"for":600}]}`,
+        )
+      },
+    )
+
+    expect statuses == List.filled(18, 200) and filed.status() == 201
   })
 }
 
