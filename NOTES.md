@@ -55,4 +55,5 @@ None.
 - A correction of an entitlement is recorded even if the figure stays the same. The brokers that a meeting begins with aren't changes, and changes from before the record was kept have none.
 - Every inspector can see and manage every meeting.
 - A token from before the record of tokens keeps working, with no record, until a new one is taken for its account.
+- Each copy of the service works out four requests for a meeting's results at a time. The rest wait their turn, and one is only given up after 30 minutes.
 - A meeting has up to 100 resolutions and 5,000 brokers. A broker can file 1,000 proxies in it, counting withdrawn ones. An entitlement or a line has up to a trillion shares.

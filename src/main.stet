@@ -50,7 +50,9 @@ pub fn main() {
     fail config.invalid("ADMIN_TOKEN", "it's under 16 bytes, so it could be guessed")
   }
 
-  http_config = http.Config { max_body: 65_536, staff_role: Int(Role.inspector) }
+  // Counting a full book takes about a tenth of a second of CPU time, and the largest results a
+  // third. The default limit of 250 ms would refuse those on a slower machine.
+  http_config = http.Config { max_body: 65_536, cpu: 5s, staff_role: Int(Role.inspector) }
 
   // Check the settings first, since a migration can't be undone.
   http_config.validate(host)

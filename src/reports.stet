@@ -5,6 +5,7 @@ import json { Json }
 import sql { Row }
 import server/db { Page, Tx }
 import server/http { Staff }
+import server/slots
 import server/verbs { Verbs }
 import ./access { User }
 import ./attendance { Attendance, Presence }
@@ -14,7 +15,11 @@ import ./outcome { Outcome, Rule, Vote }
 import ./votes { Shares }
 
 pub fn add_routes(edit router: http.Router<User>) {
-  router.query("GET /meetings/:meeting/results", show_results)
+  // With a time limit of its own, a request's CPU limit is only for the work between two waits.
+  router.with(http.Options { time_limit: results_time }, group => {
+    group.read("GET /meetings/:meeting/results", show_results)
+  })
+
   router.query("GET /meetings/:meeting/overvotes", list_overvotes)
   router.query("GET /meetings/:meeting/overstruck", list_overstruck)
   router.query("GET /meetings/:meeting/attendance", list_attendance)
@@ -23,7 +28,20 @@ pub fn add_routes(edit router: http.Router<User>) {
 data ResolutionResult is Json { resolution: Flat<Resolution>, outcome: Flat<Outcome> }
 data Results is Json { is_open: Bool, attendance: Attendance, resolutions: List<ResolutionResult> }
 
-fn show_results(inspector: Staff<User>, edit tx: Tx, meeting: Int) -> Results {
+// As long as the library lets a transaction last.
+const results_time = 30m
+
+const results_at_once = 4
+
+// The largest results keep a connection for seconds. So a meeting's requests wait their turn
+// without one, and leave the rest for filing and signing in.
+fn show_results(inspector: Staff<User>, meeting: Int) -> Results {
+  slots.run_when_free("results {meeting}", () => results_at_once, results_time, () => {
+    db.snapshot(tx => work_out_results(inspector, edit tx, meeting))
+  }) else fail error.new(503, code: "busy")
+}
+
+fn work_out_results(inspector: Staff<User>, edit tx: Tx, meeting: Int) -> Results {
   found = meetings.find(inspector, edit tx, meeting)
   is_open = found.closed_at is none
   agenda = tx.all<Resolution>(
