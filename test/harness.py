@@ -8,6 +8,7 @@ import urllib.request
 from contextlib import contextmanager
 
 TOKEN = "a token for this script alone"
+OPENER = urllib.request.build_opener(urllib.request.ProxyHandler({}))
 
 
 def sql(statement):
@@ -19,7 +20,7 @@ def call(method, path, body=None):
     headers = {"authorization": f"Bearer {TOKEN}", "content-type": "application/json"}
     data = body and json.dumps(body).encode()
     request = urllib.request.Request(os.environ["URL"] + path, data, headers, method=method)
-    with urllib.request.build_opener(urllib.request.ProxyHandler({})).open(request) as reply:
+    with OPENER.open(request) as reply:
         return json.loads(reply.read() or "null")
 
 

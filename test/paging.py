@@ -1,5 +1,5 @@
 #!/usr/bin/env python3
-"""Checks that a list's last pages are no more work than its first.
+"""Checks that each list's last pages are no more work than its first.
 
 It goes by how many rows Postgres reads, which doesn't depend on the machine's speed.
 """
@@ -50,8 +50,31 @@ meeting = f"/meetings/{id}"
 
 # No real count has both held and overstruck shares, but this fills both lists at once.
 save_counts(id, in_favor=400, held=400, overstruck=100)
-sql("vacuum analyze holding, stored_position")
+sql(f"""
+    insert into meeting (name) select 'AGM' from generate_series(1, 5000);
+    insert into issued_token (account_id, token_hash, issued_by) select 2, '', 1 from generate_series(1, 5000);
+    insert into register_change (meeting_id, broker_id, old_shares, shares, changed_by)
+    select meeting_id, broker_id, entitlement, entitlement, 1 from holding;
+    insert into proxy (holding_id, number, reference, kind, filed_by)
+    select id, number, number, 'additional', 1 from holding, generate_series(1, 1000) number where broker_id = 2;
+    insert into line select holding_id, number, 1, 1, 0, 0 from proxy;
+    insert into ruling select holding_id, number, number, 1, 1, 0, 0, 0, 'On loan', 1 from proxy;
+    update stored_position set held = held where holding_id in (select holding_id from proxy)""")
+sql("vacuum analyze account, issued_token, meeting, holding, register_change, proxy, ruling, stored_position")
 wait_until(has_disconnected)
+
+# Add any new list here.
+for path, size in [
+    ("/accounts", BROKERS + 1),
+    ("/accounts/2/tokens", 5000),
+    ("/meetings", 5001),
+    (f"{meeting}/brokers", BROKERS),
+    (f"{meeting}/register-changes", BROKERS),
+    (f"{meeting}/attendance", BROKERS),
+    (f"{meeting}/brokers/2/proxies", 1000),
+    (f"{meeting}/brokers/2/rulings", 1000),
+]:
+    assert len(check(f"{path}?limit=2")) == size
 
 brokers = range(2, BROKERS + 2)
 everywhere = [(broker, resolution) for broker in brokers for resolution in range(1, RESOLUTIONS + 1)]
