@@ -133,6 +133,6 @@ A proof knows which functions are called and with what, but not what their SQL d
 - Each kind of caller gets just the accounts and tokens that it may, and no route lets an inspector who isn't the admin change another inspector's account.
 - What a broker is told doesn't depend on another's votes. One test plays the same meetings with and without one broker's votes, and compares every reply to the other, on every route. It doesn't compare how long they take.
 - A replaced token saves nothing more, on each route that writes. Each of those refuses anything more in its body or its query, and then changes no row.
-- A report makes at most one pass over the saved counts. That test needs `psql`.
+- A report makes at most one pass over the saved counts, and each list's last pages are about as much work as its first. Those tests need `psql`, as does the next.
 - The largest results and full books are answered when several are asked for at once, and a broker can file while slow results are waiting. slow/slower.sh tries the first on a program that valgrind has slowed down.
 - Other tests race the callers, inject faults, search for 500s, and run two copies at the largest sizes.

@@ -372,6 +372,35 @@ test "a meeting's overstruck shares are added up, and paged by broker and then r
   })
 }
 
+test "pages of any size list each overvote once, however many each broker has" {
+  with_server(() => {
+    overvoted = [0, 100, 1, 0, 100, 99, 0]
+    brokers = overvoted.map(_ => add_broker("ann"))
+    _ = inspector().post("/meetings", meeting_body(brokers.map(each => (each.id, 0)), 100))
+    var expected = List<(Int, Int)>()
+    for at, broker in brokers {
+      if overvoted[at] == 0 { continue }
+      lines = List.filled_by(overvoted[at], n => "\{\"resolution\":{n + 1},\"for\":1}")
+      _ = broker.desk("/meetings/1").add("A", lines.join(","))
+      expected.append(List.filled_by(overvoted[at], n => (broker.id, n + 1)))
+    }
+
+    path = "/meetings/1/overvotes?limit={each(7, 50, 99, 100)}"
+    var listed = List<(Int, Int)>(), after = ""
+    loop {
+      page = inspector().get("{path}&after={after}")
+      for at in 0..page.int_at("items.size") {
+        listed.push((page.int_at("items.{at}.broker"), page.int_at("items.{at}.resolution")))
+      }
+
+      after = json.parse(page.body).at("next").opt_text() else break
+    }
+
+    expect listed == expected
+    expect inspector().get("{path}&after=nonsense").status() == 400
+  })
+}
+
 // ## Attendance
 
 test "every broker on the register is listed by number, with the most that it has counted" {

@@ -34,7 +34,8 @@ def work_of(pages):
 
 
 def check(path):
-    """Compares the last hundred pages with the first hundred, and returns the items."""
+    """Compares the last hundred pages with the first hundred, and returns the items. A page may
+    read a thousand rows, so that a list can't pass by being slow throughout."""
     with server():
         items, pages = follow(path)
     assert len(pages) >= 500, f"{path} has too few pages to tell"
@@ -70,11 +71,13 @@ for path, size in [
     ("/meetings", 5001),
     (f"{meeting}/brokers", BROKERS),
     (f"{meeting}/register-changes", BROKERS),
-    (f"{meeting}/attendance", BROKERS),
     (f"{meeting}/brokers/2/proxies", 1000),
     (f"{meeting}/brokers/2/rulings", 1000),
 ]:
-    assert len(check(f"{path}?limit=2")) == size
+    assert len(check(f"{path}?limit={size // 500}")) == size
+
+# Each of these items is worked out from a hundred counts.
+assert len(check(f"{meeting}/attendance?limit=2")) == BROKERS
 
 brokers = range(2, BROKERS + 2)
 everywhere = [(broker, resolution) for broker in brokers for resolution in range(1, RESOLUTIONS + 1)]
