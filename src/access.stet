@@ -64,8 +64,8 @@ fn lock_token(caller: SignedIn<User>, edit tx: Tx) {
     else fail error.new(401, code: "token_replaced")
 }
 
-// Every write's caller is an Inspector, a LockedBook or an Inspection, and each refuses a query once
-// it has let the caller in.
+// Every write's caller is an Inspector, a LockedBook or an Inspection, and each refuses a query
+// once it has let the caller in.
 data WriteRequest { request: http.Request }
 
 // The caller of a change that only an inspector may make, and that isn't to one book.
@@ -185,7 +185,13 @@ fn record(edit tx: Tx, change: NewChange) {
   tx.insert(RegisterChanges.rows(), change)
 }
 
-pub fn Inspector.record_addition(self, edit tx: Tx, meeting_id: Int, broker_id: Int, shares: Shares) {
+pub fn Inspector.record_addition(
+  self,
+  edit tx: Tx,
+  meeting_id: Int,
+  broker_id: Int,
+  shares: Shares,
+) {
   record(edit tx, NewChange { meeting_id, broker_id, old_shares: 0, shares, changed_by: @id() })
 }
 

@@ -170,7 +170,9 @@ fn is_wiped(proxies: [Proxy], form: Int, resolution: Int) -> Bool {
   claim result == stands_wiped(proxies, form, resolution)
 
   first = proxies.find_where(each => each.is_version_on(form, resolution)) else return false
-  proxies[first + 1..].any(each => each.entry_on(resolution) is some(entry) and entry.is_replacement())
+  proxies[first + 1..].any(
+    each => each.entry_on(resolution) is some(entry) and entry.is_replacement()
+  )
 }
 
 // ## What "standing" means
