@@ -324,6 +324,22 @@ test "a replacement that an older build saved is a plain one, and a saved form c
   })
 }
 
+test "a meeting that an older build saved has no register changes, until its next" {
+  test_db.run(service.main, old_steps, inserts: [old_meeting], () => {
+    path = "/meetings/1/register-changes"
+    expect inspector().get(path).json_at("items") == "[]"
+    expect inspector().put("/meetings/1/brokers/2/entitlement", `{"shares":900}`).status() == 200
+    expect inspector().get(path).int_at("items.0.old_shares") == 1000
+
+    // Neither its row nor this one says which transaction added it.
+    _ = scenes.add_broker("bo")
+    expect outcome_of(["insert into holding values (2, 1, 3, 50, null)"])
+      == broke("new_broker_is_recorded")
+    expect inspector().post("/meetings/1/brokers", `{"broker":3,"shares":50}`).status() == 201
+    expect inspector().get(path).int_at("items.size") == 2
+  })
+}
+
 test "an older build that's still serving can't save a count without its overstruck shares" {
   with_server(() => {
     _ = full_book()
