@@ -65,7 +65,7 @@ BOOK stands for `/meetings/:meeting/brokers/:broker`, which is one broker's busi
 
 Counted and unvoted shares add up to the entitlement, and held shares are the excess beyond it. Outstanding shares are the held ones, plus the unvoted ones while the polls are open, or the overstruck ones once they've closed.
 
-A replacement wipes the broker's earlier votes on the resolutions that it names. One with `replaces` is a **correction**, and there it takes the place of only that form and its earlier corrections. To correct a form again, name the same number. It's 409 `not_replaceable` if the form doesn't exist, isn't additional or is withdrawn. So it is if the form **stands wiped** on a resolution that the correction names, or on all that the form and its corrections name. That's where a plain replacement came after a line of the form, or of one of its corrections, leaving out whatever is withdrawn.
+A replacement wipes the broker's earlier votes on the resolutions that it names. One with `replaces` is a **correction**, and there it takes the place of only that form and its earlier corrections. To correct a form again, name the same number. It's 409 `not_replaceable` if the form doesn't exist, isn't additional or is withdrawn. The same goes if the form stands wiped on a resolution that the correction names, or on all that the form and its corrections name. It **stands wiped** where a plain replacement came after one of its lines, or one of its corrections' lines. Withdrawn proxies don't count for that.
 
 A ruling lasts until it's withdrawn, so it can go on cutting a line after the excess has gone. A broker's **overstruck** shares on a resolution are all that its rulings in force strike from lines that stand, up to the entitlement less what those lines still claim. They're some of the unvoted shares. An inspector clears them by withdrawing the ruling or correcting the entitlement.
 
@@ -82,7 +82,7 @@ These hold for any proxies and entitlements. They're about a book once it has be
 - A proxy has no effect on a resolution that it doesn't name. A withdrawn proxy has none at all, though a ruling that it led to still cuts another proxy's line.
 - Filing a correction takes no counted vote from an attendee, or from any line but those of its own form and that form's earlier corrections. Once it's withdrawn, each line is counted as it would be without it, given the same rulings.
 - A form can be corrected exactly if it's additional, isn't withdrawn, and stands wiped neither on a resolution that the correction names, nor on all that it and its corrections name.
-- A correction never puts votes back. Wherever it's allowed, and its form or an earlier correction has a line that isn't withdrawn, one of their lines still stands.
+- A correction never puts votes back where its form stands wiped. On each resolution where it's allowed, if the form or one of its corrections has a line that isn't withdrawn, then one of their lines still stands.
 - Legal proxies draw on the entitlement first, and then the broker's own votes, each in the order received. Each line gets what those before it have left, and the rest of it is held.
 - A line that fits is counted as it was marked. One that partly fits is cut in proportion. A ballot is cut in the same way if it has more votes than the entitlement and the rulings leave its legal proxy.
 - A ruling takes from each choice on its line just the votes that it strikes, and adds as many to the shares that are struck from that line.
