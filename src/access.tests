@@ -31,7 +31,7 @@ test "nothing that a broker is told depends on another's votes, before or after 
   set_time_limit(5m)
   two_worlds.run(with_server, worlds => {
     (ann, bo) = (add_broker("ann"), add_broker("bo"))
-    body = scenes.with_quorum(meeting_body([(ann.id, 10), (bo.id, 10)]), "majority")
+    body = meeting_body([(ann.id, 10), (bo.id, 10)], quorum: "majority")
     meetings =
       List.filled_by(2, _ => "/meetings/{inspector().post("/meetings", body).int_at("id")}")
 

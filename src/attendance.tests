@@ -48,8 +48,8 @@ const meeting: Str = "/meetings/1"
 // Returns the desks of a broker with 600 shares and one with 400.
 fn two_desks(quorum: Str, resolutions: Int) -> (Desk, Desk) {
   (ann, bo) = (add_broker("ann"), add_broker("bo"))
-  body = meeting_body([(ann.id, 600), (bo.id, 400)], resolutions)
-  expect inspector().post("/meetings", scenes.with_quorum(body, quorum)).status() == 201
+  body = meeting_body([(ann.id, 600), (bo.id, 400)], scenes.plain_agenda(resolutions), quorum)
+  expect inspector().post("/meetings", body).status() == 201
   (ann.desk(meeting), bo.desk(meeting))
 }
 

@@ -156,8 +156,8 @@ test "only an additional form can be corrected, by a replacement, while the poll
 test "a correction can lose the quorum" {
   with_server(() => {
     broker = add_broker("ann")
-    body = scenes.meeting_body([(broker.id, 1000)], resolutions: 1)
-    _ = inspector().post("/meetings", scenes.with_quorum(body, "majority"))
+    body = scenes.meeting_body([(broker.id, 1000)], scenes.plain_agenda(1), "majority")
+    _ = inspector().post("/meetings", body)
     ann = broker.desk("/meetings/1")
     _ = ann.add("A", line(400, 0, 0))
     _ = ann.add("B", line(200, 0, 0))

@@ -8,7 +8,9 @@ import ./model {
   Action, ModelBasis, ModelBook, ModelQuorum, Named, Needed, Terms, as_figures, could_be_reversed,
   describe, is_carried, outstanding_in, overstruck_in, totals_of,
 }
-import ./scenes { Desk, add_broker, figures, inspector, meeting_body, result_of, with_server }
+import ./scenes {
+  AgendaItem, Desk, add_broker, figures, inspector, meeting_body, result_of, with_server,
+}
 
 with scenarios, keys.Keys, keys.KeyChecks = scenes.server_keys()
 
@@ -138,11 +140,14 @@ fn give_back_what_fits(desk: Desk, edit book: ModelBook) {
 fn play(steps: [Step], late_steps: [Step], terms: Terms, bos_shares: Int) {
   with_server(() => {
     brokers = [add_broker("ann"), add_broker("bo")]
-    body = meeting_body([(brokers[0].id, 10), (brokers[1].id, bos_shares)])
-      .replace(`"Item 2"`, "\"Item 2\",\"threshold\":\"{terms.special.name}\"")
-      .replace(`"title"`, "\"basis\":\"{terms.basis.name}\",\"title\"")
+    agenda = [
+      AgendaItem { basis: terms.basis.name },
+      AgendaItem { basis: terms.basis.name, threshold: terms.special.name },
+    ]
+
     quorum = if terms.quorum is :nobody { "none" } else { terms.quorum.name }
-    _ = inspector().post("/meetings", scenes.with_quorum(body, quorum))
+    body = meeting_body([(brokers[0].id, 10), (brokers[1].id, bos_shares)], agenda, quorum)
+    expect inspector().post("/meetings", body).status() == 201
     desks = brokers.map(broker => broker.desk("/meetings/1"))
 
     var books = [ModelBook {}, ModelBook { entitlement: bos_shares }]

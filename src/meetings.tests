@@ -2,7 +2,8 @@ import keys
 import tasks
 import server/scenarios
 import ./scenes {
-  add_broker, inspector, lone_desk, meeting_body, open_meeting, refusal, result_of, with_server,
+  AgendaItem, add_broker, inspector, lone_desk, meeting_body, open_meeting, plain_agenda, refusal,
+  result_of, with_server,
 }
 
 with scenarios, Keys, keys.KeyChecks = scenes.server_keys()
@@ -10,8 +11,8 @@ with scenarios, Keys, keys.KeyChecks = scenes.server_keys()
 test "an inspector sets up a meeting, and its resolutions are numbered in order" {
   with_server(() => {
     ann = add_broker("ann")
-    body = meeting_body([(ann.id, 1000)])
-      .replace(`"Item 2"`, `"Merger","threshold":"two_thirds","basis":"register"`)
+    merger = AgendaItem { title: "Merger", threshold: "two_thirds", basis: "register" }
+    body = meeting_body([(ann.id, 1000)], [AgendaItem { title: "Item 1" }, merger])
     expect ann.client.post("/meetings", body).status() == 403
     expect inspector().post("/meetings", body).status() == 201
 
@@ -28,7 +29,7 @@ test "a meeting's quorum is shown to its brokers, and is none unless it's given"
     ann = add_broker("ann")
     expect ann.client.get(open_meeting([ann])).text_at("quorum") == "none"
     for quorum in ["none", "one_third", "majority"] {
-      body = scenes.with_quorum(meeting_body([(ann.id, 5)]), quorum)
+      body = meeting_body([(ann.id, 5)], quorum: quorum)
       id = inspector().post("/meetings", body).int_at("id")
       expect ann.client.get("/meetings/{id}").text_at("quorum") == quorum
     }
@@ -37,12 +38,13 @@ test "a meeting's quorum is shown to its brokers, and is none unless it's given"
 
 test "a meeting with an unknown quorum or basis isn't added" {
   with_server(() => {
-    body = meeting_body([(add_broker("ann").id, 5)])
+    entitlements = [(add_broker("ann").id, 5)]
     for quorum in ["half", "no_quorum", "two_thirds", ""] {
-      expect inspector().post("/meetings", scenes.with_quorum(body, quorum)).status() == 400
+      expect inspector().post("/meetings", meeting_body(entitlements, quorum: quorum)).status()
+        == 400
     }
 
-    unknown_basis = body.replace(`"Item 2"`, `"Item 2","basis":"all"`)
+    unknown_basis = meeting_body(entitlements, [AgendaItem {}, AgendaItem { basis: "all" }])
     expect inspector().post("/meetings", unknown_basis).status() == 400
     expect inspector().get("/meetings").int_at("items.size") == 0
   })
@@ -53,8 +55,8 @@ test "a meeting needs resolutions, and one entitlement for each of its brokers" 
     ann = add_broker("ann").id
     bodies = [
       meeting_body([]),
-      meeting_body([(ann, 5)], resolutions: 0),
-      meeting_body([(ann, 5)], resolutions: 101),
+      meeting_body([(ann, 5)], plain_agenda(0)),
+      meeting_body([(ann, 5)], plain_agenda(101)),
       meeting_body([(ann, -1)]),
       meeting_body([(ann, 5), (ann, 6)]),
       meeting_body([(99, 5)]),

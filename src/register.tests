@@ -64,9 +64,7 @@ fn add_deputy() -> TestClient {
 test "a change to the register that reverses a result is on record, once" {
   with_server(() => {
     (broker, bo, deputy) = (add_broker("ann"), add_broker("bo"), add_deputy())
-    body = scenes.with_quorum(scenes.meeting_body([(broker.id, 1000)]), "majority")
-    _ = inspector().post("/meetings", body)
-    ann = broker.desk("/meetings/1")
+    ann = broker.desk(scenes.open_meeting([broker], quorum: "majority"))
     _ = ann.add("A", `{"resolution":1,"for":600}`)
     scenes.close_polls(ann.meeting)
     expect result_of(ann.meeting, 1).ends_with("passing, settled")

@@ -4,8 +4,8 @@ import server/db
 import server/scenarios
 import server/test_db
 import ./scenes {
-  Desk, add_broker, figures, inspector, lone_desk, meeting_body, open_meeting, result_of,
-  with_server,
+  AgendaItem, Desk, add_broker, figures, inspector, lone_desk, meeting_body, open_meeting,
+  plain_agenda, result_of, with_server,
 }
 
 with scenarios, keys.Keys, keys.KeyChecks = scenes.server_keys()
@@ -78,7 +78,7 @@ test "a broker with no shares keeps a result unsettled, since the register may b
 test "a result goes by its own resolution's threshold" {
   with_server(() => {
     ann = add_broker("ann")
-    body = meeting_body([(ann.id, 100)]).replace(`"Item 2"`, `"Merger","threshold":"two_thirds"`)
+    body = meeting_body([(ann.id, 100)], [AgendaItem {}, AgendaItem { threshold: "two_thirds" }])
     _ = inspector().post("/meetings", body)
     lines = `{"resolution":1,"for":60,"against":40},{"resolution":2,"for":60,"against":40}`
     _ = ann.desk("/meetings/1").add("A", lines)
@@ -91,13 +91,9 @@ test "a result goes by its own resolution's basis" {
   with_server(() => {
     (ann, bo) = (add_broker("ann"), add_broker("bo"))
     bases = ["cast", "counted", "counted", "register", "register", "register"]
-    var body = meeting_body([(ann.id, 600), (bo.id, 400)], resolutions: 6)
-      .replace(`"Item 6"`, `"Item 6","threshold":"two_thirds"`)
-    for at, basis in bases {
-      body = body.replace("\"Item {at + 1}\"", "\"Item {at + 1}\",\"basis\":\"{basis}\"")
-    }
-
-    _ = inspector().post("/meetings", body)
+    var agenda = bases.map(basis => AgendaItem { basis })
+    agenda[5].threshold = "two_thirds"
+    _ = inspector().post("/meetings", meeting_body([(ann.id, 600), (bo.id, 400)], agenda))
     _ = ann.desk("/meetings/1").add(
       "A",
       """
@@ -129,9 +125,9 @@ test "a result goes by its own resolution's basis" {
 test "on the counted basis, held shares could take the place of their broker's abstentions" {
   with_server(() => {
     (ann, bo) = (add_broker("ann"), add_broker("bo"))
-    body = meeting_body([(ann.id, 600), (bo.id, 400)], resolutions: 1)
-      .replace(`"Item 1"`, `"Item 1","basis":"counted"`)
-    _ = inspector().post("/meetings", scenes.with_quorum(body, "majority"))
+    body =
+      meeting_body([(ann.id, 600), (bo.id, 400)], [AgendaItem { basis: "counted" }], "majority")
+    _ = inspector().post("/meetings", body)
     _ = ann.desk("/meetings/1").add("A", `{"resolution":1,"for":340,"abstain":260}`)
     desk = bo.desk("/meetings/1").used_by(inspector())
     _ = desk.add("A", `{"resolution":1,"abstain":400}`)
@@ -176,7 +172,7 @@ test "however slow the results are, each inspector gets them, and a broker can s
   set_time_limit(120s)
   with_server(() => {
     ann = add_broker("ann")
-    _ = inspector().post("/meetings", meeting_body([(ann.id, 1000)], resolutions: 100))
+    _ = inspector().post("/meetings", meeting_body([(ann.id, 1000)], plain_agenda(100)))
     _ = inspector().post("/accounts", `{"name":"Di","role":"inspector"}`)
     deputy = scenes.with_new_token("di", 3).with_timeout(1h)
     scenarios.set_peer("sql", :slow(500ms))
@@ -376,7 +372,8 @@ test "pages of any size list each overvote once, however many each broker has" {
   with_server(() => {
     overvoted = [0, 100, 1, 0, 100, 99, 0]
     brokers = overvoted.map(_ => add_broker("ann"))
-    _ = inspector().post("/meetings", meeting_body(brokers.map(each => (each.id, 0)), 100))
+    body = meeting_body(brokers.map(each => (each.id, 0)), plain_agenda(100))
+    _ = inspector().post("/meetings", body)
     var expected = List<(Int, Int)>()
     for at, broker in brokers {
       if overvoted[at] == 0 { continue }

@@ -1,5 +1,5 @@
 // Helpers for the tests that run the real server, beside an empty database.
-import json
+import json { Json }
 import keys { FakeKeys }
 import server/db { Schema }
 import server/scenarios { Reply, TestClient, as_user }
@@ -34,19 +34,35 @@ pub fn add_broker(name: Str) -> Broker {
   Broker { id, client: with_new_token(name, id) }
 }
 
-pub fn meeting_body(entitlements: [(Int, Int)], resolutions: Int = 2) -> Text {
-  agenda = List.filled_by(resolutions, at => "\{\"title\":\"Item {at + 1}\"}").join(",")
-  register = entitlements.map(((id, shares)) => "\{\"broker\":{id},\"shares\":{shares}}").join(",")
-  "\{\"name\":\"AGM\",\"resolutions\":[{agenda}],\"entitlements\":[{register}]}"
+// A resolution to send. Whatever is none is left out, so that the server's default applies.
+pub data AgendaItem is Json { title: Text = "Item", threshold: Text? = none, basis: Text? = none }
+
+pub fn plain_agenda(size: Size) -> List<AgendaItem> {
+  List.filled_by(size, at => AgendaItem { title: "Item {at + 1}" })
 }
 
-pub fn with_quorum(body: Str, quorum: Str) -> Text {
-  body.replace(`"AGM"`, "\"AGM\",\"quorum\":\"{quorum}\"")
+data SentEntitlement is Json { broker: Int, shares: Int }
+
+data SentMeeting is Json {
+  name: Text,
+  quorum: Text?,
+  resolutions: List<AgendaItem>,
+  entitlements: List<SentEntitlement>,
+}
+
+// `register` has each broker's id and its shares.
+pub fn meeting_body(
+  register: [(Int, Int)],
+  agenda: [AgendaItem] = plain_agenda(2),
+  quorum: Str? = none,
+) -> Text {
+  entitlements = register.map(((broker, shares)) => SentEntitlement { broker, shares })
+  json.encode(SentMeeting { name: "AGM", quorum, resolutions: agenda, entitlements })
 }
 
 // Returns the path of a new meeting with two resolutions, where each broker has 1,000 shares.
-pub fn open_meeting(brokers: [Broker]) -> Text {
-  body = meeting_body(brokers.map(broker => (broker.id, 1000)))
+pub fn open_meeting(brokers: [Broker], quorum: Str? = none) -> Text {
+  body = meeting_body(brokers.map(broker => (broker.id, 1000)), quorum: quorum)
   "/meetings/{inspector().post("/meetings", body).int_at("id")}"
 }
 
