@@ -2,7 +2,7 @@ import json
 import keys
 import tasks
 import server/scenarios { Reply, TestClient, wait }
-import ./scenes { add_broker, inspector, lone_desk, open_meeting, with_server }
+import ./scenes { Person, add_broker, add_deputy, inspector, lone_desk, open_meeting, with_server }
 
 with scenarios, keys.Keys, keys.KeyChecks = scenes.server_keys()
 
@@ -77,14 +77,9 @@ fn take_token(caller: TestClient, account: Int) -> Reply {
   caller.post("/accounts/{account}/token", "")
 }
 
-// Returns the client of a new inspector, whose token the admin has taken.
-fn add_deputy(name: Str) -> TestClient {
-  scenes.with_new_token(name, new_account(inspector(), "inspector").int_at("id"))
-}
-
 test "only the admin adds an inspector, or takes a token for another" {
   with_server(() => {
-    (x, y) = (add_deputy("x"), add_deputy("y"))
+    (x, y) = (add_deputy("x").client, add_deputy("y").client)
     expect take_token(x, 3).status() == 403
     expect new_account(x, "inspector").status() == 403
     expect y.get("/accounts").int_at("items.size") == 3
@@ -105,7 +100,7 @@ fn issuers(account: Int) -> List<Int> {
 
 test "inspectors can see who took each of an account's tokens, and when" {
   with_server(() => {
-    (x, y) = (add_deputy("x"), add_deputy("y"))
+    (x, y) = (add_deputy("x").client, add_deputy("y").client)
     expect take_token(x, 3).status() == 403 and take_token(x, 1).status() == 409
     _ = new_account(x, "broker")
     _ = take_token(x, 4)
@@ -141,7 +136,7 @@ test "a request for a token that's repeated with its key gives a new one, and en
 
 test "tokens that are taken together are each recorded, and only the last on record works" {
   with_server(() => {
-    takers = [inspector(), add_deputy("x"), add_deputy("y")]
+    takers = [inspector(), add_deputy("x").client, add_deputy("y").client]
     _ = new_account(inspector(), "broker")
     tokens = tasks.map_index(3, i => take_token(takers[i], 4).text_at("token"))
     recorded = issuers(4)
@@ -153,16 +148,13 @@ test "tokens that are taken together are each recorded, and only the last on rec
   })
 }
 
-// `client` has the account's latest token.
-data Person { id: Int, client: TestClient }
-
 fn everyone() -> List<Person> {
   [
     Person { id: 1, client: inspector() },
-    Person { id: 2, client: add_deputy("x") },
-    Person { id: 3, client: add_deputy("y") },
-    Person { id: 4, client: add_broker("ann").client },
-    Person { id: 5, client: add_broker("bo").client },
+    add_deputy("x"),
+    add_deputy("y"),
+    add_broker("ann"),
+    add_broker("bo"),
   ]
 }
 

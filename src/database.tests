@@ -248,11 +248,8 @@ test "no token is saved without a record of who took it, and the record stays" {
 
 test "an inspector's token can't be recorded as taken by a colleague" {
   with_server(() => {
-    for _ in 0..2 {
-      _ = inspector().post("/accounts", `{"name":"Di","role":"inspector"}`)
-    }
-
-    expect outcome_of([set_token(3), record_token(3, issued_by: 2)])
+    (taker, owner) = (scenes.add_deputy("di"), scenes.add_deputy("eve"))
+    expect outcome_of([set_token(owner.id), record_token(owner.id, issued_by: taker.id)])
       == broke("colleagues_token_needs_admin")
   })
 }

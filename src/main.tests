@@ -56,12 +56,11 @@ fn set_up_broker(name: Str) -> Customer {
   _ = open_meeting([broker])
   _ = broker.client.get("/meetings?after={broker.client.get("/meetings?limit=1").text_at("next")}")
 
-  deputy_id = inspector().post("/accounts", `{"name":"Di","role":"inspector"}`).int_at("id")
-  deputy = scenes.with_new_token("{name} deputy", deputy_id)
+  deputy = scenes.add_deputy("{name} deputy")
 
   Customer {
     people: [broker.client],
-    staff: [inspector(), deputy],
+    staff: [inspector(), deputy.client],
     staff_only: [
       "/accounts/*",
       "POST /meetings",
@@ -82,7 +81,7 @@ fn set_up_broker(name: Str) -> Customer {
       ([broker.client], "select * from register_change"),
       ([broker.client], "select * from ballot"),
       ([broker.client], "select * from ruling"),
-      ([deputy], "select * from account where role = 'inspector' and id <> {deputy_id}"),
+      ([deputy.client], "select * from account where role = 'inspector' and id <> {deputy.id}"),
     ],
   }
 }

@@ -1,7 +1,7 @@
 import keys
 import tasks
-import server/scenarios { TestClient }
-import ./scenes { add_broker, inspector, lone_desk, refusal, result_of, with_server }
+import server/scenarios
+import ./scenes { add_broker, add_deputy, inspector, lone_desk, refusal, result_of, with_server }
 
 with scenarios, keys.Keys, keys.KeyChecks = scenes.server_keys()
 
@@ -55,15 +55,9 @@ fn changes_to(meeting: Str) -> List<Text> {
   })
 }
 
-// Returns the client of a new inspector who isn't the admin.
-fn add_deputy() -> TestClient {
-  added = inspector().post("/accounts", `{"name":"Di","role":"inspector"}`)
-  scenes.with_new_token("di", added.int_at("id"))
-}
-
 test "a change to the register that reverses a result is on record, once" {
   with_server(() => {
-    (broker, bo, deputy) = (add_broker("ann"), add_broker("bo"), add_deputy())
+    (broker, bo, deputy) = (add_broker("ann"), add_broker("bo"), add_deputy("di").client)
     ann = broker.desk(scenes.open_meeting([broker], quorum: "majority"))
     _ = ann.add("A", `{"resolution":1,"for":600}`)
     scenes.close_polls(ann.meeting)
@@ -107,7 +101,7 @@ test "changes are paged oldest first, with their times, even one that changes no
 test "changes that race each other and the closing are each recorded, and lead to the register" {
   with_server(() => {
     (ann, bo, cy) = (add_broker("ann"), add_broker("bo"), add_broker("cy"))
-    (meeting, callers) = (scenes.open_meeting([ann, bo]), [inspector(), add_deputy()])
+    (meeting, callers) = (scenes.open_meeting([ann, bo]), [inspector(), add_deputy("di").client])
     added = json.encode(Entitlement { broker: cy.id, shares: 50 })
     statuses = tasks.map_index(6, i => {
       caller = callers[i % 2]

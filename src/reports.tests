@@ -173,8 +173,7 @@ test "however slow the results are, each inspector gets them, and a broker can s
   with_server(() => {
     ann = add_broker("ann")
     _ = inspector().post("/meetings", meeting_body([(ann.id, 1000)], plain_agenda(100)))
-    _ = inspector().post("/accounts", `{"name":"Di","role":"inspector"}`)
-    deputy = scenes.with_new_token("di", 3).with_timeout(1h)
+    deputy = scenes.add_deputy("di").client.with_timeout(1h)
     scenarios.set_peer("sql", :slow(500ms))
     (statuses, filed) = tasks.all(
       () => tasks.map_index(18, _ => deputy.get("/meetings/1/results").status()),

@@ -26,13 +26,19 @@ pub fn with_new_token(name: Str, account: Int) -> TestClient {
   with_token(name, inspector().post("/accounts/{account}/token", "").text_at("token"))
 }
 
-pub data Broker { id: Int, client: TestClient }
+// An account, and a client that has its latest token.
+pub data Person { id: Int, client: TestClient }
 
-pub fn add_broker(name: Str) -> Broker {
-  body = json.object().put("name", name).put("role", "broker").finish()
+fn add_person(name: Str, role: Str) -> Person {
+  body = json.object().put("name", name).put("role", role).finish()
   id = inspector().post("/accounts", body).int_at("id")
-  Broker { id, client: with_new_token(name, id) }
+  Person { id, client: with_new_token(name, id) }
 }
+
+pub fn add_broker(name: Str) -> Person { add_person(name, "broker") }
+
+// A deputy is an inspector who isn't the admin.
+pub fn add_deputy(name: Str) -> Person { add_person(name, "inspector") }
 
 // A resolution to send. Whatever is none is left out, so that the server's default applies.
 pub data AgendaItem is Json { title: Text = "Item", threshold: Text? = none, basis: Text? = none }
@@ -61,7 +67,7 @@ pub fn meeting_body(
 }
 
 // Returns the path of a new meeting with two resolutions, where each broker has 1,000 shares.
-pub fn open_meeting(brokers: [Broker], quorum: Str? = none) -> Text {
+pub fn open_meeting(brokers: [Person], quorum: Str? = none) -> Text {
   body = meeting_body(brokers.map(broker => (broker.id, 1000)), quorum: quorum)
   "/meetings/{inspector().post("/meetings", body).int_at("id")}"
 }
@@ -69,7 +75,7 @@ pub fn open_meeting(brokers: [Broker], quorum: Str? = none) -> Text {
 // A broker's book in one meeting, and the client that's using it.
 pub data Desk { client: TestClient, meeting: Text, path: Text }
 
-pub fn Broker.desk(self, meeting: Str) -> Desk {
+pub fn Person.desk(self, meeting: Str) -> Desk {
   Desk { client: @client, meeting, path: "{meeting}/brokers/{@id}" }
 }
 
@@ -199,5 +205,5 @@ pub fn prepare_for_writes() {
   _ = add_broker("bo")
   _ = ann.pass("A", `{"resolution":1,"shares":1200}`)
   _ = ann.used_by(inspector()).strike(1, 1, `{"shares":5}`)
-  _ = inspector().post("/accounts", `{"name":"Di","role":"inspector"}`)
+  _ = add_deputy("di")
 }
