@@ -1,4 +1,5 @@
-// Compares the server with the plain model in model.tests.
+// Compares the whole server with the plain model in model.tests.
+import json
 import keys
 import server/db
 import server/scenarios
@@ -106,14 +107,6 @@ fn compare_lists(ids: [Int], books: [ModelBook]) {
   expect inspector().get("/meetings/1/attendance").json_at("items") == "[{attending.join(",")}]"
 }
 
-// Forgets the overstruck shares, and has the migration work them out as it does for old meetings.
-fn remigrate_counts() {
-  with db.Pool = db.new_pool(), db.Db = test_db.of_scene() {
-    _ = db.execute("update stored_position set overstruck = 0")
-    _ = db.execute("{database.fill_overstruck}")
-  }
-}
-
 fn verdicts(meeting: Str) -> [Text; 3] {
   [scenes.quorum_of(meeting), result_of(meeting, 1), result_of(meeting, 2)]
 }
@@ -136,50 +129,56 @@ fn give_back_what_fits(desk: Desk, edit book: ModelBook) {
   }
 }
 
+// Ann's and Bo's books in meeting 1, on the server and in the model.
+data Game { ids: List<Int>, desks: List<Desk>, books: List<ModelBook> }
+
+fn new_game(terms: Terms, bos_shares: Int) -> Game {
+  brokers = [add_broker("ann"), add_broker("bo")]
+  agenda = [
+    AgendaItem { basis: terms.basis.name },
+    AgendaItem { basis: terms.basis.name, threshold: terms.special.name },
+  ]
+
+  quorum = if terms.quorum is :nobody { "none" } else { terms.quorum.name }
+  body = meeting_body([(brokers[0].id, 10), (brokers[1].id, bos_shares)], agenda, quorum)
+  expect inspector().post("/meetings", body).status() == 201
+  Game {
+    ids: brokers.map(broker => broker.id),
+    desks: brokers.map(broker => broker.desk("/meetings/1")),
+    books: [ModelBook {}, ModelBook { entitlement: bos_shares }],
+  }
+}
+
+fn Step.who(self) -> Int {
+  if @is_ann { 0 } else { 1 }
+}
+
+fn Game.act(edit self, step: Step) { @books[step.who()].act(@desks[step.who()], step.action) }
+
+// The second time, this changes nothing.
+fn Game.close_polls(edit self) {
+  scenes.close_polls("/meetings/1")
+  for edit book in @books { book.is_open = false }
+}
+
 // The polls close after `steps`, and `late_steps` follow.
 fn play(steps: [Step], late_steps: [Step], terms: Terms, bos_shares: Int) {
   with_server(() => {
-    brokers = [add_broker("ann"), add_broker("bo")]
-    agenda = [
-      AgendaItem { basis: terms.basis.name },
-      AgendaItem { basis: terms.basis.name, threshold: terms.special.name },
-    ]
-
-    quorum = if terms.quorum is :nobody { "none" } else { terms.quorum.name }
-    body = meeting_body([(brokers[0].id, 10), (brokers[1].id, bos_shares)], agenda, quorum)
-    expect inspector().post("/meetings", body).status() == 201
-    desks = brokers.map(broker => broker.desk("/meetings/1"))
-
-    var books = [ModelBook {}, ModelBook { entitlement: bos_shares }]
-    var is_remigrated = false
+    var game = new_game(terms, bos_shares)
     for phase in [copy steps, copy late_steps] {
       for step in phase {
-        // The migration is older than corrections, so it's tried on the books as they are before
-        // one.
-        if step.action is :correct_form(..) and books[0].is_open and not is_remigrated {
-          remigrate_counts()
-          compare_results(books, terms)
-          is_remigrated = true
-        }
-
-        who = if step.is_ann { 0 } else { 1 }
-        books[who].act(desks[who], step.action)
-        compare_book(desks[who], books[who])
-        compare_results(books, terms)
-        compare_lists(brokers.map(broker => broker.id), books)
+        game.act(step)
+        compare_book(game.desks[step.who()], game.books[step.who()])
+        compare_results(game.books, terms)
+        compare_lists(game.ids, game.books)
       }
 
-      // The second time, this changes nothing.
-      scenes.close_polls("/meetings/1")
-      for edit book in books { book.is_open = false }
-      compare_results(books, terms)
+      game.close_polls()
+      compare_results(game.books, terms)
     }
 
-    if not is_remigrated { remigrate_counts() }
-    compare_results(books, terms)
-
-    for at, desk in desks { give_back_what_fits(desk, edit books[at]) }
-    compare_results(books, terms)
+    for at, desk in game.desks { give_back_what_fits(desk, edit game.books[at]) }
+    compare_results(game.books, terms)
   })
 }
 
@@ -275,9 +274,8 @@ test "they agree on which corrections a plain replacement rules out" {
   })
 }
 
-// Generated steps may miss a result that turns or settles, or an action after the closing.
-test "they agree through a close vote that's decided after the closing" {
-  set_time_limit(120s)
+// Returns the steps of a close vote, and then those that decide it after the closing.
+fn close_vote() -> (List<Step>, List<Step>) {
   steps = [
     ann(:ballot(0, 1, [6, 2, 0])),
     ann(:ballot(0, 2, [6, 3, 0])),
@@ -289,7 +287,7 @@ test "they agree through a close vote that's decided after the closing" {
     ann(:file(:replacement, :both, [0, 3, 0])),
   ]
 
-  late_steps = [
+  late_steps: List<Step> = [
     bo(:file(:additional, :both, [4, 0, 0])),
     ann(:ballot(1, 1, [6, 0, 0])),
     bo(:withdraw(0, by_broker: true)),
@@ -301,11 +299,73 @@ test "they agree through a close vote that's decided after the closing" {
     bo(:correct(6)),
   ]
 
+  (opening + steps, late_steps)
+}
+
+// Generated steps may miss a result that turns or settles, or an action after the closing.
+test "they agree through a close vote that's decided after the closing" {
+  set_time_limit(120s)
+  (steps, late_steps) = close_vote()
   terms = Terms {
     quorum: each(ModelQuorum.all),
     basis: each(ModelBasis.all),
     special: each(Needed.all),
   }
 
-  play(opening + steps, late_steps, terms, bos_shares: 4)
+  play(steps, late_steps, terms, bos_shares: 4)
+}
+
+// ## The migration that works out overstruck shares
+
+// Forgets the overstruck shares, and has the migration work them out as it does for old meetings.
+fn remigrate_counts() {
+  with db.Pool = db.new_pool(), db.Db = test_db.of_scene() {
+    _ = db.execute("update stored_position set overstruck = 0")
+    _ = db.execute("{database.fill_overstruck}")
+  }
+}
+
+// Tries the migration before the closing, and again at the end. It's older than corrections, so
+// those steps are left out.
+fn try_migration(steps: [Step], late_steps: [Step], terms: Terms, bos_shares: Int) {
+  with_server(() => {
+    var game = new_game(terms, bos_shares)
+    for phase in [copy steps, copy late_steps] {
+      for step in phase {
+        if step.action is not :correct_form(..) { game.act(step) }
+      }
+
+      remigrate_counts()
+      compare_results(game.books, terms)
+      compare_lists(game.ids, game.books)
+      game.close_polls()
+    }
+  })
+}
+
+test "the migration agrees with the model on the overstruck shares" (
+  steps: Steps,
+  late_steps: LateSteps,
+  terms: Terms,
+  bos_shares: Holding,
+) {
+  set_time_limit(120s)
+  first_steps = each(opening, corrected_opening())
+  try_migration(first_steps + steps, late_steps, terms, bos_shares)
+}
+
+test "the migration agrees whatever becomes of the excess that rulings have struck" (
+  actions: Actions,
+  late_actions: Actions,
+  terms: Terms,
+) {
+  set_time_limit(120s)
+  steps = ruled_opening() + actions.map(action => ann(action))
+  try_migration(steps, late_actions.map(action => ann(action)), terms, bos_shares: 0)
+}
+
+test "the migration agrees on the close vote" {
+  (steps, late_steps) = close_vote()
+  terms = Terms { quorum: :majority, basis: :cast, special: :two_thirds }
+  try_migration(steps, late_steps, terms, bos_shares: 4)
 }
