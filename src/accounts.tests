@@ -1,10 +1,29 @@
 import json
 import keys
 import tasks
-import server/scenarios { Reply, TestClient, wait }
+import server/scenarios { Reply, TestClient, anonymous, wait }
 import ./scenes { Person, add_broker, add_deputy, inspector, lone_desk, open_meeting, with_server }
 
 with scenarios, keys.Keys, keys.KeyChecks = scenes.server_keys()
+
+test "only inspectors hand out tokens, and a new token ends the last one" {
+  with_server(() => {
+    ann = add_broker("ann")
+    path = "/accounts/{ann.id}/token"
+    expect anonymous().post(path, "").status() == 401
+    expect ann.client.post(path, "").status() == 403
+    expect inspector().post(path, "").status() == 201
+    expect ann.client.post(path, "").status() == 401
+  })
+}
+
+test "inspectors can look up a broker's id" {
+  with_server(() => {
+    expect add_broker("ann").client.get("/accounts").status() == 403
+    expect inspector().get("/accounts").json_at("items.1")
+      == `{"id":2,"name":"ann","role":"broker"}`
+  })
+}
 
 test "a form that's still arriving when its token is replaced isn't counted" {
   with_server(() => {

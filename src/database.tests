@@ -100,8 +100,13 @@ test "every table of a book's notes its changes" {
 test "a count that's saved has to add up to the entitlement" {
   with_server(() => {
     _ = full_book()
-    expect outcome_of([set_entitlement(999), record_change(2, 1000, 999), save_count()])
-      == broke("position_matches_entitlement")
+    mismatch = broke("position_matches_entitlement")
+    expect outcome_of(["update stored_position set against = against + 1"]) == mismatch
+
+    // Nor can the entitlement be lowered beneath a count, whether or not that's saved again.
+    lowered = [set_entitlement(999), record_change(2, 1000, 999)]
+    expect outcome_of(lowered + [save_count()]) == mismatch
+    expect outcome_of(lowered) == mismatch
   })
 }
 

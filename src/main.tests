@@ -1,30 +1,11 @@
 // Tests of the whole service.
 import server/access_test { Customer }
 import server/request_search
-import server/scenarios { anonymous }
+import server/scenarios
 import server/test_db
 import ./scenes { add_broker, inspector, lone_desk, open_meeting, result_of, with_server }
 
 with scenarios, Keys, KeyChecks = scenes.server_keys()
-
-test "only inspectors hand out tokens, and a new token ends the last one" {
-  with_server(() => {
-    ann = add_broker("ann")
-    path = "/accounts/{ann.id}/token"
-    expect anonymous().post(path, "").status() == 401
-    expect ann.client.post(path, "").status() == 403
-    expect inspector().post(path, "").status() == 201
-    expect ann.client.post(path, "").status() == 401
-  })
-}
-
-test "inspectors can look up a broker's id" {
-  with_server(() => {
-    expect add_broker("ann").client.get("/accounts").status() == 403
-    expect inspector().get("/accounts").json_at("items.1")
-      == `{"id":2,"name":"ann","role":"broker"}`
-  })
-}
 
 test "whatever fails, a form that's sent again is counted once" {
   set_time_limit(5m)

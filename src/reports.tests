@@ -1,8 +1,6 @@
 import keys
 import tasks
-import server/db
 import server/scenarios
-import server/test_db
 import ./scenes {
   AgendaItem, Desk, add_broker, figures, inspector, lone_desk, meeting_body, open_meeting,
   plain_agenda, result_of, with_server,
@@ -187,25 +185,6 @@ test "however slow the results are, each inspector gets them, and a broker can s
     )
 
     expect statuses == List.filled(18, 200) and filed.status() == 201
-  })
-}
-
-test "the database refuses a count that's over the entitlement" {
-  with_server(() => {
-    _ = lone_desk().add("A", `{"resolution":1,"for":1000}`)
-    with db.Pool = db.new_pool(), db.Db = test_db.of_scene() {
-      expect db.execute("update stored_position set against = 1") fails error.Error {
-        status: 500,
-        ..,
-      }
-
-      expect db.execute("""
-        with recorded as (
-          insert into register_change (meeting_id, broker_id, old_shares, shares, changed_by)
-          values (1, 2, 1000, 999, 1))
-        update holding set entitlement = 999
-        """) fails error.Error { status: 500, .. }
-    }
   })
 }
 
