@@ -153,6 +153,19 @@ test "only an additional form can be corrected, by a replacement, while the poll
   })
 }
 
+test "a correction with several faults is refused for the first that's checked" {
+  with_server(() => {
+    ann = lone_desk()
+    _ = ann.add("X", line(100, 0, 0))
+    expect refusal(ann.correct(9, "X", line(1, 0, 0, on: 3))) == "400 unknown_resolution"
+    expect refusal(ann.correct(9, "X", line(1, 0, 0))) == "409 not_replaceable"
+    expect refusal(ann.correct(1, "X", line(1, 0, 0))) == "409 duplicate"
+    scenes.close_polls(ann.meeting)
+    expect refusal(ann.correct(9, "X", line(1, 0, 0, on: 3))) == "409 closed"
+    expect ann.get("/proxies").int_at("items.size") == 1
+  })
+}
+
 test "a correction can lose the quorum" {
   with_server(() => {
     broker = add_broker("ann")

@@ -111,6 +111,18 @@ test "a caller who isn't let in is told that first, and a read still ignores wha
   })
 }
 
+test "a write with a query doesn't use up its idempotency key, or get the key's first reply" {
+  with_server(() => {
+    ann = lone_desk()
+    keyed = ann.client.with_header("idempotency-key", "k")
+    form = `{"kind":"additional","reference":"A","lines":[{"resolution":1,"for":600}]}`
+    replies = ["?x=1", "", "", "?x=1"].map(query => keyed.post("{ann.path}/proxies{query}", form))
+    expect replies.map(reply => reply.status()) == [400, 201, 201, 400]
+    expect replies[1].int_at("number") == 1 and replies[2].int_at("number") == 1
+    expect ann.get("/proxies").int_at("items.size") == 1
+  })
+}
+
 test "spaces in an empty object, or a question mark with nothing after it, aren't refused" {
   with_server(() => {
     expect inspector().post("{lone_desk().meeting}/close?", "\{ }\n").status() == 204

@@ -117,3 +117,25 @@ test "a form that races the closing is in the closing result, or is refused" {
     expect statuses.count(status => status == 409) == 4 - counted
   })
 }
+
+test "a meeting's quorum isn't in the list, or shown to a broker that isn't on its register" {
+  with_server(() => {
+    (ann, bo) = (add_broker("ann"), add_broker("bo"))
+    meeting = open_meeting([ann], quorum: "one_third")
+    expect ann.client.get("/meetings").json_at("items") == `[{"id":1,"name":"AGM"}]`
+    expect ann.client.get(meeting).text_at("quorum") == "one_third"
+    expect bo.client.get(meeting).status() == 404
+  })
+}
+
+test "each of a meeting's lists checks the caller, then the meeting, and then `after`" {
+  with_server(() => {
+    ann = lone_desk()
+    for list in ["brokers", "register-changes", "overvotes", "overstruck", "attendance"] {
+      expect inspector().get("{ann.meeting}/{list}?after=nonsense").status() == 400
+      for path in ["/meetings/99/{list}", "/meetings/99/{list}?after=nonsense"] {
+        expect inspector().get(path).status() == 404 and ann.client.get(path).status() == 403
+      }
+    }
+  })
+}

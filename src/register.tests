@@ -79,6 +79,26 @@ test "a change to the register that reverses a result is on record, once" {
   })
 }
 
+test "a broker that's added after the closing can lose the quorum, until its shares are taken off" {
+  with_server(() => {
+    (ann, bo) = (add_broker("ann"), add_broker("bo"))
+    meeting = scenes.open_meeting([bo], quorum: "majority")
+    _ = bo.desk(meeting).add("A", `{"resolution":1,"for":600}`)
+    scenes.close_polls(meeting)
+
+    expect inspector().post("{meeting}/brokers", `{"broker":2,"shares":200}`).status() == 201
+    expect scenes.quorum_of(meeting) == "600 of 1200 present, 601 needed: missed, settled"
+    expect result_of(meeting, 1).ends_with("failing, settled")
+    expect inspector().get("{meeting}/attendance").json_at("items")
+      == `[{"broker":2,"entitlement":200,"present":0},{"broker":3,"entitlement":1000,"present":600}]`
+
+    _ = ann.desk(meeting).used_by(inspector()).set_entitlement(0)
+    expect scenes.quorum_of(meeting) == "600 of 1000 present, 501 needed: met, settled"
+    expect result_of(meeting, 1).ends_with("passing, settled")
+    expect changes_to(meeting) == ["2 from 0 to 200 by 1", "2 from 200 to 0 by 1"]
+  })
+}
+
 test "changes are paged oldest first, with their times, even one that changes no figure" {
   with_server(() => {
     desk = lone_desk().used_by(inspector())

@@ -376,6 +376,56 @@ test "pages of any size list each overvote once, however many each broker has" {
   })
 }
 
+test "a page's `next` still works once the broker that it ended on has left the list" {
+  with_server(() => {
+    brokers = [add_broker("ann"), add_broker("bo"), add_broker("cy")]
+    meeting = open_meeting(brokers)
+    for broker in brokers {
+      _ = broker.desk(meeting).add("A", `{"resolution":1,"for":1100},{"resolution":2,"for":1200}`)
+    }
+
+    first = inspector().get("{meeting}/overvotes?limit=3")
+    expect first.json_at("items") == overvotes([(2, 1, 100), (2, 2, 200), (3, 1, 100)])
+    _ = brokers[1].desk(meeting).withdraw(1)
+    rest = inspector().get("{meeting}/overvotes?limit=3&after={first.text_at("next")}")
+    expect rest.json_at("items") == overvotes([(4, 1, 100), (4, 2, 200)])
+    expect json.parse(rest.body).at("next").opt_text() is none
+  })
+}
+
+// Writes a list's items from each one's broker, resolution and held shares.
+fn overvotes(items: [(Int, Int, Int)]) -> Text {
+  written = items.map(((broker, resolution, held)) => {
+    item = json.object().put("broker", broker).put("resolution", resolution)
+    item.put("entitlement", 1000).put("held", held).finish()
+  })
+
+  "[{written.join(",")}]"
+}
+
+test "one broker's held shares and another's overstruck ones are outstanding, and listed apart" {
+  with_server(() => {
+    (ann, bo, cy) = (add_broker("ann"), add_broker("bo"), add_broker("cy"))
+    meeting = open_meeting([ann, bo, cy], quorum: "majority")
+    _ = ann.desk(meeting).add("A", `{"resolution":1,"for":1100}`)
+    _ = bo.desk(meeting).add("A", `{"resolution":1,"against":1200}`)
+    desk = bo.desk(meeting).used_by(inspector())
+    _ = desk.strike(1, 1, `{"against":200}`)
+    _ = desk.set_entitlement(1500)
+
+    // That's while the polls are open, and then once they've closed.
+    for outstanding in [1600, 300] {
+      expect full_result(desk)
+        == "1000/1000/0, 100 held, 1500 unvoted: failing; 200 overstruck, {outstanding} outstanding"
+      expect scenes.quorum_of(meeting) == "2000 of 3500 present, 1751 needed: met, settled"
+      expect desk.listed("overvotes") == overvotes([(2, 1, 100)])
+      expect desk.listed("overstruck")
+        == `[{"broker":3,"resolution":1,"entitlement":1500,"overstruck":200}]`
+      scenes.close_polls(meeting)
+    }
+  })
+}
+
 // ## Attendance
 
 test "every broker on the register is listed by number, with the most that it has counted" {
