@@ -4,14 +4,8 @@
 Any arguments are a command that runs the program, such as one that slows it down.
 """
 import sys
-from concurrent.futures import ThreadPoolExecutor
 
-from harness import add_meeting, call, save_counts, server, sql
-
-
-def at_once(count, action):
-    with ThreadPoolExecutor(count) as pool:
-        return list(pool.map(action, range(count)))
+from harness import add_meeting, at_once, call, save_counts, server, sql
 
 
 def check_largest_results():
@@ -49,14 +43,14 @@ def check_full_books():
     lines = [{"resolution": number, "for": 2} for number in range(1, 101)]
     correction = {"kind": "replacement", "reference": "A", "replaces": 1, "lines": lines}
     ruling = {"proxy": 2, "resolution": 1, "strike": {"for": 1}, "reason": "On loan"}
-    for method, rest, body, held in [
-        ("POST", "/proxies", correction, 500),
-        ("POST", "/rulings", ruling, 499),
-        ("PUT", "/entitlement", {"shares": 600}, 399),
-        ("POST", "/proxies/1000/withdraw", None, 398),
-        ("GET", "", None, 398),
+    for method, rest, body, status, held in [
+        ("POST", "/proxies", correction, 201, 500),
+        ("POST", "/rulings", ruling, 201, 499),
+        ("PUT", "/entitlement", {"shares": 600}, 200, 399),
+        ("POST", "/proxies/1000/withdraw", None, 200, 398),
+        ("GET", "", None, 200, 398),
     ]:
-        statements = at_once(len(paths), lambda n: call(method, paths[n] + rest, body))
+        statements = at_once(len(paths), lambda n: call(method, paths[n] + rest, body, status))
         assert [each["resolutions"][0]["held"] for each in statements] == [held] * len(paths)
 
 

@@ -1,14 +1,17 @@
 """Runs the built program for a script, and reaches its database by psql."""
+import http.client
 import json
 import os
 import subprocess
 import sys
 import time
-import urllib.request
-from contextlib import contextmanager
+from concurrent.futures import ThreadPoolExecutor
+from contextlib import closing, contextmanager
 
 TOKEN = "a token for this script alone"
-OPENER = urllib.request.build_opener(urllib.request.ProxyHandler({}))
+
+# Each copy of the program that's running has a port here.
+ports = []
 
 
 def sql(statement):
@@ -16,12 +19,27 @@ def sql(statement):
     return subprocess.check_output(command, text=True).strip()
 
 
-def call(method, path, body=None):
+def send(method, path, body=None, copy=0):
+    """Returns the reply's status and its JSON. Counting up in `copy` takes the copies in turn."""
+    connection = http.client.HTTPConnection("127.0.0.1", ports[copy % len(ports)])
     headers = {"authorization": f"Bearer {TOKEN}", "content-type": "application/json"}
-    data = body and json.dumps(body).encode()
-    request = urllib.request.Request(os.environ["URL"] + path, data, headers, method=method)
-    with OPENER.open(request) as reply:
-        return json.loads(reply.read() or "null")
+    with closing(connection):
+        connection.request(method, path, body and json.dumps(body), headers)
+        reply = connection.getresponse()
+        return reply.status, json.loads(reply.read() or "null")
+
+
+def call(method, path, body=None, status=200, copy=0):
+    """Returns the JSON of a reply that has to have this status."""
+    found, reply = send(method, path, body, copy)
+    assert found == status, (method, path, found, str(reply)[:300])
+    return reply
+
+
+def at_once(count, action, workers=None):
+    """Returns `action(n)` for each n below `count`. They all run together, or `workers` at a time."""
+    with ThreadPoolExecutor(workers or count) as pool:
+        return list(pool.map(action, range(count)))
 
 
 def wait_until(is_done):
@@ -34,7 +52,7 @@ def wait_until(is_done):
 
 def is_up():
     try:
-        return call("GET", "/meetings")
+        return all(send("GET", "/meetings", copy=copy)[0] == 200 for copy in range(len(ports)))
     except OSError:
         return False
 
@@ -46,16 +64,20 @@ def has_disconnected():
 
 
 @contextmanager
-def server(*runner, **settings):
-    """Postgres is only sure to report what a connection has read once that has ended."""
+def server(*runner, copies=1, **settings):
+    """Runs copies of the program on one database. Afterward it waits for their connections to end,
+    since Postgres is only then sure to report what they've read."""
+    ports[:] = [int(os.environ["PORT"]) + copy for copy in range(copies)]
+    command = [*runner, os.environ["PROGRAM"]]
     env = {**os.environ, "ADMIN_TOKEN": TOKEN, **settings}
-    process = subprocess.Popen([*runner, os.environ["PROGRAM"]], env=env)
+    processes = [subprocess.Popen(command, env={**env, "PORT": str(port)}) for port in ports]
     try:
         wait_until(is_up)
         yield
     finally:
-        process.terminate()
-        process.wait()
+        for process in processes:
+            process.terminate()
+            process.wait()
     wait_until(has_disconnected)
 
 
@@ -78,10 +100,10 @@ def add_meeting(brokers, resolutions=100):
         select id from added"""))
 
 
-def save_counts(meeting, in_favor, held=0, overstruck=0):
+def save_counts(meeting, in_favor, against=0, held=0, overstruck=0):
     """Gives each of a meeting's brokers this count on every resolution, without its forms."""
     sql(f"""
         insert into stored_position (holding_id, resolution, in_favor, against, abstain, held, unvoted, overstruck)
-        select id, number, {in_favor}, 0, 0, {held}, entitlement - {in_favor}, {overstruck}
+        select id, number, {in_favor}, {against}, 0, {held}, entitlement - {in_favor + against}, {overstruck}
         from holding join resolution using (meeting_id) where meeting_id = {meeting}
         order by id, number""")

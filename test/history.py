@@ -3,7 +3,7 @@
 
 It goes by how many saved counts Postgres reads, which doesn't depend on the machine's speed.
 """
-from harness import call, has_disconnected, server, sql, wait_until
+from harness import add_meeting, call, has_disconnected, save_counts, server, sql, wait_until
 
 # With far fewer brokers, Postgres would use the index however a statement was written.
 MEETINGS, BROKERS, RESOLUTIONS = 3, 1000, 100
@@ -16,41 +16,32 @@ def counts_read():
         where relname = 'stored_position'"""))
 
 
-def check(method, path, body=None):
+def check(method, path, body=None, status=200):
     """One pass over the saved counts is allowed, with some to spare for Postgres's planning."""
     before = counts_read()
     with server():
-        reply = call(method, path, body)
+        reply = call(method, path, body, status)
     read = counts_read() - before
     assert read < 2 * SAVED, f"{method} {path} read {read} counts, and only {SAVED} are saved"
     return reply
 
 
 with server():
-    brokers = [call("POST", "/accounts", {"name": "Ash", "role": "broker"})["id"] for _ in range(BROKERS)]
-    new_meeting = {
-        "name": "AGM",
-        "resolutions": [{"title": "Item"}] * RESOLUTIONS,
-        "entitlements": [{"broker": id, "shares": 10} for id in brokers],
-    }
     for _ in range(MEETINGS):
-        meeting = f"/meetings/{call('POST', '/meetings', new_meeting)['id']}"
-
-# This is much quicker than filing a form for each broker.
-sql(f"""
-    insert into stored_position (holding_id, resolution, in_favor, against, abstain, held, unvoted, overstruck)
-    select id, resolution, 6, 4, 0, 0, 0, 0 from holding, generate_series(1, {RESOLUTIONS}) resolution
-    order by id, resolution;
-    analyze holding, stored_position""")
+        id = add_meeting(BROKERS, RESOLUTIONS)
+        save_counts(id, in_favor=6, against=4)
+    meeting = f"/meetings/{id}"
+    first_broker = call("GET", f"{meeting}/brokers")["items"][0]["broker"]
+sql("analyze holding, stored_position")
 wait_until(has_disconnected)
 
 results = check("GET", f"{meeting}/results")["resolutions"]
 assert [each["counted"]["for"] for each in results] == [6 * BROKERS] * RESOLUTIONS
 
 # These are the other ways to reach the saved counts. Every change to a book saves them as these do.
-book = f"{meeting}/brokers/{brokers[0]}"
+book = f"{meeting}/brokers/{first_broker}"
 check("PUT", f"{book}/entitlement", {"shares": 5})
-check("POST", f"{book}/proxies", {"kind": "additional", "reference": "A", "lines": [{"resolution": 1, "for": 7}]})
+check("POST", f"{book}/proxies", {"kind": "additional", "reference": "A", "lines": [{"resolution": 1, "for": 7}]}, 201)
 assert [each["held"] for each in check("GET", f"{meeting}/overvotes")["items"]] == [2]
 assert check("GET", f"{meeting}/overstruck")["items"] == []
 assert [each["present"] for each in check("GET", f"{meeting}/attendance")["items"][:2]] == [5, 10]

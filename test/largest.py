@@ -4,32 +4,19 @@ and races brokers against the closing of the polls.
 
 The one argument is how many lines each of a full book's 1,000 proxies has, from 1 to 100.
 """
-import http.client
-import json
-import os
-import subprocess
+import socket
 import sys
 import time
-from concurrent.futures import ThreadPoolExecutor
+
+from harness import at_once, call, send, server
 
 BROKERS, RESOLUTIONS, PROXIES, MOST_SHARES = 5000, 100, 1000, 10**12
 LINES = int(sys.argv[1]) if len(sys.argv) > 1 else 2
 BASES = ["cast", "counted", "register"]
-TOKEN = "a token for this script alone"
-PORTS = [int(os.environ["PORT"]), int(os.environ["PORT"]) + 1]
+WORKERS = 4
 
-
-def call(method, path, body=None, status=200, copy=0, may_be_closed=False):
-    connection = http.client.HTTPConnection("127.0.0.1", PORTS[copy % 2], timeout=60)
-    headers = {"authorization": f"Bearer {TOKEN}", "content-type": "application/json"}
-    connection.request(method, path, body and json.dumps(body), headers)
-    reply = connection.getresponse()
-    text = reply.read()
-    connection.close()
-    if may_be_closed and reply.status == 409 and json.loads(text)["code"] == "closed":
-        return None
-    assert reply.status == status, (method, path, reply.status, text[:300])
-    return json.loads(text) if text else None
+# No request may take longer than this many seconds.
+socket.setdefaulttimeout(60)
 
 
 def timed(method, path, body=None, status=200):
@@ -37,20 +24,6 @@ def timed(method, path, body=None, status=200):
     reply = call(method, path, body, status)
     print(f"{time.monotonic() - started:5.2f} s  {method} {path}", flush=True)
     return reply
-
-
-def wait_until_up(copy):
-    for _ in range(300):
-        try:
-            return call("GET", "/meetings", copy=copy)
-        except OSError:
-            time.sleep(0.1)
-    sys.exit("the server didn't start")
-
-
-def in_parallel(count, action):
-    with ThreadPoolExecutor(4) as pool:
-        return list(pool.map(action, range(count)))
 
 
 def form(reference, lines, kind="additional", choice="for", **more):
@@ -63,7 +36,7 @@ def add_broker(n):
 
 
 def check_limits():
-    *brokers, spare = in_parallel(BROKERS + 1, add_broker)
+    *brokers, spare = at_once(BROKERS + 1, add_broker, WORKERS)
     new_meeting = {
         "name": "AGM",
         "quorum": "majority",
@@ -78,8 +51,8 @@ def check_limits():
 
     # Both copies file into one book at once, and each form gets a number of its own.
     book = f"{meeting}/brokers/{brokers[0]}"
-    numbers = in_parallel(
-        PROXIES - 1, lambda n: call("POST", f"{book}/proxies", form(str(n), LINES), 201, n)["number"]
+    numbers = at_once(
+        PROXIES - 1, lambda n: call("POST", f"{book}/proxies", form(str(n), LINES), 201, n)["number"], WORKERS
     )
     assert sorted(numbers) == list(range(1, PROXIES))
     timed("POST", f"{book}/proxies", form("last", RESOLUTIONS, "legal", "shares", attendee="Cy"), 201)
@@ -95,9 +68,9 @@ def check_limits():
 
     # With the widest forms, every other broker votes too.
     voters = brokers[1:] if LINES == RESOLUTIONS else brokers[1:50]
-    in_parallel(len(voters), lambda n: call(
+    at_once(len(voters), lambda n: call(
         "POST", f"{meeting}/brokers/{voters[n]}/proxies", form("all", RESOLUTIONS), 201, n
-    ))
+    ), WORKERS)
 
     results = timed("GET", f"{meeting}/results")
     first, has_quorum = results["resolutions"][0], LINES == RESOLUTIONS
@@ -122,7 +95,9 @@ def check_limits():
     # Another broker's whole form is struck, and the register then makes room for it.
     book = f"{meeting}/brokers/{voters[-1]}"
     call("PUT", f"{book}/entitlement", {"shares": 0})
-    in_parallel(RESOLUTIONS, lambda n: call("POST", f"{book}/rulings", {**ruling, "resolution": n + 1}, 201, n))
+    at_once(RESOLUTIONS, lambda n: call(
+        "POST", f"{book}/rulings", {**ruling, "resolution": n + 1}, 201, n
+    ), WORKERS)
     timed("PUT", f"{book}/entitlement", {"shares": MOST_SHARES})
     listed = timed("GET", f"{meeting}/overstruck")["items"]
     assert [each["overstruck"] for each in listed] == [MOST_SHARES] * RESOLUTIONS
@@ -143,8 +118,8 @@ def check_corrections():
     def correction(number):
         return form(f"corrects {number}", LINES, "replacement", "against", replaces=number)
 
-    in_parallel(half, lambda n: call("POST", f"{book}/proxies", form(str(n), LINES), 201, n))
-    in_parallel(half - 1, lambda n: call("POST", f"{book}/proxies", correction(n + 1), 201, n))
+    at_once(half, lambda n: call("POST", f"{book}/proxies", form(str(n), LINES), 201, n), WORKERS)
+    at_once(half - 1, lambda n: call("POST", f"{book}/proxies", correction(n + 1), 201, n), WORKERS)
     last = timed("POST", f"{book}/proxies", correction(half), 201)["resolutions"][LINES - 1]
     assert last["counted"] == {"for": 0, "against": MOST_SHARES, "abstain": 0}
     assert last["held"] == (half - 1) * MOST_SHARES
@@ -157,7 +132,7 @@ def check_corrections():
 
 def check_closing():
     """Brokers file without a pause, and the results just after the closing have to be final."""
-    brokers = in_parallel(3, add_broker)
+    brokers = at_once(3, add_broker)
     new_meeting = {
         "name": "AGM",
         "resolutions": [{"title": "Item"}] * RESOLUTIONS,
@@ -172,24 +147,16 @@ def check_closing():
             return call("GET", f"{meeting}/results")
         for count in range(PROXIES):
             path = f"{meeting}/brokers/{brokers[n]}/proxies"
-            if not call("POST", path, form(str(count), RESOLUTIONS), 201, n, may_be_closed=True):
+            status, reply = send("POST", path, form(str(count), RESOLUTIONS), n)
+            if status != 201:
+                assert (status, reply.get("code")) == (409, "closed"), (status, reply)
                 break
 
-    assert in_parallel(len(brokers) + 1, act)[-1] == call("GET", f"{meeting}/results")
+    assert at_once(len(brokers) + 1, act)[-1] == call("GET", f"{meeting}/results")
 
 
-servers = [
-    subprocess.Popen([os.environ["PROGRAM"]], env={**os.environ, "PORT": str(port), "ADMIN_TOKEN": TOKEN})
-    for port in PORTS
-]
-try:
-    for copy in range(2):
-        wait_until_up(copy)
+with server(copies=2):
     for _ in range(10):
         check_closing()
     check_limits()
     check_corrections()
-finally:
-    for server in servers:
-        server.terminate()
-        server.wait()
