@@ -6,8 +6,8 @@ import server/db { Page, Tx }
 import server/http { Created, Staff }
 import server/verbs { Verbs }
 import ./access { Inspector, Role, User }
+import ./api { Added, Paging }
 import ./input { NoBody }
-import ./meetings { Paging }
 
 pub fn add_routes(edit router: http.Router<User>) {
   router.change("POST /accounts", add_account)
@@ -21,7 +21,6 @@ pub fn add_routes(edit router: http.Router<User>) {
 type Name = Text where 1 <= it.char_count() <= 100
 
 data NewAccount is Json { name: Name, role: Role }
-data Added is Json { id: Int }
 
 fn add_account(inspector: Inspector, edit tx: Tx, new: NewAccount) -> Created<Added> {
   Created(Added { id: inspector.add_account(edit tx, new.name, new.role) })

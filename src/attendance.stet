@@ -28,11 +28,10 @@ pub data Presence { now: Size = 0, fewest: Size = 0, most: Int = 0 }
 // outstanding one could be counted, even on top of a full entitlement.
 pub fn Presence.including(self, position: Position, is_open: Bool) -> Presence {
   counted = Int(position.counted.total())
-  outstanding = position.held + (if is_open { position.unvoted } else { position.overstruck })
   Presence {
     now: max(@now, counted),
     fewest: max(@fewest, counted - position.held),
-    most: max(@most, counted + outstanding),
+    most: max(@most, counted + position.outstanding(is_open)),
   }
 }
 

@@ -10,6 +10,11 @@ import ./votes { Shares, Votes }
 pub data Position is Row { counted: Votes, held: Size, unvoted: Shares, overstruck: Shares = 0 }
 pub Position is Json { skip overstruck }  // Only the inspectors' reports show those.
 
+// Returns the shares that could still be counted. A settled vote and quorum both go by this.
+pub fn Position.outstanding(self, is_open: Bool) -> Int {
+  @held + (if is_open { @unvoted } else { @overstruck })
+}
+
 // What became of one line. Its unvoted shares are an attendee's.
 pub data Allotment is Json { proxy: Int, counted: Votes, held: Shares, unvoted: Shares }
 

@@ -8,10 +8,10 @@ import server/http { Created }
 import server/row
 import server/verbs { Verbs }
 import ./access { Book, LockedBook, User }
+import ./api { Paging }
 import ./forms { Kind, Line, LineView, SentForm, VoteLine }
 import ./input { NoBody }
 import ./ledger { Ballot, Numbered, Statement }
-import ./meetings { Paging }
 import ./proxy
 
 pub fn add_routes(edit router: http.Router<User>) {

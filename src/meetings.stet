@@ -5,10 +5,10 @@ import json { Json }
 import sql { Row }
 import server/db { Page, Tx }
 import server/http { Created, MaybeStaff, Staff }
-import server/owned
 import server/row
 import server/verbs { Verbs }
 import ./access { Inspector, User }
+import ./api { Added, Paging }
 import ./attendance { Quorum }
 import ./input { NoBody }
 import ./outcome { Basis, Threshold }
@@ -26,9 +26,6 @@ pub fn add_routes(edit router: http.Router<User>) {
 
 pub const max_resolutions = 100
 
-// A list's `after` and `limit`, from the query string.
-pub type Paging = owned.Wanted<100>
-
 type Title = Text where 1 <= it.char_count() <= 300
 
 data NewResolution is Json { title: Title, threshold: Threshold = :majority, basis: Basis = :cast }
@@ -44,7 +41,6 @@ data NewMeeting is Json {
   entitlements: Register,
 }
 
-data Added is Json { id: Int }
 pub data Resolution is Json, Row { number: Int, title: Text, threshold: Threshold, basis: Basis }
 data ResolutionRow is Row { meeting_id: Int, resolution: Resolution }
 

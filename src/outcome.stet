@@ -66,7 +66,7 @@ pub fn count_vote(rule: Rule, register: Size, positions: [Position], is_open: Bo
   held = positions.sum(each => Int(each.held))
   unvoted = positions.sum(each => Int(each.unvoted))
   overstruck = positions.sum(each => Int(each.overstruck))
-  outstanding = if is_open { held + unvoted } else { held + overstruck }
+  outstanding = positions.sum(each => each.outstanding(is_open))
   opposed = positions.sum(each => Int(rule.basis.side_against(each.counted)))
   proof side_against_adds_up(rule.basis, positions)
   is_reached = rule.is_reached(in_favor, opposed, register)

@@ -7,8 +7,9 @@ import server/http { Created, Staff }
 import server/row
 import server/verbs { Verbs }
 import ./access { Inspection, Inspector, Role, User }
+import ./api { Paging }
 import ./ledger { Statement }
-import ./meetings { Paging }
+import ./meetings
 import ./votes { Shares }
 
 pub fn add_routes(edit router: http.Router<User>) {

@@ -8,9 +8,10 @@ import server/http { Staff }
 import server/slots
 import server/verbs { Verbs }
 import ./access { User }
+import ./api { Paging }
 import ./attendance { Attendance, Presence }
 import ./count { Position }
-import ./meetings { Paging, Resolution, max_resolutions }
+import ./meetings { Resolution, max_resolutions }
 import ./outcome { Outcome, Rule, Vote }
 import ./votes { Shares }
 

@@ -9,9 +9,9 @@ import server/http { Created }
 import server/row
 import server/verbs { Verbs }
 import ./access { Book, Inspection, User }
+import ./api { Paging }
 import ./input { NoBody }
 import ./ledger { Numbered, Ruling, Statement }
-import ./meetings { Paging }
 import ./proxy
 import ./strike { Refusal, Strike }
 import ./votes { Shares, Votes }
