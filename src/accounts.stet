@@ -44,6 +44,6 @@ data IssuedToken is Row { id: Int = 0, issued_by: Int, issued_at: Moment }
 IssuedToken is Json { skip id }
 
 fn list_tokens(inspector: Staff<User>, edit tx: Tx, id: Int, paging: Paging) -> Page<IssuedToken> {
-  _ = access.role_of(inspector, edit tx, id)
+  _ = access.role_of(inspector, edit tx, id)  // This makes an unknown account a 404.
   tx.page<IssuedToken>(access.issued_tokens(inspector, id), "id", paging.page())
 }

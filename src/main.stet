@@ -19,6 +19,7 @@ import ./meetings
 import ./outstanding
 import ./register
 import ./reports
+import ./results
 import ./rulings
 import ./statements
 
@@ -36,6 +37,7 @@ fn add_routes(edit router: http.Router<User>) {
   ballots.add_routes(edit router)
   rulings.add_routes(edit router)
   statements.add_routes(edit router)
+  results.add_routes(edit router)
   reports.add_routes(edit router)
   router.health("/healthz", () => true)
 }

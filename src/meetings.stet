@@ -71,6 +71,11 @@ pub fn find(inspector: Staff<User>, edit tx: Tx, id: Int) -> Meeting {
   error.found(tx.find<Meeting>(access.all_meetings(inspector), id))
 }
 
+// A list of an unknown meeting's rows would just be empty. This makes it a 404.
+pub fn check_exists(inspector: Staff<User>, edit tx: Tx, id: Int) {
+  _ = find(inspector, edit tx, id)
+}
+
 // Whatever also locks a book has to lock its meeting first.
 pub fn lock(inspector: Inspector, edit tx: Tx, id: Int) -> Meeting {
   error.found(tx.find_for_update<Meeting>(inspector.meetings(), id))

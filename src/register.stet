@@ -57,7 +57,7 @@ fn list_entitlements(
   meeting: Int,
   paging: Paging,
 ) -> Page<Entitlement> {
-  _ = meetings.find(inspector, edit tx, meeting)
+  meetings.check_exists(inspector, edit tx, meeting)
   entitlements: sql.Rows<Entitlement> = """
     select broker_id as broker, entitlement as shares from {access.all_holdings(inspector)}
     where meeting_id = {meeting}
@@ -99,6 +99,6 @@ Change is Json {
 }
 
 fn list_changes(inspector: Staff<User>, edit tx: Tx, meeting: Int, paging: Paging) -> Page<Change> {
-  _ = meetings.find(inspector, edit tx, meeting)
+  meetings.check_exists(inspector, edit tx, meeting)
   tx.page<Change>(access.register_changes(inspector, meeting), "id", paging.page())
 }
