@@ -76,6 +76,14 @@ pub fn check_exists(inspector: Staff<User>, edit tx: Tx, id: Int) {
   _ = find(inspector, edit tx, id)
 }
 
+// Resolutions are numbered from 1 up to this. Only an unknown meeting has none, and that's a 404.
+pub fn last_resolution(inspector: Staff<User>, edit tx: Tx, id: Int) -> Int {
+  error.found(tx.one<Int>("""
+    select number from {access.all_resolutions(inspector)} where meeting_id = {id}
+    order by number desc limit 1
+    """))
+}
+
 // Whatever also locks a book has to lock its meeting first.
 pub fn lock(inspector: Inspector, edit tx: Tx, id: Int) -> Meeting {
   error.found(tx.find_for_update<Meeting>(inspector.meetings(), id))

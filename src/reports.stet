@@ -6,7 +6,7 @@ import server/http { Staff }
 import server/verbs { Verbs }
 import ./access { User }
 import ./api { Paging }
-import ./meetings { max_resolutions }
+import ./meetings
 import ./votes { Shares }
 
 pub fn add_routes(edit router: http.Router<User>) {
@@ -15,24 +15,29 @@ pub fn add_routes(edit router: http.Router<User>) {
   router.query("GET /meetings/:meeting/attendance", list_attendance)
 }
 
-data Overvote is Json, Row { broker: Int, resolution: Int, entitlement: Shares, held: Int }
+// ## Overvotes and overstruck shares
+// Each list has the saved counts in which one figure is above zero, by broker and then resolution.
 
-fn list_overvotes(
-  inspector: Staff<User>,
-  edit tx: Tx,
-  meeting: Int,
-  paging: Paging,
-) -> Page<Overvote> {
-  meetings.check_exists(inspector, edit tx, meeting)
-  overvotes = counts_near(inspector, edit tx, meeting, paging.page(), "held > 0")
-  tx.page<Overvote>(overvotes, "broker, resolution", paging.page())
+type Figure = held | overstruck
+
+fn Figure.is_above_zero(self) -> sql.Fragment<Figure> {
+  match self {
+    :held => "held > 0"
+    :overstruck => "overstruck > 0"
+  }
 }
 
-data Overstruck is Json, Row {
+// An item has just its own list's figure.
+data Item is Json, Row {
   broker: Int,
   resolution: Int,
   entitlement: Shares,
-  overstruck: Shares,
+  held: Int?,
+  overstruck: Shares?,
+}
+
+fn list_overvotes(inspector: Staff<User>, edit tx: Tx, meeting: Int, paging: Paging) -> Page<Item> {
+  page_of(:held, inspector, edit tx, meeting, paging.page())
 }
 
 fn list_overstruck(
@@ -40,60 +45,55 @@ fn list_overstruck(
   edit tx: Tx,
   meeting: Int,
   paging: Paging,
-) -> Page<Overstruck> {
-  meetings.check_exists(inspector, edit tx, meeting)
-  overstruck = counts_near(inspector, edit tx, meeting, paging.page(), "overstruck > 0")
-  tx.page<Overstruck>(overstruck, "broker, resolution", paging.page())
-}
-
-data Listed is Row {
-  broker: Int,
-  resolution: Int,
-  entitlement: Shares,
-  held: Int,
-  overstruck: Shares,
-}
-
-// Returns the counts that meet the condition, for just the brokers that the page can reach. A page
-// is by broker and then resolution. No index has both, so Postgres would otherwise read every count
-// before the page, or sort all of those after it.
-fn counts_near(
-  inspector: Staff<User>,
-  edit tx: Tx,
-  meeting: Int,
-  page: PageRequest,
-  condition: sql.Fragment<Listed>,
-) -> sql.Rows<Listed> {
-  first = first_broker(inspector, edit tx, meeting, page)
-
-  // The first broker's counts may all be before the page, and one after it shows that there's more.
-  most = max_resolutions + page.limit + 1
-
-  // The `offset` makes Postgres look the counts up a broker at a time, whatever its statistics say.
-  """
-    select broker_id as broker, resolution, entitlement, held, overstruck
-    from {access.all_holdings(inspector)}
-    join lateral (
-      select * from {access.all_positions(inspector)}
-      where holding_id = holding.id and {condition} offset 0
-    ) saved on true
-    where meeting_id = {meeting} and broker_id >= {first}
-    order by broker_id fetch first ({most}) rows with ties
-    """
+) -> Page<Item> {
+  page_of(:overstruck, inspector, edit tx, meeting, paging.page())
 }
 
 data Place is Row { broker: Int, resolution: Int }
 
-// Returns the broker that the last page ended on, or the meeting's first. Only the library can read
-// `after`, so this pages a list in which each broker has one place, past all of its resolutions.
-fn first_broker(inspector: Staff<User>, edit tx: Tx, meeting: Int, page: PageRequest) -> Int? {
-  places: sql.Rows<Place> = """
-    select broker_id as broker, {max_resolutions + 1}::bigint as resolution
+// No index is by broker and then resolution. Given the whole list, Postgres would read every count
+// before the page, or sort all of those after it. So it's given only a window on the list:
+// 1. The window starts at the first broker whose last resolution is past `after`, so every item
+//    before it has been listed. Only the library can read `after`, so it finds that broker, by
+//    paging through the brokers' last places.
+// 2. Just that broker can have items in the window that have been listed, and not on its last
+//    resolution. The window has room for those, the page, and one more to show that there's a next.
+// 3. `with ties` takes the window's last broker whole, so no item inside the window is missing.
+fn page_of(
+  figure: Figure,
+  inspector: Staff<User>,
+  edit tx: Tx,
+  meeting: Int,
+  page: PageRequest,
+) -> Page<Item> {
+  last_resolution = meetings.last_resolution(inspector, edit tx, meeting)
+  last_places: sql.Rows<Place> = """
+    select broker_id as broker, {last_resolution}::bigint as resolution
     from {access.all_holdings(inspector)} where meeting_id = {meeting}
     """
-  found = tx.page<Place>(places, "broker, resolution", PageRequest { ..page, limit: 1 })
-  found.items.first()?.broker
+  unfinished = tx.page<Place>(last_places, "broker, resolution", PageRequest { ..page, limit: 1 })
+  first_broker = unfinished.items.first()?.broker
+
+  most_listed = last_resolution - 1
+  window_size = most_listed + page.limit + 1
+
+  // The `offset` makes Postgres look the counts up a broker at a time, whatever its statistics say.
+  window: sql.Rows<Item> = """
+    select broker_id as broker, resolution, entitlement,
+      case when {figure is :held} then held end as held,
+      case when {figure is :overstruck} then overstruck end as overstruck
+    from {access.all_holdings(inspector)}
+    join lateral (
+      select * from {access.all_positions(inspector)}
+      where holding_id = holding.id and {figure.is_above_zero()} offset 0
+    ) saved on true
+    where meeting_id = {meeting} and broker_id >= {first_broker}
+    order by broker_id fetch first ({window_size}) rows with ties
+    """
+  tx.page<Item>(window, "broker, resolution", page)
 }
+
+// ## Attendance
 
 data Attending is Json, Row { broker: Int, entitlement: Shares, present: Shares }
 

@@ -191,6 +191,19 @@ test "a meeting's overstruck shares are added up, and paged by broker and then r
   })
 }
 
+// Follows every page of meeting 1's overvotes, and returns each item's broker and resolution.
+fn overvoted_places(limit: Int) -> List<(Int, Int)> {
+  var listed = List<(Int, Int)>(), after = ""
+  loop {
+    page = inspector().get("/meetings/1/overvotes?limit={limit}&after={after}")
+    for at in 0..page.int_at("items.size") {
+      listed.push((page.int_at("items.{at}.broker"), page.int_at("items.{at}.resolution")))
+    }
+
+    after = json.parse(page.body).at("next").opt_text() else return listed
+  }
+}
+
 test "pages of any size list each overvote once, however many each broker has" {
   with_server(() => {
     overvoted = [0, 100, 1, 0, 100, 99, 0]
@@ -205,19 +218,29 @@ test "pages of any size list each overvote once, however many each broker has" {
       expected.append(List.filled_by(overvoted[at], n => (broker.id, n + 1)))
     }
 
-    path = "/meetings/1/overvotes?limit={each(7, 50, 99, 100)}"
-    var listed = List<(Int, Int)>(), after = ""
-    loop {
-      page = inspector().get("{path}&after={after}")
-      for at in 0..page.int_at("items.size") {
-        listed.push((page.int_at("items.{at}.broker"), page.int_at("items.{at}.resolution")))
-      }
+    limit = each(7, 50, 99, 100)
+    expect overvoted_places(limit) == expected
+    expect inspector().get("/meetings/1/overvotes?limit={limit}&after=nonsense").status() == 400
+  })
+}
 
-      after = json.parse(page.body).at("next").opt_text() else break
+// In a small meeting the window is small too, so its edges are easy to reach.
+test "pages list each overvote once, wherever they end and whichever resolutions are overvoted" {
+  with_server(() => {
+    overvoted: List<List<Int>> = [[1, 2, 3], [3], [1], [], [1, 2], [2], [3], [2, 3], [1, 2, 3], [2]]
+    brokers = overvoted.map(_ => add_broker("ann"))
+    body = meeting_body(brokers.map(each => (each.id, 1000)), plain_agenda(3))
+    _ = inspector().post("/meetings", body)
+    var expected = List<(Int, Int)>()
+    for at, broker in brokers {
+      for resolution in overvoted[at] {
+        line = "\{\"resolution\":{resolution},\"for\":1001}"
+        _ = broker.desk("/meetings/1").add("form {resolution}", line)
+        expected.push((broker.id, resolution))
+      }
     }
 
-    expect listed == expected
-    expect inspector().get("{path}&after=nonsense").status() == 400
+    for limit in 1..=expected.size { expect (limit, overvoted_places(limit)) == (limit, expected) }
   })
 }
 
