@@ -1,5 +1,9 @@
 // Who is calling, and which rows they may reach. A statement takes each table from one of these
 // functions, and the library adds the owner's condition, so a handler can't forget it.
+//
+// A table whose writes have rules of their own is only handed out to be read. Its writes are in a
+// part of this module, where no other code can go round them.
+part access/accounts
 
 import error
 import json { Json }
@@ -83,39 +87,6 @@ pub Inspector is verbs.Caller<User> {
 
 fn Inspector.id(self) -> Int { http.caller_of_staff(@staff).id.id }
 
-// Only the admin may add an inspector, or manage another's account.
-fn Inspector.check_manages(self, role: Role) {
-  if role is :inspector and @id() != admin_id { fail error.forbidden() }
-}
-
-// Returns the new account's number.
-pub fn Inspector.add_account(self, edit tx: Tx, name: Str, role: Role) -> Int {
-  claim if succeeds { role is :broker or @id() == admin_id }
-
-  @check_manages(role)
-  row.required(
-    tx.execute_one<Int>(
-      "insert into {@writable_accounts()} (name, role) values ({name}, {role}) returning id"
-    )
-  )
-}
-
-// Waits for any change that's being made with the account's last token, and records who took the
-// new one.
-pub fn Inspector.set_token(self, edit tx: Tx, account: Int, hash: [u8; 32]) {
-  if account == admin_id {
-    fail error.conflict("to replace the admin's token, change ADMIN_TOKEN", code: "admin_token")
-  }
-
-  if account != @id() { @check_manages(role_of(@staff, edit tx, account)) }
-  tx.lock(error.found(owned.owner_by_row_in(edit tx, Accounts.whole(), "id", account)))
-  tx.must_change("update {@writable_accounts()} set token_hash = {hash} where id = {account}")
-  tx.execute("""
-    insert into {IssuedTokens.rows()} (account_id, token_hash, issued_by)
-    values ({account}, {hash}, {@id()})
-    """)
-}
-
 // ## Tables
 // A Staff can only read them. Writing takes a caller whose token is locked.
 
@@ -132,21 +103,9 @@ pub fn accounts(inspector: Staff<User>) -> sql.Rows<Accounts> {
 
 pub fn Inspector.accounts(self) -> sql.Rows<Accounts> { accounts(@staff) }
 
-// This is private, so that `add_account` and `set_token` are the only ways to write an account.
-fn Inspector.writable_accounts(self) -> sql.Writable<Accounts, sql.Everyone> {
-  Accounts.whole().for_staff(@staff)
-}
-
 // An unknown account is a 404.
 pub fn role_of(inspector: Staff<User>, edit tx: Tx, account: Int) -> Role {
   error.found(tx.one<Role>("select role from {accounts(inspector)} where id = {account}"))
-}
-
-pub type IssuedTokens {}
-IssuedTokens is tables.Shared { name = "issued_token" }
-
-pub fn issued_tokens(_: Staff<User>, account: Int) -> sql.Rows<IssuedTokens> {
-  IssuedTokens.rows().where("account_id = {account}").read_only()
 }
 
 pub type Meetings {}
