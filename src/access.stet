@@ -1,9 +1,9 @@
 // Who is calling, and which rows they may reach. A statement takes each table from one of these
 // functions, and the library adds the owner's condition, so a handler can't forget it.
 //
-// A table whose writes have rules of their own is only handed out to be read. Its writes are in a
-// part of this module, where no other code can go round them.
-part access/accounts
+// The accounts, the register and their records are only handed out to be read. Their writes have
+// rules of their own, and are in these parts so that no other code can go round them.
+part access/accounts, access/register
 
 import error
 import json { Json }
@@ -122,38 +122,6 @@ Holdings is tables.Shared {
   fixed = ["meeting_id", "broker_id"]
 }
 
-pub type RegisterChanges {}
-RegisterChanges is tables.Shared { name = "register_change" }
-
-pub fn register_changes(_: Staff<User>, meeting: Int) -> sql.Rows<RegisterChanges> {
-  RegisterChanges.rows().where("meeting_id = {meeting}").read_only()
-}
-
-data NewChange is Row {
-  meeting_id: Int,
-  broker_id: Int,
-  old_shares: Shares,
-  shares: Shares,
-  changed_by: Int,
-}
-
-// A meeting's records take turns, so their ids and times are in the order of their commits, and a
-// reader who is paging misses none. The meeting's own lock won't do, as it comes before a book's.
-fn record(edit tx: Tx, change: NewChange) {
-  tx.execute("select pg_advisory_xact_lock(hashtextextended('register', {change.meeting_id}))")
-  tx.insert(RegisterChanges.rows(), change)
-}
-
-pub fn Inspector.record_addition(
-  self,
-  edit tx: Tx,
-  meeting_id: Int,
-  broker_id: Int,
-  shares: Shares,
-) {
-  record(edit tx, NewChange { meeting_id, broker_id, old_shares: 0, shares, changed_by: @id() })
-}
-
 pub type Positions {}
 Positions is tables.Shared { name = "stored_position" }
 
@@ -167,7 +135,7 @@ pub fn all_holdings(_: Staff<User>) -> sql.Rows<Holdings> { Holdings.rows().read
 
 pub fn Inspector.meetings(self) -> sql.Writable<Meetings, sql.Everyone> { Meetings.rows() }
 pub fn Inspector.resolutions(self) -> sql.Writable<Resolutions, sql.Everyone> { Resolutions.rows() }
-pub fn Inspector.holdings(self) -> sql.Writable<Holdings, sql.Everyone> { Holdings.rows() }
+pub fn Inspector.holdings(self) -> sql.Rows<Holdings> { all_holdings(@staff) }
 
 // A broker sees only the meetings whose register it's on.
 pub fn visible_meetings(user: MaybeStaff<User>) -> sql.Rows<Meetings> {
@@ -241,6 +209,11 @@ fn lock_book(user: MaybeStaff<User>, path: BookPath, edit tx: Tx) -> LockedBook 
   LockedBook { book: book_of(user, path, id), is_open, is_inspector: user.staff is not none }
 }
 
+// Waits for every change to a meeting's books that's under way, and holds off any other.
+pub fn Inspector.lock_books(self, edit tx: Tx, meeting: Int) {
+  _ = tx.all<Int>("select id from {Holdings.rows()} where meeting_id = {meeting} for update")
+}
+
 fn holding_at(user: MaybeStaff<User>, path: BookPath) -> sql.Writable<Holdings, sql.Everyone> {
   if user.staff is none and account_id(user) != path.broker { fail error.not_found() }
   Holdings.rows().where("meeting_id = {path.meeting} and broker_id = {path.broker}")
@@ -267,19 +240,6 @@ pub fn Book.resolution_count(self, edit tx: Tx) -> Int {
   row.required(
     tx.one<Int>("select count(*) from {Resolutions.rows()} where meeting_id = {@meeting_id}")
   )
-}
-
-pub fn Inspection.set_entitlement(self, edit tx: Tx, shares: Shares) {
-  book = @locked.book
-  record(edit tx, NewChange {
-    meeting_id: book.meeting_id,
-    broker_id: book.broker_id,
-    old_shares: book.entitlement(edit tx),
-    shares,
-    changed_by: book.account_id,
-  })
-
-  tx.must_change("update {Holdings.rows()} set entitlement = {shares} where id = {book.id}")
 }
 
 pub type Proxies {}

@@ -7,12 +7,12 @@ import server/db { Page, Tx }
 import server/http { Created, MaybeStaff, Staff }
 import server/row
 import server/verbs { Verbs }
-import ./access { Inspector, User }
+import ./access { Entitlement, Inspector, User }
 import ./api { Added, Paging }
 import ./attendance { Quorum }
 import ./input { NoBody }
 import ./outcome { Basis, Threshold }
-import ./register { Entitlement, max_brokers }
+import ./register { max_brokers }
 
 pub fn add_routes(edit router: http.Router<User>) {
   router.with(http.Options { max_body: 1 << 20 }, group => {
@@ -60,7 +60,8 @@ fn add_meeting(inspector: Inspector, edit tx: Tx, new: NewMeeting) -> Created<Ad
     }),
   )
 
-  register.enter(inspector, edit tx, meeting_id, new.entitlements)
+  register.check_newcomers(inspector, edit tx, meeting_id, new.entitlements)
+  inspector.start_register(edit tx, meeting_id, new.entitlements)
   Created(Added { id: meeting_id })
 }
 
@@ -107,8 +108,7 @@ fn show_meeting(user: MaybeStaff<User>, edit tx: Tx, meeting: Int) -> MeetingVie
 // Locking every book waits for the forms that are being filed, so none is saved after this replies.
 fn close_polls(inspector: Inspector, edit tx: Tx, meeting: Int, _: NoBody) {
   if lock(inspector, edit tx, meeting).closed_at is not none { return }
-  _ = tx.all<Int>("select id from {inspector.holdings()} where meeting_id = {meeting} for update")
-
+  inspector.lock_books(edit tx, meeting)
   tx.must_change(
     "update {inspector.meetings()} set closed_at = clock_timestamp() where id = {meeting}"
   )

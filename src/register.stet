@@ -1,4 +1,5 @@
 // The register says how many shares each broker may vote in a meeting. Inspectors keep it.
+// These are its routes and what they refuse. Its writes are in access/register.stet.
 import error
 import json { Json }
 import sql { Row }
@@ -6,7 +7,7 @@ import server/db { Page, Tx }
 import server/http { Created, Staff }
 import server/row
 import server/verbs { Verbs }
-import ./access { Inspection, Inspector, Role, User }
+import ./access { Entitlement, Inspection, Inspector, Role, User }
 import ./api { Paging }
 import ./ledger { Statement }
 import ./meetings
@@ -21,11 +22,14 @@ pub fn add_routes(edit router: http.Router<User>) {
 
 pub const max_brokers = 5_000
 
-pub data Entitlement is Json, Row { broker: Int, shares: Shares }
-data HoldingRow is Row { meeting_id: Int, broker_id: Int, entitlement: Shares }
-
-// Adds brokers to the register of a meeting that the caller has just added, or has locked.
-pub fn enter(inspector: Inspector, edit tx: Tx, meeting_id: Int, entitlements: [Entitlement]) {
+// Refuses these unless each is a broker that's new to the meeting, and the register has room. The
+// caller has to have just added the meeting, or locked it.
+pub fn check_newcomers(
+  inspector: Inspector,
+  edit tx: Tx,
+  meeting: Int,
+  entitlements: [Entitlement],
+) {
   ids = entitlements.map(each => each.broker)
   error.check(Set.of(ids).size == ids.size, "a broker is listed twice", code: "repeated")
   brokers = row.required(tx.one<Int>("""
@@ -34,8 +38,7 @@ pub fn enter(inspector: Inspector, edit tx: Tx, meeting_id: Int, entitlements: [
     """))
   error.check(brokers == ids.size, "an account isn't a broker's", code: "unknown_broker")
 
-  holdings = inspector.holdings()
-  listed = tx.all<Int>("select broker_id from {holdings} where meeting_id = {meeting_id}")
+  listed = tx.all<Int>("select broker_id from {inspector.holdings()} where meeting_id = {meeting}")
   if Set.of(listed).has_any(Set.of(ids)) {
     fail error.conflict("that broker is already on the register", code: "duplicate")
   }
@@ -43,12 +46,6 @@ pub fn enter(inspector: Inspector, edit tx: Tx, meeting_id: Int, entitlements: [
   if listed.size + ids.size > max_brokers {
     fail error.conflict("a meeting can have up to {max_brokers} brokers", code: "too_many")
   }
-
-  rows = entitlements.map(each => {
-    HoldingRow { meeting_id, broker_id: each.broker, entitlement: each.shares }
-  })
-
-  _ = tx.insert_all(holdings, rows)
 }
 
 fn list_entitlements(
@@ -72,8 +69,8 @@ fn add_entitlement(
   new: Entitlement,
 ) -> Created<Entitlement> {
   _ = meetings.lock(inspector, edit tx, meeting)
-  enter(inspector, edit tx, meeting, [new])
-  inspector.record_addition(edit tx, meeting, new.broker, new.shares)
+  check_newcomers(inspector, edit tx, meeting, [new])
+  inspector.add_entitlement(edit tx, meeting, new)
   Created(new)
 }
 
