@@ -18,7 +18,7 @@ fn fill(desk: Desk) {
     :file(:replacement, :second, [6, 0, 0]),
     :withdraw(0, by_broker: true),
     :withdraw(1, by_broker: true),
-    :correct_form(2, :first, [5, 6, 1]),
+    :correct(2, :first, [5, 6, 1]),
     :file_again(0),
   ]
 

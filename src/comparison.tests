@@ -202,7 +202,7 @@ fn bo(action: Action) -> Step { Step { is_ann: false, action } }
 // proxy's.
 fn ruled_opening() -> List<Step> {
   [
-    ann(:correct(2)),
+    ann(:set_entitlement(2)),
     ann(:file(:additional, :both, [2, 1, 0])),
     ann(:file(:legal, :both, [2, 0, 0])),
     ann(:ballot(0, 2, [2, 0, 0])),
@@ -233,8 +233,8 @@ fn corrected_opening() -> List<Step> {
     ann(:file(:additional, :first, [0, 4, 0])),
     ann(:file(:additional, :both, [1, 3, 2])),
     ann(:strike(0, 1, 1, 2)),
-    ann(:correct_form(2, :first, [4, 1, 1])),
-    ann(:correct_form(1, :both, [2, 4, 0])),
+    ann(:correct(2, :first, [4, 1, 1])),
+    ann(:correct(1, :both, [2, 4, 0])),
     ann(:strike(0, 1, 1, 2)),
   ]
 }
@@ -249,7 +249,7 @@ test "they agree whatever becomes of corrections and their forms" (
   terms: Terms,
 ) {
   set_time_limit(120s)
-  again: Action = :correct_form(form + 2, named, [1, 2, 3])
+  again: Action = :correct(form + 2, named, [1, 2, 3])
   steps = corrected_opening() + (actions + [again] + more_actions).map(action => ann(action))
   play(steps, late_actions.map(action => ann(action)), terms, bos_shares: 0)
 }
@@ -265,9 +265,9 @@ test "they agree on which corrections a plain replacement rules out" {
         desk = broker.desk(scenes.open_meeting([broker]))
         var book = ModelBook { entitlement: 1000 }
         book.act(desk, :file(:additional, filed, [6, 0, 0]))
-        book.act(desk, :correct_form(0, corrected, [5, 0, 0]))
+        book.act(desk, :correct(0, corrected, [5, 0, 0]))
         book.act(desk, :file(:replacement, replaced, [0, 4, 0]))
-        book.act(desk, :correct_form(2, corrected_again, [3, 0, 0]))
+        book.act(desk, :correct(2, corrected_again, [3, 0, 0]))
         compare_book(desk, book)
       }
     }
@@ -296,7 +296,7 @@ fn close_vote() -> (List<Step>, List<Step>) {
     bo(:strike(2, 1, 1, 1)),
     ann(:withdraw_ruling(0)),
     ann(:withdraw(1, by_broker: false)),
-    bo(:correct(6)),
+    bo(:set_entitlement(6)),
   ]
 
   (opening + steps, late_steps)
@@ -332,7 +332,7 @@ fn try_migration(steps: [Step], late_steps: [Step], terms: Terms, bos_shares: In
     var game = new_game(terms, bos_shares)
     for phase in [copy steps, copy late_steps] {
       for step in phase {
-        if step.action is not :correct_form(..) { game.act(step) }
+        if step.action is not :correct(..) { game.act(step) }
       }
 
       remigrate_counts()

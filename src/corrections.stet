@@ -92,7 +92,7 @@ proof fn some_version_stands(proxies: [Proxy], at: Int, resolution: Int) {
 
   claim if proxies[at].entry_on(resolution) is some(earlier)
       and earlier.instruction is not :pass(_)
-      and not proxy.is_wiped_on(proxies, at, resolution) {
+      and not proxy.is_line_wiped(proxies, at, resolution) {
     any entry in proxy.voted_on(proxies, resolution) { entry.original() == earlier.original() }
   }
 

@@ -120,7 +120,7 @@ fn record_change(broker: Int, old_shares: Int, shares: Int) -> sql.Statement {
 }
 
 // Changes Ann's entitlement and saves her count, in a meeting where she has voted nothing.
-fn corrected_to(shares: Int) -> List<sql.Statement> {
+fn changed_to(shares: Int) -> List<sql.Statement> {
   [set_entitlement(shares), "update stored_position set unvoted = {shares}"]
 }
 
@@ -128,14 +128,14 @@ test "an entitlement only changes with a record of both figures, and the record 
   with_server(() => {
     _ = lone_desk().add("A", `{"resolution":1}`)
     unrecorded = broke("new_entitlement_is_recorded")
-    expect outcome_of(corrected_to(1200)) == unrecorded
-    expect outcome_of(corrected_to(1200) + [record_change(2, 999, 1200)]) == unrecorded
-    expect outcome_of(corrected_to(1200) + [record_change(2, 1000, 1201)]) == unrecorded
-    expect outcome_of(corrected_to(1200) + [record_change(2, 1000, 1200)]) == "committed"
+    expect outcome_of(changed_to(1200)) == unrecorded
+    expect outcome_of(changed_to(1200) + [record_change(2, 999, 1200)]) == unrecorded
+    expect outcome_of(changed_to(1200) + [record_change(2, 1000, 1201)]) == unrecorded
+    expect outcome_of(changed_to(1200) + [record_change(2, 1000, 1200)]) == "committed"
 
     // An earlier record doesn't cover the same change when it's made again.
-    expect outcome_of(corrected_to(1000) + [record_change(2, 1200, 1000)]) == "committed"
-    expect outcome_of(corrected_to(1200)) == unrecorded
+    expect outcome_of(changed_to(1000) + [record_change(2, 1200, 1000)]) == "committed"
+    expect outcome_of(changed_to(1200)) == unrecorded
 
     expect outcome_of(["update register_change set changed_by = 2"])
       == broke("register_change_is_final")

@@ -71,7 +71,8 @@ fn file_proxy(locked: LockedBook, edit tx: Tx, sent: SentForm) -> Created<Number
   Created(Numbered { number, statement: Flat(ledger.recount(locked, edit tx)) })
 }
 
-data Heading is Json, Row {
+// A proxy without its lines.
+data ProxySummary is Json, Row {
   number: Int,
   reference: Text,
   kind: Kind,
@@ -83,8 +84,8 @@ data Heading is Json, Row {
   withdrawn_at: Moment?,
 }
 
-fn find_proxy(book: Book, edit tx: Tx, number: Int) -> Heading {
-  error.found(tx.one<Heading>("select * from {book.proxies()} where number = {number}"))
+fn find_proxy(book: Book, edit tx: Tx, number: Int) -> ProxySummary {
+  error.found(tx.one<ProxySummary>("select * from {book.proxies()} where number = {number}"))
 }
 
 fn ballot_under(book: Book, edit tx: Tx, number: Int) -> List<VoteLine> {
@@ -111,16 +112,20 @@ fn withdraw_proxy(locked: LockedBook, edit tx: Tx, number: Int, _: NoBody) -> St
   ledger.recount(locked, edit tx)
 }
 
-fn list_proxies(book: Book, edit tx: Tx, paging: Paging) -> Page<Heading> {
-  tx.page<Heading>(book.proxies(), "number", paging.page())
+fn list_proxies(book: Book, edit tx: Tx, paging: Paging) -> Page<ProxySummary> {
+  tx.page<ProxySummary>(book.proxies(), "number", paging.page())
 }
 
-data ProxyView is Json { heading: Flat<Heading>, lines: List<LineView>, ballot: List<VoteLine>? }
+data ProxyView is Json {
+  summary: Flat<ProxySummary>,
+  lines: List<LineView>,
+  ballot: List<VoteLine>?,
+}
 
 // Shows a form as it was filed.
 fn show_proxy(book: Book, edit tx: Tx, number: Int) -> ProxyView {
-  heading = find_proxy(book, edit tx, number)
+  summary = find_proxy(book, edit tx, number)
   lines = tx.all<Line>("select * from {book.lines()} where proxy = {number} order by resolution")
-  ballot = if heading.kind is :legal { some(ballot_under(book, edit tx, number)) } else { none }
-  ProxyView { heading: Flat(heading), lines: lines.map(line => line.view(heading.kind)), ballot }
+  ballot = if summary.kind is :legal { some(ballot_under(book, edit tx, number)) } else { none }
+  ProxyView { summary: Flat(summary), lines: lines.map(line => line.view(summary.kind)), ballot }
 }

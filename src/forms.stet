@@ -20,7 +20,7 @@ pub data PassLine is Json { resolution: Int, shares: Shares }
 type PassLines = List<PassLine> where 1 <= it.size <= max_resolutions
 
 // `reference` is the broker's own name for the form, which keeps it from being filed twice.
-pub data VoteForm { reference: Label, lines: VoteLines }
+pub data AdditionalForm { reference: Label, lines: VoteLines }
 pub data LegalForm { reference: Label, attendee: Label, lines: PassLines }
 
 // With `replaces`, it's a correction of that form alone. A null would wipe them all, so it's
@@ -28,7 +28,7 @@ pub data LegalForm { reference: Label, attendee: Label, lines: PassLines }
 pub data ReplacementForm { reference: Label, replaces: Int?, lines: VoteLines }
 pub ReplacementForm is Json { null_is_none = false }
 
-pub type SentForm = additional(VoteForm) | replacement(ReplacementForm) | legal(LegalForm)
+pub type SentForm = additional(AdditionalForm) | replacement(ReplacementForm) | legal(LegalForm)
 pub SentForm is Json { tag = :member("kind") }
 
 // A line of a legal proxy has no votes, and a line of any other passes no shares.

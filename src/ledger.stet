@@ -10,7 +10,7 @@ import ./proxy { Instruction, Proxy }
 import ./strike { Strike }
 import ./votes { Shares, Votes }
 
-data Heading is Row { number: Int, kind: Kind, replaces: Int?, withdrawn_at: Moment? }
+data FiledProxy is Row { number: Int, kind: Kind, replaces: Int?, withdrawn_at: Moment? }
 data FiledLine is Row { proxy: Int, line: Line }
 pub data Ballot is Row { proxy: Int, resolution: Int, votes: Votes }
 pub data Ruling is Row { proxy: Int, resolution: Int, strike: Strike }
@@ -20,15 +20,15 @@ pub data Ruling is Row { proxy: Int, resolution: Int, strike: Strike }
 pub data Ledger { entitlement: Shares, proxies: List<Proxy> }
 
 pub fn load(book: Book, edit tx: Tx) -> Ledger {
-  headings = tx.all<Heading>("select * from {book.proxies()} order by number")
-  proxies = headings.map(heading => {
-    Proxy { number: heading.number, lines: Map(), is_withdrawn: heading.withdrawn_at is not none }
+  filed_proxies = tx.all<FiledProxy>("select * from {book.proxies()} order by number")
+  proxies = filed_proxies.map(filed => {
+    Proxy { number: filed.number, lines: Map(), is_withdrawn: filed.withdrawn_at is not none }
   })
 
   var loaded = Ledger { entitlement: book.entitlement(edit tx), proxies }
   for filed in tx.all<FiledLine>("select * from {book.lines()}") {
     at = filed.proxy - 1
-    instruction = filed.line.instruction(headings[at].kind, headings[at].replaces)
+    instruction = filed.line.instruction(filed_proxies[at].kind, filed_proxies[at].replaces)
     loaded.proxies[at].lines[filed.line.resolution] = instruction
   }
 

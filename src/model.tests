@@ -17,13 +17,13 @@ pub data Terms { quorum: ModelQuorum, basis: ModelBasis, special: Needed }
 // An action picks a proxy or a ruling by counting back from the latest.
 pub type Action =
   | file(kind: FormKind, named: Named, marks: [Few; 3])
-  | correct_form(back: Few, named: Named, marks: [Few; 3])
+  | correct(back: Few, named: Named, marks: [Few; 3])
   | file_again(back: Few)
   | withdraw(back: Few, by_broker: Bool)
   | ballot(back: Few, resolution: Item, marks: [Few; 3])
   | strike(back: Few, resolution: Item, choice: Few, shares: Item)
   | withdraw_ruling(back: Few)
-  | correct(entitlement: Few)
+  | set_entitlement(entitlement: Few)
   | crash
 
 // `amounts` has the votes for, against and abstaining, and then the shares that are passed.
@@ -174,7 +174,7 @@ pub fn could_be_reversed(
   needed: Needed,
   basis: ModelBasis,
 ) -> Bool {
-  is_passing = is_carried(books, needed, basis, totals_of(books, resolution))
+  is_carried_now = is_carried(books, needed, basis, totals_of(books, resolution))
   for side in 0..2 {
     var totals = totals_of(books, resolution)
     for at, book in books {
@@ -183,7 +183,7 @@ pub fn could_be_reversed(
         totals[side] += 1
         if share < own[3] and share < own[1 - side] { totals[1 - side] -= 1 }
         if share < own[3] and side == 0 and own[1] <= share < own[1] + own[2] { totals[2] -= 1 }
-        if is_carried(books, needed, basis, totals) != is_passing { return true }
+        if is_carried(books, needed, basis, totals) != is_carried_now { return true }
       }
     }
   }
@@ -234,7 +234,7 @@ fn vote_line(resolution: Int, marks: [Few; 3]) -> Text {
     .finish()
 }
 
-fn ModelBook.is_wiped(self, line: ModelLine) -> Bool {
+fn ModelBook.is_line_wiped(self, line: ModelLine) -> Bool {
   @lines.any(later => {
     later.proxy > line.proxy
       and later.resolution == line.resolution
@@ -246,7 +246,7 @@ fn ModelBook.is_wiped(self, line: ModelLine) -> Bool {
 fn ModelBook.can_correct(self, form: Int, correction: [ModelLine]) -> Bool {
   if not @lines.any(line => line.proxy == form and line.kind is :additional) { return false }
   lines = @lines.filter(line => line.proxy == form or line.replaces == some(form))
-  wiped = lines.filter(line => @is_wiped(line)).map(line => line.resolution)
+  wiped = lines.filter(line => @is_line_wiped(line)).map(line => line.resolution)
   not lines.all(line => wiped.has(line.resolution))
     and not correction.any(line => wiped.has(line.resolution))
 }
@@ -322,7 +322,7 @@ pub fn ModelBook.act(edit self, own_desk: Desk, action: Action) {
   match action {
     :file(kind, named, marks) =>
       @file(if marks[0] % 2 == 0 { own_desk } else { desk }, kind, named, marks)
-    :correct_form(back, named, marks) => @file(
+    :correct(back, named, marks) => @file(
       if marks[0] % 2 == 0 { own_desk } else { desk },
       :replacement,
       named,
@@ -373,7 +373,7 @@ pub fn ModelBook.act(edit self, own_desk: Desk, action: Action) {
       expect desk.withdraw_ruling(number).status() == if @rulings.is_empty() { 404 } else { 200 }
       if not @rulings.is_empty() { @rulings[number - 1].is_withdrawn = true }
     }
-    :correct(entitlement) => {
+    :set_entitlement(entitlement) => {
       expect desk.set_entitlement(entitlement).status() == 200
       @entitlement = entitlement
     }

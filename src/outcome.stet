@@ -263,19 +263,19 @@ pub proof fn unsafe_vote_can_be_reversed(
   worst_endings_add_up(positions, is_open, vote.is_reached)
 }
 
-proof fn worst_endings_add_up(positions: [Position], is_open: Bool, is_passing: Bool) {
-  spec endings = positions.map(each => worst_ending(each, is_open, is_passing))
-  spec total = worst_total(positions, is_open, is_passing)
+proof fn worst_endings_add_up(positions: [Position], is_open: Bool, is_reached: Bool) {
+  spec endings = positions.map(each => worst_ending(each, is_open, is_reached))
+  spec total = worst_total(positions, is_open, is_reached)
 
   claim endings.sum(each => each.in_favor) == total.in_favor
   claim endings.sum(each => each.against) == total.against
   claim endings.sum(each => each.abstain) == total.abstain
 }
 
-spec fn worst_total(positions: [Position], is_open: Bool, is_passing: Bool) -> Ending {
+spec fn worst_total(positions: [Position], is_open: Bool, is_reached: Bool) -> Ending {
   Ending { in_favor, against, abstain } = total_of(positions)
   free = outstanding_in(positions, is_open)
-  if is_passing {
+  if is_reached {
     lost = positions.sum(each => min(each.held, each.counted.in_favor))
     return Ending { in_favor: in_favor - lost, against: against + free, abstain }
   }
@@ -289,10 +289,10 @@ spec fn worst_total(positions: [Position], is_open: Bool, is_passing: Bool) -> E
   }
 }
 
-spec fn worst_ending(position: Position, is_open: Bool, is_passing: Bool) -> Ending {
+spec fn worst_ending(position: Position, is_open: Bool, is_reached: Bool) -> Ending {
   Votes { in_favor, against, abstain } = position.counted
   free = position.held + (if is_open { position.unvoted } else { position.overstruck })
-  if is_passing {
+  if is_reached {
     return Ending { in_favor: max(in_favor - position.held, 0), against: against + free, abstain }
   }
 

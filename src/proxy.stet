@@ -141,8 +141,8 @@ pub fn is_replaceable(proxies: [Proxy], number: Int, named: [Int]) -> Bool {
   form = proxies.first_where(each => each.number == number) else return false
   if form.is_withdrawn or form.lines.any((_, line) => line is not :add(_)) { return false }
 
-  resolutions_of(proxies, number).any(resolution => not is_wiped(proxies, number, resolution))
-    and not named.any(resolution => is_wiped(proxies, number, resolution))
+  resolutions_of(proxies, number).any(resolution => not is_form_wiped(proxies, number, resolution))
+    and not named.any(resolution => is_form_wiped(proxies, number, resolution))
 }
 
 // Returns true if this is the form, or a correction of it, and has a line on the resolution.
@@ -166,8 +166,8 @@ fn resolutions_of(proxies: [Proxy], form: Int) -> Set<Int> {
   found
 }
 
-fn is_wiped(proxies: [Proxy], form: Int, resolution: Int) -> Bool {
-  claim result == stands_wiped(proxies, form, resolution)
+fn is_form_wiped(proxies: [Proxy], form: Int, resolution: Int) -> Bool {
+  claim result == form_stands_wiped(proxies, form, resolution)
 
   first = proxies.find_where(each => each.is_version_on(form, resolution)) else return false
   proxies[first + 1..].any(
@@ -207,7 +207,8 @@ spec fn takes_place_of(later: Instruction, earlier: Proxy, resolution: Int) -> B
   }
 }
 
-pub spec fn is_wiped_on(proxies: [Proxy], at: Int, resolution: Int) -> Bool {
+// A plain replacement in force came after the line that the proxy at `at` has on this resolution.
+pub spec fn is_line_wiped(proxies: [Proxy], at: Int, resolution: Int) -> Bool {
   any later in 0..proxies.size {
     later > at
       and not proxies[later].is_withdrawn
@@ -223,9 +224,9 @@ spec fn belongs_to(each: Proxy, resolution: Int, form: Int) -> Bool {
 }
 
 // A plain replacement in force came after any of those lines.
-spec fn stands_wiped(proxies: [Proxy], form: Int, resolution: Int) -> Bool {
+spec fn form_stands_wiped(proxies: [Proxy], form: Int, resolution: Int) -> Bool {
   any at in 0..proxies.size {
-    belongs_to(proxies[at], resolution, form) and is_wiped_on(proxies, at, resolution)
+    belongs_to(proxies[at], resolution, form) and is_line_wiped(proxies, at, resolution)
   }
 }
 
@@ -235,9 +236,9 @@ spec fn may_be_corrected(proxies: [Proxy], at: Int, named: [Int]) -> Bool {
     and (every _, line in form.lines { line is :add(_) })
     and (any resolution: Int {
       proxies.any(each => belongs_to(each, resolution, form.number))
-        and not stands_wiped(proxies, form.number, resolution)
+        and not form_stands_wiped(proxies, form.number, resolution)
     })
-    and every resolution in named { not stands_wiped(proxies, form.number, resolution) }
+    and every resolution in named { not form_stands_wiped(proxies, form.number, resolution) }
 }
 
 pub spec fn is_numbered_in_order(proxies: [Proxy]) -> Bool {

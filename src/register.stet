@@ -16,7 +16,7 @@ import ./votes { Shares }
 pub fn add_routes(edit router: http.Router<User>) {
   router.query("GET /meetings/:meeting/brokers", list_entitlements)
   router.change("POST /meetings/:meeting/brokers", add_entitlement)
-  router.change("PUT /meetings/:meeting/brokers/:broker/entitlement", correct_entitlement)
+  router.change("PUT /meetings/:meeting/brokers/:broker/entitlement", change_entitlement)
   router.query("GET /meetings/:meeting/register-changes", list_changes)
 }
 
@@ -74,10 +74,10 @@ fn add_entitlement(
   Created(new)
 }
 
-data Correction is Json { shares: Shares }
+data NewShares is Json { shares: Shares }
 
-fn correct_entitlement(inspection: Inspection, edit tx: Tx, correction: Correction) -> Statement {
-  inspection.set_entitlement(edit tx, correction.shares)
+fn change_entitlement(inspection: Inspection, edit tx: Tx, new: NewShares) -> Statement {
+  inspection.set_entitlement(edit tx, new.shares)
   ledger.recount(inspection.locked, edit tx)
 }
 

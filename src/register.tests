@@ -5,7 +5,7 @@ import ./scenes { add_broker, add_deputy, inspector, lone_desk, refusal, result_
 
 with scenarios, keys.Keys, keys.KeyChecks = scenes.server_keys()
 
-test "correcting an entitlement counts the broker's proxies again" {
+test "changing an entitlement counts the broker's proxies again" {
   with_server(() => {
     ann = lone_desk()
     _ = ann.add("A", `{"resolution":1,"for":1200}`)
@@ -18,7 +18,7 @@ test "correcting an entitlement counts the broker's proxies again" {
   })
 }
 
-test "a form that arrives during a correction is counted against the new entitlement" {
+test "a form that arrives as its entitlement changes is counted against the new one" {
   with_server(() => {
     ann = lone_desk()
     _ = tasks.map_index(3, i => {
@@ -148,7 +148,7 @@ test "changes that race each other and the closing are each recorded, and lead t
   })
 }
 
-test "whatever fails, a correction that's sent again is recorded once" {
+test "whatever fails, a new entitlement that's sent again is recorded once" {
   set_time_limit(5m)
   with_server(() => {
     desk = lone_desk().used_by(inspector().with_header("idempotency-key", "k"))
