@@ -11,17 +11,19 @@ import server/http
 import ./access { Role, User }
 import ./accounts
 import ./ballots
-import ./corrections
 import ./database
 import ./filing
 import ./ledger
 import ./meetings
-import ./outstanding
 import ./register
 import ./reports
 import ./results
 import ./rulings
 import ./statements
+
+// Nothing in these runs. They're imported so that their claims are proved with the program's.
+import ./proofs/corrections
+import ./proofs/settled
 
 // The database refuses a change to a book unless its count is then saved, and only this saves one.
 claim never uses access.LockedBook.positions except [ledger.recount]

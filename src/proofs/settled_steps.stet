@@ -2,7 +2,7 @@
 // short of them by no more than is held. A use only takes from the votes in full if it takes as
 // much from what's held. After the closing, it only adds to them what a withdrawn ruling gives
 // back.
-part of outstanding
+part of settled
 
 // A book's votes in full on one resolution, and its held shares.
 spec data Totals { in_favor: Int, against: Int, abstain: Int, held: Int }

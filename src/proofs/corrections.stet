@@ -1,8 +1,8 @@
 // Proves that a correction does no harm to the rest of its book. Nothing here runs.
-import ./count { Allotment, Count }
-import ./ledger { Ledger }
-import ./proxy { Entry, Proxy, standing_in }
-import ./votes
+import ../count { Allotment, Count }
+import ../ledger { Ledger }
+import ../proxy { Entry, Proxy, standing_in }
+import ../votes
 
 // Filing a correction takes no vote from an attendee, or from any line but those of the form that
 // it corrects. On a resolution that it doesn't name, it takes none from those either.

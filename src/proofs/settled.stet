@@ -1,14 +1,14 @@
 // Proves that the service's own ways of using the outstanding shares stay within what "settled"
-// allows for, in attendance.stet and outcome.stet. Nothing here runs.
-part proofs/outstanding
+// allows for, in src/attendance.stet and src/outcome.stet. Nothing here runs.
+part settled_steps
 
-import ./attendance { Attendance, Presence, Quorum }
-import ./count { Count, Position }
-import ./ledger { Ledger }
-import ./outcome { Ending, Rule, Vote }
-import ./proxy { Entry, Instruction, Proxy, Transfer, standing_in }
-import ./strike { Strike }
-import ./votes { Votes }
+import ../attendance { Attendance, Presence, Quorum }
+import ../count { Count, Position }
+import ../ledger { Ledger }
+import ../outcome { Ending, Rule, Vote }
+import ../proxy { Entry, Instruction, Proxy, Transfer, standing_in }
+import ../strike { Strike }
+import ../votes { Votes }
 
 // What can be done with a broker's outstanding shares. `at` is a proxy's place in its book.
 type Use =
