@@ -1,24 +1,18 @@
 # Proxy Vote Reconciliation
 
-An HTTP service on Postgres for vote inspectors. Brokers file proxies a piece at a time. The service resolves their replacements and withdrawals, matches what stands against each broker's entitlement, and holds any excess for the inspectors to rule on. It reports the shares that are present, the counted, held and unvoted ones on each resolution, and whether those outstanding could change the quorum or a result. NOTES.md has the rules that SPEC.md left open.
+This is an HTTP service for the inspectors of a company's vote, and it keeps its data in Postgres. Brokers vote their clients' shares by filing proxies, which are forms that give a number of shares for each resolution. A later form may add to the earlier ones, replace them, or pass shares to someone who attends in person.
 
-## Running it
-Postgres 14 or later has to be installed. Build with `stet build`, and start the program:
+The service matches each broker's forms against its entitlement, which is the number of shares that it may vote, and holds any excess for the inspectors to rule on. It then reports whether the meeting has its quorum, whether each resolution is passing, and whether the shares that are still outstanding could change that.
 
+## Counting a vote
+Postgres 14 or later has to be installed. These commands build the program, start it on a development database, and wait until it's ready:
+
+    stet build
     export ADMIN_TOKEN=$(openssl rand -hex 16)
     kit/bin/with-database tmp/main &
+    curl -s --retry 30 --retry-delay 1 --retry-connrefused 127.0.0.1:8080/healthz; echo
 
-That uses a development database. For a real one, set DATABASE_URL. The service listens on HOST and PORT, which default to 127.0.0.1:8080, and several copies can share a database. ADMIN_TOKEN signs in the admin, which is account 1 and the first inspector.
-
-To upgrade from a build that has no record of register changes, stop its copies first. One that's still serving gets 500 for a change to the register, and it can't be started again. Earlier changes have no record.
-
-A build that has no corrections also takes a correction for a replacement of every form, and may save that count, which the reports then use until the book next changes.
-
-A build that has no quorum also ignores a meeting's quorum and each resolution's basis, so it may pass what shouldn't pass. Its saved meetings have no quorum, and go by the votes cast.
-
-A build that has no overstruck shares also ignores those, lets any inspector add another, and gets 500 for a change to a book or a new token. The first start works out the overstruck shares of saved meetings, which took under a minute for 600,000 rulings. Earlier tokens still work and have no record, so the admin should take a new one for each inspector.
-
-Here a broker with 1,000 shares votes 1,200, and an inspector strikes the excess:
+ADMIN_TOKEN signs in the admin, which is account 1 and the first inspector. In this example the admin sets up a meeting, a broker with 1,000 shares votes 1,200, and the admin strikes the excess and closes the polls. The numbers in its paths are those of a new database.
 
     api() { curl -s "127.0.0.1:8080$2" -H "Authorization: Bearer $1" ${3:+--json "$3"}; echo; }
     api $ADMIN_TOKEN /accounts '{"name": "Ash & Co", "role": "broker"}'
@@ -34,10 +28,48 @@ Here a broker with 1,000 shares votes 1,200, and an inspector strikes the excess
 
     api $ADMIN_TOKEN /meetings/1/brokers/2/rulings '{"proxy": 2, "resolution": 1,
       "strike": {"against": 200}, "reason": "Those shares were on loan"}'
-    api $ADMIN_TOKEN /meetings/1/results    # None held: settled
+    api $ADMIN_TOKEN /meetings/1/close '{}'
+    api $ADMIN_TOKEN /meetings/1/results    # 700 for, 300 against and none held: passing and settled
+
+To use a real database, set DATABASE_URL. The service listens on HOST and PORT, which default to 127.0.0.1:8080, and several copies can share a database. If an older build has used that database, read [Upgrading](#upgrading) first.
+
+## How the count works
+NOTES.md has the finer rules, and the limits.
+
+### Forms
+A meeting's **register** lists its brokers and their entitlements. A broker's **book** has all of its business in one meeting. A form has a **line** for each resolution that it names, and is one of these:
+- An **additional** form adds its votes to the earlier ones.
+- A plain **replacement** wipes the broker's own earlier votes on the resolutions that it names, corrections included.
+- A **correction** is a replacement whose `replaces` is the number of an additional form. On the resolutions that it names, it takes the place of only that form and its earlier corrections. To correct a form again, name the same number.
+- A **legal** proxy passes shares to an attendee, who votes them by a **ballot**. No replacement wipes it.
+
+Withdrawing a form brings back whatever it replaced. A line **stands** until it's withdrawn or replaced.
+
+A form **stands wiped** on a resolution if a plain replacement came after its line there, or after one of its corrections' lines. Withdrawn proxies don't count for that. A correction gets 409 `not_replaceable` if its form stands wiped on a resolution that the correction names, or on all that the form and its corrections name. The same goes if the form doesn't exist, isn't additional or is withdrawn.
+
+### Shares
+On each resolution, every share of a broker's entitlement is either **counted** or **unvoted**. Whatever its lines claim beyond the entitlement is an **overvote**, and those shares are **held**. An inspector resolves an overvote by a **ruling**, which strikes shares from a line.
+
+A ruling lasts until it's withdrawn, so it can go on cutting a line after the excess has gone. A broker's **overstruck** shares on a resolution are all that its rulings in force strike from lines that stand, up to the entitlement less what those lines still claim. They're some of the unvoted shares. An inspector clears them by withdrawing the ruling or changing the entitlement.
+
+The **outstanding** shares are the held ones, plus the unvoted ones while the polls are open, or the overstruck ones once they've closed. After the closing, no form or ballot is taken, but inspectors can still rule, withdraw a proxy and change the register.
+
+### Results
+A broker's **present** shares are the most that it has counted on any one resolution, including abstentions and its attendees' ballots. A resolution's **non-votes** are the shares present that aren't counted on it.
+
+A meeting's **quorum** is how much of the register has to be present: nothing (`none`), at least a third and at least one share (`one_third`), or more than half (`majority`). It goes by the sum of the entitlements as they now stand, even after the closing.
+
+A resolution's **basis** is what its votes for are measured against: the votes for and against (`cast`), those and the abstentions (`counted`), or the sum of the entitlements (`register`). Its **threshold** is more than half of that (`majority`), or at least `two_thirds` or `three_quarters`. It's **passing** if the quorum is met, it has a vote for, and those votes reach its threshold.
+
+A quorum or a result is **settled** if no use of the outstanding shares could reverse it, which may be so while the polls are open. Settled doesn't mean final, even after the closing. Any of these can still reverse it:
+- A counted vote is replaced, corrected or withdrawn, or an attendee changes its ballot.
+- Votes come back because a replacement or a correction is withdrawn.
+- The register changes.
+- An inspector rules on an overvote that came later, or withdraws a ruling that gives back more than the overstruck shares.
+- A legal proxy passes shares that the broker has already claimed, which pushes its counted votes into the excess.
 
 ## Routes
-BOOK stands for `/meetings/:meeting/brokers/:broker`, which is one broker's business in one meeting. A broker may use the routes marked *, for its own meetings and books. Inspectors may use them all, but get 403 for what's left to the admin.
+BOOK stands for `/meetings/:meeting/brokers/:broker`. A broker may use the routes marked *, for its own meetings and books. Inspectors may use them all, but get 403 for what's left to the admin.
 
 | Route | What it takes or gives |
 |-|-|
@@ -47,8 +79,8 @@ BOOK stands for `/meetings/:meeting/brokers/:broker`, which is one broker's busi
 | `POST /meetings` | A `name`, `resolutions`, `entitlements`, and a `quorum` of `none` (the default), `one_third` or `majority`. A resolution has a `title`, a `threshold` of `majority` (the default), `two_thirds` or `three_quarters`, and a `basis` of `cast` (the default), `counted` or `register` |
 | `GET /meetings` *, `GET /meetings/:meeting` * | The meetings, and one meeting's `quorum` and numbered resolutions |
 | `POST /meetings/:meeting/brokers`, and `GET` | The register: a `broker` and its `shares` |
-| `PUT BOOK/entitlement` | The corrected `shares` |
-| `GET /meetings/:meeting/register-changes` | Each correction, and each broker that was added later, oldest first: its `broker`, `old_shares`, `shares`, `changed_by` and `changed_at`. An added broker's `old_shares` are 0 |
+| `PUT BOOK/entitlement` | The broker's new `shares` |
+| `GET /meetings/:meeting/register-changes` | Each change of an entitlement, and each broker that was added later, oldest first: its `broker`, `old_shares`, `shares`, `changed_by` and `changed_at`. An added broker's `old_shares` are 0 |
 | `POST BOOK/proxies` * | A `kind`, a `reference` and `lines`. For `additional` and `replacement`, a line has a `resolution`, and any of `for`, `against` and `abstain`. A `replacement` may give `replaces`, the number of an additional form, to correct just that one. A `legal` proxy names an `attendee`, and its lines have a `resolution` and `shares` |
 | `GET BOOK/proxies` *, `GET BOOK/proxies/:number` * | The forms as they were filed. Only a correction has `replaces` |
 | `POST BOOK/proxies/:number/withdraw` * | Withdraws a form |
@@ -60,22 +92,18 @@ BOOK stands for `/meetings/:meeting/brokers/:broker`, which is one broker's busi
 | `GET /meetings/:meeting/overvotes` | Each broker and resolution that has shares held |
 | `GET /meetings/:meeting/overstruck` | Each `broker` and `resolution` that has shares `overstruck`, with its `entitlement` |
 | `GET /meetings/:meeting/attendance` | Each `broker` on the register, by number, with its `entitlement` and the shares that are `present` |
-| `GET /meetings/:meeting/results` | The `attendance`, with `register`, `needed`, `present`, `is_met` and `is_settled`. For each resolution: its `threshold` and `basis`, `counted`, `held`, `unvoted`, `overstruck`, `outstanding`, `non_votes`, `is_passing` and `is_settled` |
+| `GET /meetings/:meeting/results` | The `attendance`, with the shares on the `register`, those `needed` for the quorum and those `present`, and whether it `is_met` and `is_settled`. For each resolution: its `threshold` and `basis`, `counted`, `held`, `unvoted`, `overstruck`, `outstanding`, `non_votes`, `is_passing` and `is_settled` |
 | `POST /meetings/:meeting/close` | Closes the polls |
-
-Counted and unvoted shares add up to the entitlement, and held shares are the excess beyond it. Outstanding shares are the held ones, plus the unvoted ones while the polls are open, or the overstruck ones once they've closed.
-
-A replacement wipes the broker's earlier votes on the resolutions that it names. One with `replaces` is a **correction**, and there it takes the place of only that form and its earlier corrections. To correct a form again, name the same number. It's 409 `not_replaceable` if the form doesn't exist, isn't additional or is withdrawn. The same goes if the form stands wiped on a resolution that the correction names, or on all that the form and its corrections name. It **stands wiped** where a plain replacement came after one of its lines, or one of its corrections' lines. Withdrawn proxies don't count for that.
-
-A ruling lasts until it's withdrawn, so it can go on cutting a line after the excess has gone. A broker's **overstruck** shares on a resolution are all that its rulings in force strike from lines that stand, up to the entitlement less what those lines still claim. They're some of the unvoted shares. An inspector clears them by withdrawing the ruling or correcting the entitlement.
-
-The **register** is the sum of the entitlements. A broker's **present** shares are the most that it has counted on any one resolution, and a resolution's **non-votes** are the shares present that aren't counted on it. A resolution passes if the quorum is met and its votes for reach its threshold of its **basis**: the votes for and against (`cast`), those and the abstentions (`counted`), or the whole `register`.
 
 A list has `items`, and a `next` to pass as `?after=`. A refusal has an `error`, and often a `code`. A write that's repeated with the same `Idempotency-Key` header gets the first reply. The exception is a request for a token, which isn't stored and so can't be sent again: a repeat gives a new one, and ends the first. `GET /healthz` needs no token.
 
 A write gets 400, and changes nothing, if it has a query parameter or a field that it doesn't take. A withdrawal, a closing and a request for a token take no body but an empty one or `{}`. A caller who isn't let in to the route or the book is told that first.
 
 ## What's proved, and what's tested
+An inspector can rely on the counting, which is proved for any forms and entitlements. A broker's counted shares never exceed its entitlement, exactly the excess is held, a replacement affects only the resolutions that it names, and a withdrawn proxy counts for nothing. Given the counts, it's also proved that a result follows its quorum, threshold and basis, and is only called settled if the outstanding shares couldn't reverse it.
+
+The database itself refuses a form after the closing, and a change to the register that has no record. What joins these parts up is only tested: reading and saving the books, feeding the right counts to the results, the lists, the locks and signing in. The rest of this section has the details.
+
 ### Proved of the counting
 These hold for any proxies and entitlements. They're about a book once it has been read from the database, and rest on the few lines that say how many shares a line claims and how it's marked.
 - A line is what one proxy says on one resolution. It stands until its proxy is withdrawn, or a later line on that resolution takes its place: a plain replacement's, or a correction's of the same form. Nothing takes the place of a legal proxy's line, and no line stands twice.
@@ -104,9 +132,7 @@ These are about the functions that take attendance and decide a result. That the
   - While the polls are open, an additional or legal proxy for shares that no other proxy has claimed.
 - An additional proxy that claims too much takes no vote from the count.
 
-Settled doesn't mean final, even after the closing. Other changes can reverse a settled result, such as a replacement, a correction, withdrawing a counted proxy, a legal proxy for shares that are already voted, or a ruling on a later overvote. NOTES.md lists them.
-
-The rule for "settled" is cautious, so an unsettled result may be one that nothing could really reverse. It lets held shares go on top of a full entitlement. With the polls closed, 900 counted for, and a broker with 100 shares that votes 1,000 against, the result isn't settled, although no ruling could reverse it. It also judges the vote and the quorum apart, so a failing result is unsettled if each could be reached, even if no one use of the shares would reach both.
+The rule for "settled" is cautious, so an unsettled result may be one that nothing could really reverse. It lets held shares go on top of a full entitlement, since the register may yet be changed. With the polls closed, 900 counted for, and a broker with 100 shares that votes 1,000 against, the result isn't settled, although no ruling could reverse it. It also judges the vote and the quorum apart, so a failing result is unsettled if each could be reached, even if no one use of the shares would reach both.
 
 ### Proved of the routes
 A proof knows which functions are called and with what, but not what their SQL does. A rule that names one route covers only that one, and the others also cover routes that are added later.
@@ -133,6 +159,18 @@ A proof knows which functions are called and with what, but not what their SQL d
 - Each kind of caller gets just the accounts and tokens that it may, and no route lets an inspector who isn't the admin change another inspector's account.
 - What a broker is told doesn't depend on another's votes. One test plays the same meetings with and without one broker's votes, and compares every reply to the other, on every route. It doesn't compare how long they take.
 - A replaced token saves nothing more, on each route that writes. Each of those refuses anything more in its body or its query, and then changes no row.
-- A report makes at most one pass over the saved counts, and each list's last pages are about as much work as its first. Those tests need `psql`, as does the next.
+- A report makes at most one pass over the saved counts, and each list's last pages are about as much work as its first.
 - The largest results and full books are answered when several are asked for at once, and a broker can file while slow results are waiting. slow/slower.sh tries the first on a program that valgrind has slowed down.
 - Other tests race the callers, inject faults, search for 500s, and run two copies at the largest sizes.
+
+`stet prove --thorough` runs the proofs, and `stet test --thorough --scripts` runs the tests. The scripts in test/ need Python and `psql`.
+
+## Upgrading
+Stop every copy of the old build before you start the new one, which brings the database up to date. A build that lacks any of the features below can't be started again after that. Each row whose feature the old build lacks applies.
+
+| Feature | What becomes of the saved data | What an old copy does if it's left running |
+|-|-|-|
+| The record of register changes | Earlier changes have no record. | It gets 500 for a change to the register. |
+| Corrections | Saved replacements are plain ones. | It takes a correction for a replacement of every form. It may save that count, which the reports then use until the book next changes. |
+| The quorum and the basis | Saved meetings have no quorum, and go by the votes cast. | It ignores both, so it may pass what shouldn't pass. |
+| Overstruck shares, and the record of tokens | The first start works out the overstruck shares of saved meetings, which took under a minute for 600,000 rulings. Earlier tokens still work and have no record, so the admin should take a new one for each inspector. | It ignores overstruck shares, lets any inspector add another, and gets 500 for a change to a book or a new token. |
